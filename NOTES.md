@@ -1,0 +1,20 @@
+# Notes
+
+## Open questions about the spec
+- **Which multiplications are counted?** Offsets have some too. The two kinds are counted apart, and
+  both counts are returned.
+- **How far does a sum reach?** The spec doesn't say what `y[i] = A[i,j] * x[j] + b[i]` sums. Here
+  each term is summed by itself, so `b[i]` is added once, and not once for each `j`.
+- **Does shared storage always need a temporary?** It gets none where nothing can be overwritten too
+  early: when the two arrays lie in separate stretches of the storage, or when each element of the
+  output reads only its own old value, as in `y[i] = 2 * y[i]`.
+- **May rounding change?** Lifting work out of a loop regroups sums and products, so it's taken to be
+  allowed. Parentheses are kept.
+
+## Rules that must always hold
+1. A routine never reads or writes outside the dimensions that I declared.
+2. If I use one index for two different sizes, I get a refusal and no code.
+3. Each term is added to its output exactly once, whatever the loop order.
+4. If my output shares storage with an input, the answer is the one that separate storage would give.
+5. The count of multiplications is exactly what one call of the routine performs.
+6. No name of mine can clash with a name in the routine, or put other code into it.

@@ -1,0 +1,3 @@
+# indexloops
+
+A Stet package that turns formulas over indexed arrays into plain nested loops.
