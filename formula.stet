@@ -1,0 +1,125 @@
+// Reads a formula, such as "y[i] = A[i,j] * x[j] + b[i]", without looking at its arrays.
+
+import scan
+import ./problem { Problem }
+
+pub data Formula { output: Reference, update: Update, terms: List<Term> }
+pub type Update = set | add | subtract
+
+// An array and its indices. A scalar has none.
+pub data Reference { array: Text, indices: List<Text> }
+pub data Term { is_negated: Bool, factors: List<Factor> }
+pub type Factor = number(Text) | element(Reference) | group(List<Term>)
+
+const digits = ascii_set("0123456789")
+const name_bytes = ascii_set_where(c => c is 'a'..='z' | 'A'..='Z' | '0'..='9' | '_')
+
+// Names go into source text, so they're limited to what nearly every language accepts.
+pub fn is_name(text: Str) -> Bool {
+  text.get(0) is some(first) and first.is_letter() and text.bytes.all(c => name_bytes.has(c))
+}
+
+pub fn parse(text: Str) -> Formula {
+  var input = scan.new(text)
+  parse_formula(edit input) catch e {
+    fail Problem.syntax(match e {
+      scan.ParseError(error) => error
+      TooDeep(_) => input.error("parentheses are nested too deeply")
+    })
+  }
+}
+
+fn parse_formula(edit input: scan.Scanner) -> Formula {
+  output = parse_reference(edit input)
+  update = parse_update(edit input)
+  terms = parse_terms(edit input)
+  if input.skip_to_token() is not none { fail input.error("expected +, - or *") }
+  Formula { output, update, terms }
+}
+
+fn parse_update(edit input: scan.Scanner) -> Update {
+  if input.eat_token("=") { return :set }
+  if input.eat_token("+=") { return :add }
+  if input.eat_token("-=") { return :subtract }
+  fail input.error("expected =, += or -=")
+}
+
+fn parse_terms(edit input: scan.Scanner) -> List<Term> {
+  max_depth 100  // This keeps a formula from overflowing the stack.
+
+  var terms = List<Term>()
+  loop {
+    terms.push(parse_term(edit input))
+
+    // The sign is left for the next term to read.
+    if input.skip_to_token() is not some('+' | '-') { return terms }
+  }
+}
+
+fn parse_term(edit input: scan.Scanner) -> Term {
+  var term = Term { is_negated: false, factors: [] }
+  loop {
+    if input.eat_token("-") {
+      term.is_negated = not term.is_negated
+    } else if not input.eat_token("+") {
+      term.factors.push(parse_factor(edit input))
+      if not input.eat_token("*") { return term }
+    }
+  }
+}
+
+fn parse_factor(edit input: scan.Scanner) -> Factor {
+  if input.eat_token("(") {
+    terms = parse_terms(edit input)
+    input.expect_token(")")
+    return :group(terms)
+  }
+
+  match input.skip_to_token() {
+    some('0'..='9' | '.') => :number(parse_number(edit input))
+    some('a'..='z' | 'A'..='Z') => :element(parse_reference(edit input))
+    else => fail input.error("expected an array, a number or (")
+  }
+}
+
+// Returns the number with no leading zeros, which C would take for octal, and with a digit on each
+// side of any point.
+fn parse_number(edit input: scan.Scanner) -> Text {
+  start = input.offset()
+  while input.eat("0") {}
+  whole = input.eat_while(digits)
+  fraction = if input.eat(".") { input.eat_while(digits) } else { "" }
+  exponent_start = input.offset()
+  if input.eat("e") or input.eat("E") {
+    _ = input.eat("-") or input.eat("+")
+    input.skip_while(digits)
+  }
+
+  if input.text_since(start).to_float() is none {
+    fail input.error_at(start, "expected a finite number")
+  }
+
+  var number: Text = if whole.is_empty() { "0" } else { whole }
+  if not fraction.is_empty() { number.add(".{fraction}") }
+  number + input.text_since(exponent_start)
+}
+
+fn parse_reference(edit input: scan.Scanner) -> Reference {
+  array = parse_name(edit input, "an array")
+  var indices = List<Text>()
+  if input.eat_token("[") and not input.eat_token("]") {
+    indices.push(parse_name(edit input, "an index"))
+    while input.eat_token(",") { indices.push(parse_name(edit input, "an index")) }
+    input.expect_token("]")
+  }
+
+  Reference { array, indices }
+}
+
+fn parse_name(edit input: scan.Scanner, what: Str) -> Text {
+  _ = input.skip_to_token()
+  start = input.offset()
+  name = input.eat_while(name_bytes)
+  if not is_name(name) { fail input.error_at(start, "expected the name of {what}") }
+  name
+}
