@@ -2,12 +2,25 @@
 
 import scan
 
-pub type Problem = | syntax(scan.ParseError)
+pub type Problem =
+  | syntax(scan.ParseError)
+  | bad_name(Text)
+  | duplicate_array(Text)
+  | negative_dimension(Text)
+  | wrong_stride_count(Text)
+  | starts_before_storage(Text)
+  | array_too_large(Text)
 
 Problem is Shown {
   fn text(self) -> Text {
     match self {
       :syntax(error) => "the formula can't be read at {error.line}:{error.column}: {error.message}"
+      :bad_name(name) => "\"{name}\" isn't a letter followed by letters, digits and underscores"
+      :duplicate_array(name) => "{name} is declared twice"
+      :negative_dimension(name) => "{name} has a negative dimension"
+      :wrong_stride_count(name) => "{name} needs one stride for each dimension"
+      :starts_before_storage(name) => "{name} has elements before the start of its storage"
+      :array_too_large(name) => "the offsets of {name} don't fit in 64 bits"
     }
   }
 }
