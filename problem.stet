@@ -10,6 +10,12 @@ pub type Problem =
   | wrong_stride_count(Text)
   | starts_before_storage(Text)
   | array_too_large(Text)
+  | unknown_array(Text)
+  | wrong_index_count(Text)
+  | conflicting_sizes(IndexUse, IndexUse)
+
+// An index, and the size of a dimension that the formula uses it for.
+pub data IndexUse { index: Text, array: Text, size: Int }
 
 Problem is Shown {
   fn text(self) -> Text {
@@ -21,6 +27,10 @@ Problem is Shown {
       :wrong_stride_count(name) => "{name} needs one stride for each dimension"
       :starts_before_storage(name) => "{name} has elements before the start of its storage"
       :array_too_large(name) => "the offsets of {name} don't fit in 64 bits"
+      :unknown_array(name) => "{name} isn't declared"
+      :wrong_index_count(name) => "{name} needs one index for each dimension"
+      :conflicting_sizes(a, b) =>
+        "index {a.index} has size {a.size} in {a.array}, but {b.size} in {b.array}"
     }
   }
 }
