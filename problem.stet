@@ -13,6 +13,7 @@ pub type Problem =
   | unknown_array(Text)
   | wrong_index_count(Text)
   | conflicting_sizes(IndexUse, IndexUse)
+  | output_overlaps_itself(Text)
 
 // An index, and the size of a dimension that the formula uses it for.
 pub data IndexUse { index: Text, array: Text, size: Int }
@@ -27,6 +28,8 @@ Problem is Shown {
       :wrong_stride_count(name) => "{name} needs one stride for each dimension"
       :starts_before_storage(name) => "{name} has elements before the start of its storage"
       :array_too_large(name) => "the offsets of {name} don't fit in 64 bits"
+      :output_overlaps_itself(name) =>
+        "the strides of the output {name} don't keep its elements apart"
       :unknown_array(name) => "{name} isn't declared"
       :wrong_index_count(name) => "{name} needs one index for each dimension"
       :conflicting_sizes(a, b) =>

@@ -1,0 +1,133 @@
+// A formula with its sums made explicit, and its arrays reduced to strides.
+
+import ./formula { Factor, Formula, Reference, Term }
+import ./indices { index_sizes, references }
+import ./problem { Problem }
+import ./view { View }
+
+// Elsewhere an index is known by its position in the assignment's list of these.
+pub data Index { name: Text, size: Int }
+
+// An array's element is at `start`, plus each step's index times its stride.
+pub data Access { view: View, steps: List<Step> }
+pub data Step { index: Size, stride: Int }
+
+// `indices` are those that the value depends on, in increasing order.
+pub type Node { pub readonly indices: List<Size>, pub readonly kind: Kind }
+
+pub type Kind =
+  | number(Text)
+  | element(Access)
+  | product(List<Node>)
+  | terms(List<Signed>)
+  | sum(List<Size>, Node)
+
+pub data Signed { is_negated: Bool, node: Node }
+
+// An index of size 1 is always 0, so it's left out of every step and sum. A sum over an index of
+// size 0 is replaced by zero. That leaves only indices that need a loop.
+pub data Assignment { indices: List<Index>, output: Access, value: Node }
+
+pub fn Node.new(take kind: Kind) -> Node {
+  var indices: List<Size> = match kind {
+    :number(_) => []
+    :element(access) => access.indices()
+    :product(factors) => factors.flat_map(factor => factor.indices)
+    :terms(terms) => terms.flat_map(term => term.node.indices)
+    :sum(summed, body) => body.indices.filter(index => not summed.has(index))
+  }
+
+  indices.sort()
+  indices.dedup()
+  Node { indices, kind }
+}
+
+pub fn zero() -> Node { Node(:number("0")) }
+
+pub fn product(take factors: List<Node>) -> Node {
+  if factors.size == 1 { factors.remove(0) } else { Node(:product(factors)) }
+}
+
+pub fn sum(take summed: List<Size>, take body: Node) -> Node {
+  if summed.is_empty() { body } else { Node(:sum(summed, body)) }
+}
+
+pub fn Access.indices(self) -> List<Size> { @steps.map(step => step.index) }
+
+// Returns none if the output has no elements, since there's then nothing to do.
+pub fn resolve(formula: Formula, views: Map<Text, View>) -> Assignment? {
+  indices = index_sizes(formula, views).map((name, size) => Index { name, size })
+  var numbers = Map<Text, Size>()
+  for number, index in indices { numbers[index.name] = number }
+  scope = Scope { views, indices, numbers }
+
+  // Two elements at one address would each get the other's terms.
+  output = views[formula.output.array]
+  if not output.keeps_elements_apart() { fail Problem.output_overlaps_itself(formula.output.array) }
+  if output.first == output.end { return none }
+
+  value = scope.terms(formula.terms, Set.of(formula.output.indices))
+  Assignment { indices, output: scope.access(formula.output), value }
+}
+
+type Scope { views: read Map<Text, View>, indices: [Index], numbers: Map<Text, Size> }
+
+// `bound` has the indices of the output and of the enclosing sums.
+fn Scope.terms(self, terms: [Term], bound: Set<Text>) -> Node {
+  var signed = terms.map(term => Signed { is_negated: term.is_negated, node: @term(term, bound) })
+  if signed.size == 1 and not signed[0].is_negated {
+    signed.remove(0).node
+  } else {
+    Node(:terms(signed))
+  }
+}
+
+fn Scope.term(self, term: Term, bound: Set<Text>) -> Node {
+  names = summed_in(term, bound)
+  summed = names.map(name => @numbers[name])
+  if summed.any(index => @indices[index].size == 0) { return zero() }
+
+  inner = bound.union(names)
+  factors = term.factors.map(factor => @factor(factor, inner))
+  sum(summed.filter(index => @indices[index].size > 1), product(factors))
+}
+
+fn Scope.factor(self, factor: Factor, bound: Set<Text>) -> Node {
+  match factor {
+    :number(spelling) => Node(:number(spelling))
+    :element(reference) => Node(:element(@access(reference)))
+    :group(terms) => @terms(terms, bound)
+  }
+}
+
+// A term sums each unbound index that it mentions, unless all the mentions are in one pair of
+// parentheses, whose own terms then sum it.
+fn summed_in(term: Term, bound: Set<Text>) -> Set<Text> {
+  var summed = Set<Text>(), in_groups = Set<Text>()
+  for factor in term.factors {
+    match factor {
+      :number(_) => {}
+      :element(reference) => summed.extend(reference.indices)
+      :group(terms) => for name in Set.of(references(terms).flat_map(each => each.indices)) {
+        if in_groups.has(name) { summed.add(name) } else { in_groups.add(name) }
+      }
+    }
+  }
+
+  summed.difference(bound)
+}
+
+fn Scope.access(self, reference: Reference) -> Access {
+  view = @views[reference.array]
+
+  // An index that's repeated, as on a diagonal, moves along all of its axes at once.
+  var strides = Map<Size, Int>()
+  for at, axis in view.axes {
+    if axis.size > 1 {
+      strides.get_or_insert(@numbers[reference.indices[at]], 0) += axis.stride
+    }
+  }
+
+  steps = strides.map((index, stride) => Step { index, stride })
+  Access { view, steps: steps.sorted_by(step => step.index) }
+}
