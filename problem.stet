@@ -14,6 +14,7 @@ pub type Problem =
   | wrong_index_count(Text)
   | conflicting_sizes(IndexUse, IndexUse)
   | output_overlaps_itself(Text)
+  | bad_template(Text, Text)  // The template's field, and what's wrong with it.
 
 // An index, and the size of a dimension that the formula uses it for.
 pub data IndexUse { index: Text, array: Text, size: Int }
@@ -30,6 +31,7 @@ Problem is Shown {
       :array_too_large(name) => "the offsets of {name} don't fit in 64 bits"
       :output_overlaps_itself(name) =>
         "the strides of the output {name} don't keep its elements apart"
+      :bad_template(field, reason) => "the template {field} {reason}"
       :unknown_array(name) => "{name} isn't declared"
       :wrong_index_count(name) => "{name} needs one index for each dimension"
       :conflicting_sizes(a, b) =>

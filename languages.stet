@@ -1,0 +1,86 @@
+// The languages that come with the package. All of them compute with 64-bit floats.
+
+import ./language { Allocation, Language }
+
+pub fn c() -> Language {
+  Language {
+    routine: """
+      #include <stddef.h>
+      #include <stdlib.h>
+
+      void $name($parameters) \{
+        $body
+      }
+      """,
+    input_parameter: "const double *$name",
+    output_parameter: "double *$name",
+    for_loop: "for (ptrdiff_t $index = 0; $index < $size; $index++) \{\n  $body\n}",
+    declare_offset: "const ptrdiff_t $name = $value;",
+    declare_constant: "const double $name = $value;",
+    declare_accumulator: "double $name = $value;",
+    declare_temporary: "double $name[$size];",
+    allocation: Allocation {
+      stack_elements: 2048,  // That's 16 KB, which even a small thread's stack can spare.
+      allocate: "double *$name = calloc($size, sizeof(double));\nif (!$name) abort();",
+      release: "free($name);",
+    },
+    assign: "$target = $value;",
+    add_assign: "$target += $value;",
+    subtract_assign: "$target -= $value;",
+    whole_number: "$digits.0",
+    reserved_words: words("""
+      alignas alignof asm auto bool break case char const constexpr continue default do double else
+      enum extern false float for goto if inline int long nullptr register restrict return short
+      signed sizeof static static_assert struct switch thread_local true typedef typeof
+      typeof_unqual union unsigned void volatile while
+      abort calloc free linux main offsetof ptrdiff_t size_t unix
+      EXIT_FAILURE EXIT_SUCCESS MB_CUR_MAX NULL RAND_MAX
+      """),
+  }
+}
+
+pub fn python() -> Language {
+  Language {
+    routine: "def $name($parameters):\n    $body",
+    empty_body: "pass",
+    for_loop: "for $index in range($size):\n    $body",
+    max_loop_depth: 20,  // CPython can't compile more.
+    declare_offset: "$name = $value",
+    declare_constant: "$name = $value",
+    declare_accumulator: "$name = $value",
+    declare_temporary: "$name = [0.0] * $size",
+    assign: "$target = $value",
+    add_assign: "$target += $value",
+    subtract_assign: "$target -= $value",
+    whole_number: "$digits.0",
+    reserved_words: words("""
+      False None True and as assert async await break class continue def del elif else except
+      finally for from global if import in is lambda nonlocal not or pass raise return try while
+      with yield
+      range
+      """),
+  }
+}
+
+pub fn javascript() -> Language {
+  Language {
+    routine: "function $name($parameters) \{\n  $body\n}",
+    for_loop: "for (let $index = 0; $index < $size; $index++) \{\n  $body\n}",
+    declare_offset: "const $name = $value;",
+    declare_constant: "const $name = $value;",
+    declare_accumulator: "let $name = $value;",
+    declare_temporary: "const $name = new Float64Array($size);",
+    assign: "$target = $value;",
+    add_assign: "$target += $value;",
+    subtract_assign: "$target -= $value;",
+    reserved_words: words("""
+      arguments await break case catch class const continue debugger default delete do else enum
+      eval export extends false finally for function if implements import in instanceof interface
+      let new null package private protected public return static super switch this throw true try
+      typeof var void while with yield
+      Float64Array
+      """),
+  }
+}
+
+fn words(text: Str) -> List<Text> { text.words().map(word => copy word) }

@@ -1,0 +1,10 @@
+fn filled(template: Str) -> Text { fill(template, [("a", "$b"), ("lines", "one\n two")]) }
+
+test filled {
+  ""                  => ""
+  "$a[$a]"            => "$b[$b]"
+  "$\{a}d0 $$a"       => "$bd0 $a"
+  "do\n\t$lines\nend" => "do\n\tone\n\t two\nend"
+}
+
+expect placeholders("$a $$b $\{c}d $a $") == ["a", "c", "a", ""]
