@@ -15,6 +15,9 @@ pub type Problem =
   | conflicting_sizes(IndexUse, IndexUse)
   | output_overlaps_itself(Text)
   | bad_template(Text, Text)  // The template's field, and what's wrong with it.
+  | reserved_name(Text)
+  | loops_too_deep(Int)
+  | too_much_work
 
 // An index, and the size of a dimension that the formula uses it for.
 pub data IndexUse { index: Text, array: Text, size: Int }
@@ -32,6 +35,9 @@ Problem is Shown {
       :output_overlaps_itself(name) =>
         "the strides of the output {name} don't keep its elements apart"
       :bad_template(field, reason) => "the template {field} {reason}"
+      :reserved_name(name) => "the routine can't be called {name}, which the language reserves"
+      :loops_too_deep(limit) => "the routine nests more loops than the max_loop_depth of {limit}"
+      :too_much_work => "the routine does too much work to count in 64 bits"
       :unknown_array(name) => "{name} isn't declared"
       :wrong_index_count(name) => "{name} needs one index for each dimension"
       :conflicting_sizes(a, b) =>

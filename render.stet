@@ -1,0 +1,226 @@
+// Writes code in a described language. Multiplications are counted as they're written, so the
+// counts are those of the text.
+
+import ./code { Code, Loop, Offset, Part, Place, SignedValue, Statement, Value }
+import ./formula { Update, is_name }
+import ./language { Language }
+import ./memory { Storage }
+import ./names { Names }
+import ./problem { Problem }
+import ./template { fill }
+
+pub data Routine {
+  source: Text,
+  parameters: List<Parameter>,
+  multiplications: Int,         // How often one call multiplies two values.
+  offset_multiplications: Int,  // How often it multiplies an index by a stride.
+  temporary_elements: Int,      // The total size of its temporary arrays.
+}
+
+// A buffer that the routine takes, and the fewest elements that it may have.
+pub data Parameter { storage: Text, size: Int, is_written: Bool }
+
+pub fn render(code: Code, language: Language, name: Str) -> Routine {
+  language.check()
+  if not is_name(name) { fail Problem.bad_name(name) }
+  var names = Names(language)
+  if names.fresh(name) != name { fail Problem.reserved_name(name) }
+
+  // The caller's names go first, so that the made-up ones give way.
+  parameter_names = code.parameters.map(storage => names.fresh(storage.name))
+  variables = code.variables.map(wanted => names.fresh(wanted))
+  temporary_names = code.temporaries.map(storage => names.fresh(storage.name))
+
+  var writer = Writer { language, variables, storages: parameter_names + temporary_names }
+  (declarations, releases) = temporaries(code.temporaries, temporary_names, language)
+  lines = declarations + writer.statements(code.body) + releases
+  body = if lines.is_empty() { language.empty_body } else { lines.join("\n") }
+
+  var parameters = List<Parameter>(), signature = List<Text>()
+  for at, storage in code.parameters {
+    is_written = at == code.output
+    parameters.push(Parameter { storage: storage.name, size: storage.size, is_written })
+    template = if is_written { language.output_parameter } else { language.input_parameter }
+    signature.push(fill_storage(template, parameter_names[at], storage.size))
+  }
+
+  listed = signature.join(language.parameter_separator)
+  Routine {
+    source: fill(language.routine, [("name", name), ("parameters", listed), ("body", body)]) + "\n",
+    parameters,
+    multiplications: writer.multiplications,
+    offset_multiplications: writer.offset_multiplications,
+    temporary_elements: fitted(code.temporaries.sum(storage => i128(storage.size))),
+  }
+}
+
+// Returns the lines that begin the routine, and those that end it.
+fn temporaries(storages: [Storage], names: [Text], language: Language) -> (List<Text>, List<Text>) {
+  var declarations = List<Text>(), releases = List<Text>(), on_stack: i128 = 0
+  for at, storage in storages {
+    if language.allocation is some(allocation)
+        and on_stack + storage.size > allocation.stack_elements {
+      declarations.push(fill_storage(allocation.allocate, names[at], storage.size))
+      releases.push(fill_storage(allocation.release, names[at], storage.size))
+    } else {
+      declarations.push(fill_storage(language.declare_temporary, names[at], storage.size))
+      on_stack += storage.size
+    }
+  }
+
+  (declarations, releases)
+}
+
+fn fill_storage(template: Str, name: Str, size: Int) -> Text {
+  fill(template, [("name", name), ("size", "{size}")])
+}
+
+fn fitted(count: i128) -> Int { Int.of(count) else fail Problem.too_much_work }
+
+type Writer {
+  language: read Language,
+  variables: List<Text>,
+  storages: List<Text>,
+  depth: Int = 0,
+  runs: Int = 1,  // How often one call runs the statement that's being written.
+  multiplications: Int = 0,
+  offset_multiplications: Int = 0,
+}
+
+fn Writer.statements(edit self, statements: [Statement]) -> List<Text> {
+  statements.map(statement => match statement {
+    :repeat(inner) => @repeat(inner)
+    :declare_accumulator(variable) => {
+      @declaration(@language.declare_accumulator, variable, @number("0"))
+    }
+    :store(place, update, value) => @store(place, update, value)
+  })
+}
+
+fn Writer.repeat(edit self, inner: Loop) -> Text {
+  if @language.max_loop_depth is some(limit) and @depth >= limit {
+    fail Problem.loops_too_deep(limit)
+  }
+
+  outer_runs = @runs
+  @runs = fitted(i128(@runs) * inner.size)
+  @depth += 1
+  body = @statements(inner.body).join("\n")
+  @depth -= 1
+  @runs = outer_runs
+
+  index = @variables[inner.index]
+  fill(@language.for_loop, [
+    ("index", index),
+    ("size", "{inner.size}"),
+    ("last", "{inner.size - 1}"),
+    ("body", body),
+  ])
+}
+
+fn Writer.declaration(self, template: Str, variable: Size, value: Str) -> Text {
+  fill(template, [("name", @variables[variable]), ("value", value)])
+}
+
+fn Writer.store(edit self, place: Place, update: Update, value: Value) -> Text {
+  template: Text? = match update {
+    :set => @language.assign
+    :add => @language.add_assign
+    :subtract => @language.subtract_assign
+  }
+
+  if template is some(text) {
+    return fill(text, [("target", @place(place)), ("value", @value(value))])
+  }
+
+  before = SignedValue { is_negated: false, value: :load(place) }
+  @store(place, :set, :terms([before, SignedValue { is_negated: update == :subtract, value }]))
+}
+
+fn Writer.place(edit self, place: Place) -> Text {
+  match place {
+    :variable(variable) => @variables[variable]
+    :element(element) => {
+      constant = element.offset.constant + if @language.counts_from_one { 1 } else { 0 }
+      offset = @offset(Offset { ..element.offset, constant })
+      fill(@language.element, [("array", @storages[element.view.storage]), ("offset", offset)])
+    }
+  }
+}
+
+fn Writer.value(edit self, value: Value) -> Text {
+  match value {
+    :number(digits) => @number(digits)
+    :load(place) => @place(place)
+    :product(factors) => @product(factors)
+    :terms(terms) => @terms(terms)
+  }
+}
+
+fn Writer.number(self, digits: Str) -> Text {
+  is_whole = digits.bytes.all(c => c.is_digit())
+  fill(if is_whole { @language.whole_number } else { @language.decimal_number }, [
+    ("digits", digits),
+  ])
+}
+
+fn Writer.product(edit self, factors: [Value]) -> Text {
+  var text = @operand(factors[0])
+  for factor in factors[1..] {
+    right = if factor is :product(_) { @grouped(factor) } else { @operand(factor) }
+    text = binary(@language.value_operators.multiply, text, right)
+    @multiplications = fitted(i128(@multiplications) + @runs)
+  }
+
+  text
+}
+
+fn Writer.terms(edit self, terms: [SignedValue]) -> Text {
+  operators = @language.value_operators
+  var text = @operand(terms[0].value)
+  if terms[0].is_negated { text = fill(operators.negate, [("value", text)]) }
+  for term in terms[1..] {
+    text = binary(
+      if term.is_negated { operators.subtract } else { operators.add },
+      text,
+      @operand(term.value),
+    )
+  }
+
+  text
+}
+
+fn Writer.operand(edit self, value: Value) -> Text {
+  if value is :terms(_) { @grouped(value) } else { @value(value) }
+}
+
+fn Writer.grouped(edit self, value: Value) -> Text {
+  text = @value(value)
+  fill(@language.value_operators.group, [("value", text)])
+}
+
+// Subtractions come last, so that the offset never dips below zero in an unsigned type.
+fn Writer.offset(edit self, offset: Offset) -> Text {
+  operators = @language.offset_operators
+  var added = offset.parts.filter(part => part.stride > 0).map(part => @part(part))
+  if offset.constant != 0 or added.is_empty() { added.push("{offset.constant}") }
+
+  var text = added.remove(0)
+  for right in added { text = binary(operators.add, text, right) }
+  for part in offset.parts {
+    if part.stride < 0 { text = binary(operators.subtract, text, @part(part)) }
+  }
+
+  text
+}
+
+// Writes a part without its sign.
+fn Writer.part(edit self, part: Part) -> Text {
+  if part.stride.abs() == 1 { return @variables[part.variable] }
+  @offset_multiplications = fitted(i128(@offset_multiplications) + @runs)
+  binary(@language.offset_operators.multiply, "{part.stride.abs()}", @variables[part.variable])
+}
+
+fn binary(template: Str, left: Str, right: Str) -> Text {
+  fill(template, [("left", left), ("right", right)])
+}

@@ -1,0 +1,54 @@
+import ./code { Element }
+import ./languages { c, python }
+import ./view { View, packed }
+
+fn element(storage: Size, constant: Int, stride: Int) -> Place {
+  offset = Offset { constant, parts: [Part { variable: 0, stride }] }
+  :element(Element { view: View(storage, 0, packed([9])), offset })
+}
+
+// Subtracts (2 - x[8 - 2 * in]) * 0.5 from y[3 * in].
+fn sample() -> Code {
+  difference = Value.terms([
+    SignedValue { is_negated: false, value: :number("2") },
+    SignedValue { is_negated: true, value: :load(element(0, 8, -2)) },
+  ])
+
+  store = Statement.store(element(1, 0, 3), :subtract, :product([difference, :number("0.5")]))
+  Code {
+    parameters: [Storage { name: "x", size: 9 }, Storage { name: "y", size: 9 }],
+    output: 1,
+    variables: ["in"],
+    body: [:repeat(Loop { index: 0, size: 3, body: [store] })],
+  }
+}
+
+test "code is written and counted" {
+  routine = render(sample(), python(), "f")
+  expect routine.source
+    == "def f(x, y):\n    for in_2 in range(3):\n        y[3 * in_2] -= (2.0 - x[8 - 2 * in_2]) * 0.5\n"
+  expect routine.multiplications == 3 and routine.offset_multiplications == 6
+  expect routine.parameters.map(parameter => parameter.is_written) == [false, true]
+}
+
+test "a language with no -= pays for a second offset" {
+  routine = render(sample(), Language { ..c(), subtract_assign: none, counts_from_one: true }, "f")
+  expect routine.source.contains("y[3 * in + 1] = y[3 * in + 1] - (2.0 - x[9 - 2 * in]) * 0.5;")
+  expect routine.multiplications == 3 and routine.offset_multiplications == 9
+}
+
+test "temporaries that don't fit on the stack together are allocated and released" {
+  temporary = Storage { name: "t", size: 2000 }
+  routine = render(Code { ..sample(), temporaries: [temporary, temporary] }, c(), "f")
+  expect routine.source.contains(
+    "  double t[2000];\n  double *t_2 = calloc(2000, sizeof(double));\n"
+  )
+  expect routine.source.ends_with("  }\n  free(t_2);\n}\n") and routine.temporary_elements == 4000
+}
+
+test "a routine that the language can't express is refused" {
+  expect render(sample(), c(), "int") fails :reserved_name("int")
+  expect render(sample(), c(), "f()") fails :bad_name("f()")
+  expect render(sample(), Language { ..c(), max_loop_depth: 0 }, "f") fails :loops_too_deep(0)
+  expect render(sample(), Language { ..c(), max_loop_depth: 1 }, "f") succeeds
+}
