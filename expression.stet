@@ -52,6 +52,17 @@ pub fn sum(take summed: List<Size>, take body: Node) -> Node {
   if summed.is_empty() { body } else { Node(:sum(summed, body)) }
 }
 
+// Lists the elements that a node reads.
+pub fn Node.accesses(self) -> List<Access> {
+  match @kind {
+    :number(_) => []
+    :element(access) => [access]
+    :product(factors) => factors.flat_map(factor => factor.accesses())
+    :terms(terms) => terms.flat_map(term => term.node.accesses())
+    :sum(_, body) => body.accesses()
+  }
+}
+
 pub fn Access.indices(self) -> List<Size> { @steps.map(step => step.index) }
 
 // Returns none if the output has no elements, since there's then nothing to do.

@@ -54,7 +54,7 @@ pub data Allocation {
   release: Text,   // $name [$size]
 }
 
-pub fn Language.check(self) {
+pub fn Language.check(self) fails Problem {
   check("routine", @routine, once: ["body"], needed: ["name", "parameters"])
   check("input_parameter", @input_parameter, needed: ["name"], allowed: ["size"])
   check("output_parameter", @output_parameter, needed: ["name"], allowed: ["size"])
