@@ -1,0 +1,42 @@
+import indexloops { generate }
+import random { Rng }
+import ./machine { lisp, run, updated }
+import ./model { Case, random_case }
+
+fn check(case: Case, edit rng: Rng) {
+  language = lisp(has_updates: rng.chance(0.7), counts_from_one: rng.chance(0.3))
+  routine = generate("f", case.formula(), case.uses.map(use => use.array), language)
+
+  // Only the elements that the formula names can be read, and not the gaps between them.
+  var before = Map<Text, List<Int?>>()
+  for parameter in routine.parameters {
+    before[parameter.storage] = List.filled(parameter.size, none)
+  }
+
+  for use in case.uses {
+    for point in case.points(Map(), use.indices) {
+      before[use.storage()][use.address(point)] = Int.wrap(rng.next())
+    }
+  }
+
+  output = case.uses[0]
+  var expected = copy before, writable = Set<(Text, Int)>()
+  for point in case.points(Map(), output.indices) {
+    address = output.address(point)
+    value = case.value(case.terms, point, before)
+    expected["a0"][address] = updated(before["a0"][address], case.update, value)
+    writable.add(("a0", address))
+  }
+
+  machine = run(routine.source, before.values())
+  for storage, contents in expected { expect machine.buffers[storage] == contents }
+  expect machine.writes.all(write => writable.has(write) or not before.has(write.0))
+  expect machine.multiplications == routine.multiplications
+  expect machine.offset_multiplications == routine.offset_multiplications
+}
+
+test "a routine's text does what its formula means, in bounds and as counted" (seed: u64) {
+  set_time_limit(120s)
+  var rng = random.new(seed)
+  for _ in 0..20 { check(random_case(edit rng), edit rng) }
+}
