@@ -14,7 +14,11 @@ pub data Code {
   body: List<Statement> = [],
 }
 
-pub type Statement = repeat(Loop) | declare_accumulator(Size) | store(Place, Update, Value)
+pub type Statement =
+  | repeat(Loop)
+  | declare_constant(Size, Value)
+  | declare_accumulator(Size)
+  | store(Place, Update, Value)
 
 // The index counts from 0 to size - 1.
 pub data Loop { index: Size, size: Int, body: List<Statement> }

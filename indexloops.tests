@@ -54,3 +54,56 @@ test "a count is exact up to the largest Int, and refused past it" {
   expect generate("f", "s = x[i] * x[i]", arrays, c()).multiplications == Int.max_value()
   expect generate("f", "s = x[i] * x[i] * x[i]", arrays, c()) fails :too_much_work
 }
+
+// The loops around the last statement that accumulates, from the outermost inward.
+fn nesting(formula: Str, arrays: [Array]) -> Text {
+  var open = List<Text>(), found = ""
+  for line in body(formula, arrays).lines() {
+    open.truncate((line.size - line.trim_start().size) / 4)
+    if line.trim().strip_prefix("for ") is some(rest) { open.push(rest.cut(' ').0) }
+    if line.contains("+=") { found = open.join("") }
+  }
+
+  found
+}
+
+fn product_order(c_layout: Layout, a_layout: Layout, b_layout: Layout) -> Text {
+  nesting("C[i,j] = A[i,k] * B[k,j]", [
+    Array { ..array("C", [50, 60]), layout: c_layout },
+    Array { ..array("A", [50, 70]), layout: a_layout },
+    Array { ..array("B", [70, 60]), layout: b_layout },
+  ])
+}
+
+test product_order {
+  :row_major, :row_major, :row_major          => "ikj"
+  :column_major, :column_major, :column_major => "jki"
+  :row_major, :row_major, :column_major       => "ijk"
+  :row_major, :column_major, :row_major       => "kij"
+}
+
+test "a sum outside the output's loop clears the output first" {
+  expect body("y[j] = A[i,j]", [array("y", [9]), array("A", [2, 9])]) == """
+    for j in range(9):
+        y[j] = 0.0
+    for i in range(2):
+        for j in range(9):
+            y[j] += A[9 * i + j]
+    """
+}
+
+test "what doesn't change in a loop is computed outside it" {
+  arrays = [array("C", [4, 5]), array("x", [4]), array("y", [5]), array("a", [])]
+  expect body("C[i,j] = y[j] * 2 * x[i] * a", arrays) == """
+    value = 2.0 * a[0]
+    for i in range(4):
+        value_2 = value * x[i]
+        for j in range(5):
+            C[5 * i + j] = value_2 * y[j]
+    """
+}
+
+test "a sum that's copied along a row is computed once" {
+  arrays = [array("C", [4, 5]), array("A", [4, 6]), array("x", [6])]
+  expect generate("f", "C[i,j] = A[i,k] * x[k]", arrays, c()).multiplications == 4 * 6
+}

@@ -1,9 +1,10 @@
 // Turns an assignment into loops.
 
 import ./code { Code, Element, Loop, Offset, Part, Place, SignedValue, Statement, Value }
-import ./expression { Access, Assignment, Index, Node, Step }
+import ./expression { Access, Assignment, Index, Node, Step, product, zero }
 import ./formula { Update }
 import ./memory { Storage }
+import ./order { loop_order }
 import ./view { View, packed }
 
 pub fn plan(assignment: Assignment, update: Update, parameters: [Storage]) -> Code {
@@ -19,7 +20,8 @@ pub fn plan(assignment: Assignment, update: Update, parameters: [Storage]) -> Co
 
   if assignment.value.accesses().any(input => input.view.may_overlap(output.view)) {
     // Every input has been read by the time that the output is first written.
-    result_copy = planner.temporary("result", output.indices())
+    layout = loop_order(output.indices(), output.steps, zero())
+    result_copy = planner.temporary("result", layout)
     planner.assign(result_copy, :set, assignment.value)
     planner.assign(output, update, Node(:element(result_copy)))
   } else {
@@ -34,10 +36,44 @@ pub fn plan(assignment: Assignment, update: Update, parameters: [Storage]) -> Co
 type Planner { indices: [Index], code: Code, open: List<Loop> = [] }
 
 fn Planner.assign(edit self, target: Access, update: Update, node: Node) {
-  order = target.indices()
+  // A sum that's the same for several of the target's elements is lifted like any other value.
+  if node.kind is :sum(summed, body) and target.indices().all(index => node.indices.has(index)) {
+    return @assign_sum(target, update, summed, body)
+  }
+
+  order = loop_order(@unopened(target), target.steps, node)
   @open_loops(order)
-  @emit(:store(@element(target), update, @compute(node)))
+  @emit(:store(@element(target), update, @value(node)))
   @close_loops(order.size)
+}
+
+// Summed loops that come last get an accumulator. Any that come earlier add into the target itself.
+fn Planner.assign_sum(edit self, target: Access, update: Update, summed: [Size], body: Node) {
+  // The target's indices are listed first, so that a tie favors an accumulator.
+  order = loop_order(@unopened(target) + summed, target.steps, body)
+  first_summed = order.find_where(index => summed.has(index)) else panic("a sum has an index")
+  innermost = (order.find_last_where(index => not summed.has(index)) else -1) + 1
+
+  @open_loops(order[..first_summed])
+  adds_to_target = update == :set and first_summed < innermost
+  if adds_to_target { @assign(target, :set, zero()) }
+  @open_loops(order[first_summed..innermost])
+  value = if innermost < order.size { @accumulate(order[innermost..], body) } else { @value(body) }
+
+  @emit(:store(@element(target), if adds_to_target { :add } else { update }, value))
+  @close_loops(innermost)
+}
+
+// Returns a node's value for use in the innermost open loop. If it doesn't change in that loop,
+// it's computed once, outside.
+fn Planner.value(edit self, node: Node) -> Value {
+  depth = @depth(node.indices)
+  if depth == @open.size or node.kind is :number(_) { return @compute(node) }
+
+  inner_loops = @open.split_off(depth)
+  named = @name(@compute(node))
+  @open.append(inner_loops)
+  named
 }
 
 // Emits whatever has to come before the node's value can be used in the innermost open loop.
@@ -45,26 +81,42 @@ fn Planner.compute(edit self, node: Node) -> Value {
   match node.kind {
     :number(digits) => :number(digits)
     :element(access) => :load(@element(access))
-    :product(factors) => :product(factors.map(factor => @compute(factor)))
+    :product(factors) => @multiply(factors)
     :terms(terms) => :terms(terms.map(term => SignedValue {
       is_negated: term.is_negated,
-      value: @compute(term.node),
+      value: @value(term.node),
     }))
-    :sum(summed, body) => @accumulate(summed, body)
+    :sum(summed, body) => @accumulate(loop_order(summed, [], body), body)
   }
+}
+
+// Sets the factors that change most often apart from the others, whose product can then be lifted.
+fn Planner.multiply(edit self, factors: [Node]) -> Value {
+  fastest = factors.max_by(factor => (@depth(factor.indices), factor.indices.size))
+    else panic("a product has factors")
+  slower = factors.filter(factor => factor.indices != fastest.indices)
+  if slower.is_empty() or factors.size == 2 {
+    return :product(factors.map(factor => @value(factor)))
+  }
+
+  :product([
+    @value(product(slower)),
+    @value(product(factors.filter(factor => factor.indices == fastest.indices))),
+  ])
 }
 
 fn Planner.accumulate(edit self, order: [Size], body: Node) -> Value {
   total = @variable("sum")
   @emit(:declare_accumulator(total))
   @open_loops(order)
-  @emit(:store(:variable(total), :add, @compute(body)))
+  @emit(:store(:variable(total), :add, @value(body)))
   @close_loops(order.size)
   :load(:variable(total))
 }
 
 fn Planner.element(self, access: Access) -> Place {
-  parts = access.steps.map(step => Part { variable: step.index, stride: step.stride })
+  steps = access.steps.sorted_by(step => @depth([step.index]))
+  parts = steps.map(step => Part { variable: step.index, stride: step.stride })
   :element(Element { view: access.view, offset: Offset { constant: access.view.start, parts } })
 }
 
@@ -81,6 +133,13 @@ fn Planner.temporary(edit self, name: Str, indices: [Size]) -> Access {
   Access { view, steps }
 }
 
+fn Planner.name(edit self, take value: Value) -> Value {
+  if value is :load(:variable(_)) { return value }
+  constant = @variable("value")
+  @emit(:declare_constant(constant, value))
+  :load(:variable(constant))
+}
+
 fn Planner.variable(edit self, name: Str) -> Size {
   @code.variables.push(name)
   @code.variables.size - 1
@@ -92,6 +151,15 @@ fn Planner.emit(edit self, take statement: Statement) {
   } else {
     @code.body.push(statement)
   }
+}
+
+// How many of the open loops it takes to reach all of these indices.
+fn Planner.depth(self, indices: [Size]) -> Size {
+  (@open.find_last_where(outer => indices.has(outer.index)) else -1) + 1
+}
+
+fn Planner.unopened(self, target: Access) -> List<Size> {
+  target.indices().filter(index => not @open.any(outer => outer.index == index))
 }
 
 fn Planner.open_loops(edit self, order: [Size]) {

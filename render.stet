@@ -90,6 +90,10 @@ type Writer {
 fn Writer.statements(edit self, statements: [Statement]) -> List<Text> {
   statements.map(statement => match statement {
     :repeat(inner) => @repeat(inner)
+    :declare_constant(variable, value) => {
+      text = @value(value)
+      @declaration(@language.declare_constant, variable, text)
+    }
     :declare_accumulator(variable) => {
       @declaration(@language.declare_accumulator, variable, @number("0"))
     }
