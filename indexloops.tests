@@ -107,3 +107,23 @@ test "a sum that's copied along a row is computed once" {
   arrays = [array("C", [4, 5]), array("A", [4, 6]), array("x", [6])]
   expect generate("f", "C[i,j] = A[i,k] * x[k]", arrays, c()).multiplications == 4 * 6
 }
+
+test "work that an outer loop would repeat is tabulated before it" {
+  arrays = [array("C", [4, 5]), array("x", [4]), array("y", [5])]
+  routine = generate("f", "C[i,j] = y[j] * x[i] * y[j]", arrays, c())
+  expect routine.multiplications == 5 + 4 * 5 and routine.temporary_elements == 5
+}
+
+test "a sum inside a larger formula keeps its best order, by way of one row" {
+  arrays = [array("C", [50, 600]), array("A", [50, 7]), array("B", [7, 600])]
+  formula = "C[i,j] = 1 + A[i,k] * B[k,j]"
+  expect nesting(formula, arrays) == "ikj"
+  expect generate("f", formula, arrays, c()).temporary_elements == 600
+}
+
+test "work is repeated if its table would be larger than any of the arrays" {
+  arrays = [array("y", [9]), array("x", [9])]
+  routine =
+    generate("f", "y[i] = (x[i] + (x[j] + x[k]) * (x[j] - x[k])) * (x[j] + x[k])", arrays, c())
+  expect routine.temporary_elements == 0
+}

@@ -7,8 +7,21 @@ import ./expression { Node, Step }
 pub fn loop_order(indices: [Size], written: [Step], body: Node) -> List<Size> {
   claim is_permutation(result, indices)
 
-  steps = written + body.accesses().flat_map(access => access.steps)
+  steps = written + steps_read(body, indices)
   indices.sorted_by(index => -distance(index, steps))
+}
+
+// Leaves out any computed part that lacks one of the nest's indices, since that will be lifted out
+// and get an order of its own.
+fn steps_read(node: Node, indices: [Size]) -> List<Step> {
+  match node.kind {
+    :element(access) => access.steps
+    :number(_) => []
+    _ if indices.any(index => not node.indices.has(index)) => []
+    :product(factors) => factors.flat_map(factor => steps_read(factor, indices))
+    :terms(terms) => terms.flat_map(term => steps_read(term.node, indices))
+    :sum(_, body) => steps_read(body, indices)
+  }
 }
 
 // How far an index moves all of the arrays. It adds up logarithms, so that one huge stride doesn't

@@ -5,12 +5,16 @@ import ./expression { Access, Assignment, Index, Node, Step, product, zero }
 import ./formula { Update }
 import ./memory { Storage }
 import ./order { loop_order }
+import ./problem { Problem }
 import ./view { View, packed }
 
 pub fn plan(assignment: Assignment, update: Update, parameters: [Storage]) -> Code {
   output = assignment.output
+  inputs = assignment.value.accesses()
   var planner = Planner {
     indices: assignment.indices,
+    room: (inputs + [output]).map(access => access.view.end - access.view.first).max()
+      else panic("there's an output"),
     code: Code {
       parameters,
       output: output.view.storage,
@@ -18,7 +22,7 @@ pub fn plan(assignment: Assignment, update: Update, parameters: [Storage]) -> Co
     },
   }
 
-  if assignment.value.accesses().any(input => input.view.may_overlap(output.view)) {
+  if inputs.any(input => input.view.may_overlap(output.view)) {
     // Every input has been read by the time that the output is first written.
     layout = loop_order(output.indices(), output.steps, zero())
     result_copy = planner.temporary("result", layout)
@@ -33,7 +37,12 @@ pub fn plan(assignment: Assignment, update: Update, parameters: [Storage]) -> Co
 
 // `open` has the loops that are still being filled, outermost first. Each joins its parent's body
 // when it's closed. An index's loop variable has the same number as the index.
-type Planner { indices: [Index], code: Code, open: List<Loop> = [] }
+type Planner {
+  indices: [Index],
+  room: Int,  // No temporary is larger than this, which is the span of the largest array.
+  code: Code,
+  open: List<Loop> = [],
+}
 
 fn Planner.assign(edit self, target: Access, update: Update, node: Node) {
   // A sum that's the same for several of the target's elements is lifted like any other value.
@@ -51,7 +60,7 @@ fn Planner.assign(edit self, target: Access, update: Update, node: Node) {
 fn Planner.assign_sum(edit self, target: Access, update: Update, summed: [Size], body: Node) {
   // The target's indices are listed first, so that a tie favors an accumulator.
   order = loop_order(@unopened(target) + summed, target.steps, body)
-  first_summed = order.find_where(index => summed.has(index)) else panic("a sum has an index")
+  first_summed = first_of(summed, order)
   innermost = (order.find_last_where(index => not summed.has(index)) else -1) + 1
 
   @open_loops(order[..first_summed])
@@ -64,9 +73,14 @@ fn Planner.assign_sum(edit self, target: Access, update: Update, summed: [Size],
   @close_loops(innermost)
 }
 
+fn first_of(summed: [Size], order: [Size]) -> Size {
+  order.find_where(index => summed.has(index)) else panic("a sum has an index")
+}
+
 // Returns a node's value for use in the innermost open loop. If it doesn't change in that loop,
 // it's computed once, outside.
 fn Planner.value(edit self, node: Node) -> Value {
+  if @tabulate(node) is some(table_of_values) { return @value(Node(:element(table_of_values))) }
   depth = @depth(node.indices)
   if depth == @open.size or node.kind is :number(_) { return @compute(node) }
 
@@ -74,6 +88,39 @@ fn Planner.value(edit self, node: Node) -> Value {
   named = @name(@compute(node))
   @open.append(inner_loops)
   named
+}
+
+// Computes a node ahead of time for every pass of some inner loops, and returns the temporary that
+// holds it. Returns none if that wouldn't help, or would take too much room.
+fn Planner.tabulate(edit self, node: Node) -> Access? {
+  if node.kind is :number(_) | :element(_) { return none }
+  needed = @open.map(outer => outer.index).filter(index => node.indices.has(index))
+  may_stay = @loops_outside(node, needed)
+  depth = try @open.find_where(outer => not may_stay.has(outer.index))
+  spread = needed[depth..]
+  if spread.is_empty() or not @fits(spread) { return none }
+
+  inner_loops = @open.split_off(depth)
+  temporary = @temporary("partial", spread)
+  @assign(temporary, :set, node)
+  @open.append(inner_loops)
+  temporary
+}
+
+// Of the loops that a node needs, returns those that are best kept outside its own.
+fn Planner.loops_outside(self, node: Node, needed: [Size]) -> List<Size> {
+  :sum(summed, body) = node.kind else return needed
+  order = loop_order(needed + summed, @packed_access(0, needed).steps, body)
+  order[..first_of(summed, order)]
+}
+
+fn Planner.fits(self, indices: [Size]) -> Bool {
+  var size = 1
+  for index in indices {
+    size = size.checked_mul(@indices[index].size) else return false
+  }
+
+  size <= @room
 }
 
 // Emits whatever has to come before the node's value can be used in the innermost open loop.
@@ -120,16 +167,20 @@ fn Planner.element(self, access: Access) -> Place {
   :element(Element { view: access.view, offset: Offset { constant: access.view.start, parts } })
 }
 
-// Declares an array over these indices, of which the last varies fastest.
 fn Planner.temporary(edit self, name: Str, indices: [Size]) -> Access {
-  storage = @code.parameters.size + @code.temporaries.size
-  view = View(storage, 0, packed(indices.map(index => @indices[index].size))) catch _ {
-    panic("a temporary is no larger than one of the caller's arrays")
+  access = @packed_access(@code.parameters.size + @code.temporaries.size, indices)
+  @code.temporaries.push(Storage { name, size: access.view.end })
+  access
+}
+
+// Lays out an array over these loops, of which the last varies fastest.
+fn Planner.packed_access(self, storage: Size, loops: [Size]) -> Access {
+  // If the elements can't be counted, then nor can the passes through the loops.
+  view = View(storage, 0, packed(loops.map(index => @indices[index].size))) catch _ {
+    fail Problem.too_much_work
   }
 
-  @code.temporaries.push(Storage { name, size: view.end })
-  steps =
-    List.filled_by(indices.size, at => Step { index: indices[at], stride: view.axes[at].stride })
+  steps = List.filled_by(loops.size, at => Step { index: loops[at], stride: view.axes[at].stride })
   Access { view, steps }
 }
 
