@@ -16,6 +16,7 @@ pub data Code {
 
 pub type Statement =
   | repeat(Loop)
+  | declare_offset(Size, Offset)
   | declare_constant(Size, Value)
   | declare_accumulator(Size)
   | store(Place, Update, Value)

@@ -17,8 +17,9 @@ test "a matrix is applied to a vector" {
     void apply(double *y, const double *A, const double *x) \{
       for (ptrdiff_t i = 0; i < 2; i++) \{
         double sum = 0.0;
+        const ptrdiff_t at = 3 * i;
         for (ptrdiff_t j = 0; j < 3; j++) \{
-          sum += A[3 * i + j] * x[j];
+          sum += A[at + j] * x[j];
         }
         y[i] = sum;
       }
@@ -87,8 +88,9 @@ test "a sum outside the output's loop clears the output first" {
     for j in range(9):
         y[j] = 0.0
     for i in range(2):
+        at = 9 * i
         for j in range(9):
-            y[j] += A[9 * i + j]
+            y[j] += A[at + j]
     """
 }
 
@@ -97,9 +99,10 @@ test "what doesn't change in a loop is computed outside it" {
   expect body("C[i,j] = y[j] * 2 * x[i] * a", arrays) == """
     value = 2.0 * a[0]
     for i in range(4):
+        at = 5 * i
         value_2 = value * x[i]
         for j in range(5):
-            C[5 * i + j] = value_2 * y[j]
+            C[at + j] = value_2 * y[j]
     """
 }
 
@@ -126,4 +129,41 @@ test "work is repeated if its table would be larger than any of the arrays" {
   routine =
     generate("f", "y[i] = (x[i] + (x[j] + x[k]) * (x[j] - x[k])) * (x[j] + x[k])", arrays, c())
   expect routine.temporary_elements == 0
+}
+
+fn count(formula: Str) -> Int {
+  arrays = [
+    array("A", [10, 10]),
+    array("B", [10, 10]),
+    array("tall", [10, 2]),
+    array("x", [10]),
+    array("y", [10]),
+    array("s", []),
+  ]
+
+  generate("f", formula, arrays, c()).multiplications
+}
+
+test count {
+  "s = 2 * x[i] * y[i]"                     => 11
+  "s = x[i] * y[j]"                         => 1
+  "s = x[i] * A[i,j] * y[j]"                => 110
+  "y[i] = A[i,j] * B[j,k] * x[k]"           => 200
+  "y[i] = (A[i,j] * B[j,k]) * x[k]"         => 1100
+  "A[i,l] = tall[i,j] * tall[k,j] * B[k,l]" => 400
+  "s = A[i,j] * B[j,k] * A[k,l] * B[l,i]"   => 2100
+}
+
+test "each loop works out its own part of an offset, once for all the arrays" {
+  arrays = [array("A", [2, 3, 4]), array("B", [2, 3, 4])]
+  expect body("A[i,j,k] += B[i,j,k]", arrays) == """
+    for i in range(2):
+        at = 12 * i
+        for j in range(3):
+            at_2 = at + 4 * j
+            for k in range(4):
+                A[at_2 + k] += B[at_2 + k]
+    """
+
+  expect generate("f", "A[i,j,k] += B[i,j,k]", arrays, c()).offset_multiplications == 2 + 6
 }

@@ -2,6 +2,7 @@
 
 import ./code { Code, Element, Loop, Offset, Part, Place, SignedValue, Statement, Value }
 import ./expression { Access, Assignment, Index, Node, Step, product, zero }
+import ./factoring { factored }
 import ./formula { Update }
 import ./memory { Storage }
 import ./order { loop_order }
@@ -10,7 +11,8 @@ import ./view { View, packed }
 
 pub fn plan(assignment: Assignment, update: Update, parameters: [Storage]) -> Code {
   output = assignment.output
-  inputs = assignment.value.accesses()
+  value = factored(assignment.value, assignment.indices)
+  inputs = value.accesses()
   var planner = Planner {
     indices: assignment.indices,
     room: (inputs + [output]).map(access => access.view.end - access.view.first).max()
@@ -26,10 +28,10 @@ pub fn plan(assignment: Assignment, update: Update, parameters: [Storage]) -> Co
     // Every input has been read by the time that the output is first written.
     layout = loop_order(output.indices(), output.steps, zero())
     result_copy = planner.temporary("result", layout)
-    planner.assign(result_copy, :set, assignment.value)
+    planner.assign(result_copy, :set, value)
     planner.assign(output, update, Node(:element(result_copy)))
   } else {
-    planner.assign(output, update, assignment.value)
+    planner.assign(output, update, value)
   }
 
   planner.code
@@ -161,10 +163,34 @@ fn Planner.accumulate(edit self, order: [Size], body: Node) -> Value {
   :load(:variable(total))
 }
 
-fn Planner.element(self, access: Access) -> Place {
-  steps = access.steps.sorted_by(step => @depth([step.index]))
-  parts = steps.map(step => Part { variable: step.index, stride: step.stride })
-  :element(Element { view: access.view, offset: Offset { constant: access.view.start, parts } })
+// Each outer loop adds its own step to the offset, which leaves at most one for the innermost.
+fn Planner.element(edit self, access: Access) -> Place {
+  var offset = Offset { constant: access.view.start, parts: [] }
+  for step in access.steps.sorted_by(each => @depth([each.index])) {
+    if step.stride == 0 { continue }
+    offset.parts.push(Part { variable: step.index, stride: step.stride })
+    depth = @depth([step.index])
+    is_bare_index = offset.constant == 0 and offset.parts.size == 1 and step.stride == 1
+    if depth < @open.size and not is_bare_index {
+      offset = Offset {
+        constant: 0,
+        parts: [Part { variable: @name_offset(offset, depth - 1), stride: 1 }],
+      }
+    }
+  }
+
+  :element(Element { view: access.view, offset })
+}
+
+// Returns a variable that holds the offset in an open loop. Arrays that move alike share one.
+fn Planner.name_offset(edit self, offset: Offset, level: Size) -> Size {
+  for statement in @open[level].body {
+    if statement is :declare_offset(variable, known) and known == offset { return variable }
+  }
+
+  fresh = @variable("at")
+  @open[level].body.push(:declare_offset(fresh, offset))
+  fresh
 }
 
 fn Planner.temporary(edit self, name: Str, indices: [Size]) -> Access {

@@ -90,6 +90,10 @@ type Writer {
 fn Writer.statements(edit self, statements: [Statement]) -> List<Text> {
   statements.map(statement => match statement {
     :repeat(inner) => @repeat(inner)
+    :declare_offset(variable, offset) => {
+      text = @offset(offset)
+      @declaration(@language.declare_offset, variable, text)
+    }
     :declare_constant(variable, value) => {
       text = @value(value)
       @declaration(@language.declare_constant, variable, text)

@@ -20,12 +20,13 @@ fn check(case: Case, edit rng: Rng) {
   }
 
   output = case.uses[0]
-  var expected = copy before, writable = Set<(Text, Int)>()
+  var expected = copy before, writable = Set<(Text, Int)>(), plain_count = 0
   for point in case.points(Map(), output.indices) {
     address = output.address(point)
     value = case.value(case.terms, point, before)
     expected["a0"][address] = updated(before["a0"][address], case.update, value)
     writable.add(("a0", address))
+    plain_count += case.plain_count(case.terms, point)
   }
 
   machine = run(routine.source, before.values())
@@ -33,6 +34,7 @@ fn check(case: Case, edit rng: Rng) {
   expect machine.writes.all(write => writable.has(write) or not before.has(write.0))
   expect machine.multiplications == routine.multiplications
   expect machine.offset_multiplications == routine.offset_multiplications
+  expect routine.multiplications <= plain_count
 }
 
 test "a routine's text does what its formula means, in bounds and as counted" (seed: u64) {

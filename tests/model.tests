@@ -127,12 +127,7 @@ pub fn Use.address(self, point: Point) -> Int {
 pub fn Case.value(self, terms: [Term], point: Point, buffers: Map<Text, List<Int?>>) -> Int {
   var total = 0
   for term in terms {
-    summed = @sizes.keys().filter(index => {
-      term.factors.any(factor => factor is :use(_) and mentions(factor, index))
-        or term.factors.count(factor => mentions(factor, index)) > 1
-    })
-
-    for inner in @points(point, summed) {
+    for inner in @points(point, @summed(term)) {
       var product = term.sign
       for factor in term.factors {
         product = product *% match factor {
@@ -147,6 +142,26 @@ pub fn Case.value(self, terms: [Term], point: Point, buffers: Map<Text, List<Int
   }
 
   total
+}
+
+// Counts the multiplications in working a formula out as it's written.
+pub fn Case.plain_count(self, terms: [Term], point: Point) -> Int {
+  terms.sum(term => @points(point, @summed(term)).sum(inner => {
+    inside = term.factors.sum(factor => if factor is :group(group) {
+      @plain_count(group, inner)
+    } else {
+      0
+    })
+
+    inside + term.factors.size - 1
+  }))
+}
+
+fn Case.summed(self, term: Term) -> List<Text> {
+  @sizes.keys().filter(index => {
+    term.factors.any(factor => factor is :use(_) and mentions(factor, index))
+      or term.factors.count(factor => mentions(factor, index)) > 1
+  })
 }
 
 fn mentions(factor: Factor, index: Str) -> Bool {
