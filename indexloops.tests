@@ -167,3 +167,17 @@ test "each loop works out its own part of an offset, once for all the arrays" {
 
   expect generate("f", "A[i,j,k] += B[i,j,k]", arrays, c()).offset_multiplications == 2 + 6
 }
+
+fn temporary_elements(formula: Str) -> Int {
+  shifted = Array { ..array("shifted", [9]), storage: "y", offset: 1 }
+  generate("f", formula, [array("y", [9]), shifted, array("A", [9, 9])], c()).temporary_elements
+}
+
+test temporary_elements {
+  "y[i] = 2 * y[i]"                 => 0
+  "y[i] = y[i] + A[i,j]"            => 0
+  "y[i] = (y[i] + A[j,i]) * A[j,i]" => 9
+  "y[i] = A[i,j] * y[j]"            => 9
+  "y[i] += shifted[i]"              => 9
+  "A[i,j] = A[j,i]"                 => 81
+}

@@ -24,17 +24,32 @@ pub fn plan(assignment: Assignment, update: Update, parameters: [Storage]) -> Co
     },
   }
 
-  if inputs.any(input => input.view.may_overlap(output.view)) {
+  match sharing(output, inputs) {
+    :apart => planner.assign(output, update, value)
+
+    // The output can't hold a partial sum, since its old value may still be needed.
+    :same_element => planner.assign_each(output, update, value)
+
     // Every input has been read by the time that the output is first written.
-    layout = loop_order(output.indices(), output.steps, zero())
-    result_copy = planner.temporary("result", layout)
-    planner.assign(result_copy, :set, value)
-    planner.assign(output, update, Node(:element(result_copy)))
-  } else {
-    planner.assign(output, update, value)
+    :overlapping => {
+      result_copy = planner.temporary("result", loop_order(output.indices(), output.steps, zero()))
+      planner.assign(result_copy, :set, value)
+      planner.assign(output, update, Node(:element(result_copy)))
+    }
   }
 
   planner.code
+}
+
+// With `same_element`, each element of the output is read only to work out its own new value.
+type Sharing = apart | same_element | overlapping
+
+fn sharing(output: Access, inputs: [Access]) -> Sharing {
+  near = inputs.filter(input => input.view.may_overlap(output.view))
+  if near.is_empty() { return :apart }
+  is_in_step =
+    near.all(input => input.view.start == output.view.start and input.steps == output.steps)
+  if is_in_step { :same_element } else { :overlapping }
 }
 
 // `open` has the loops that are still being filled, outermost first. Each joins its parent's body
@@ -49,9 +64,14 @@ type Planner {
 fn Planner.assign(edit self, target: Access, update: Update, node: Node) {
   // A sum that's the same for several of the target's elements is lifted like any other value.
   if node.kind is :sum(summed, body) and target.indices().all(index => node.indices.has(index)) {
-    return @assign_sum(target, update, summed, body)
+    @assign_sum(target, update, summed, body)
+  } else {
+    @assign_each(target, update, node)
   }
+}
 
+// Writes each element once, after all the reads that its value takes.
+fn Planner.assign_each(edit self, target: Access, update: Update, node: Node) {
   order = loop_order(@unopened(target), target.steps, node)
   @open_loops(order)
   @emit(:store(@element(target), update, @value(node)))
