@@ -1,5 +1,6 @@
 // Turns an assignment into loops.
 
+import ./bounds { is_safe, stays_in_bounds }
 import ./code { Code, Element, Loop, Offset, Part, Place, SignedValue, Statement, Value }
 import ./expression { Access, Assignment, Index, Node, Step, product, zero }
 import ./factoring { factored }
@@ -10,6 +11,8 @@ import ./problem { Problem }
 import ./view { View, packed }
 
 pub fn plan(assignment: Assignment, update: Update, parameters: [Storage]) -> Code {
+  claim if succeeds { is_safe(result.body) }
+
   output = assignment.output
   value = factored(assignment.value, assignment.indices)
   inputs = value.accesses()
@@ -38,6 +41,7 @@ pub fn plan(assignment: Assignment, update: Update, parameters: [Storage]) -> Co
     }
   }
 
+  if not stays_in_bounds(planner.code.body) { panic("the planned loops leave an array") }
   planner.code
 }
 
