@@ -141,8 +141,11 @@ fn Writer.store(edit self, place: Place, update: Update, value: Value) -> Text {
     return fill(text, [("target", @place(place)), ("value", @value(value))])
   }
 
-  before = SignedValue { is_negated: false, value: :load(place) }
-  @store(place, :set, :terms([before, SignedValue { is_negated: update == :subtract, value }]))
+  operators = @language.value_operators
+  operator = if update == :add { operators.add } else { operators.subtract }
+  updated = binary(operator, @place(place), @operand(value))
+  target = @place(place)
+  fill(@language.assign, [("target", target), ("value", updated)])
 }
 
 fn Writer.place(edit self, place: Place) -> Text {

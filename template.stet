@@ -36,6 +36,8 @@ pub fn placeholders(template: Str) -> List<Text> {
 
 // Each line of a value is indented like the template's line that its placeholder is on.
 pub fn fill(template: Str, values: [(Str, Str)]) -> Text {
+  require placeholders(template).all(name => values.any(pair => pair.0 == name))
+
   var text = "", line_break = "\n"
   for piece in pieces(template) {
     match piece {
@@ -46,7 +48,7 @@ pub fn fill(template: Str, values: [(Str, Str)]) -> Text {
         }
       }
       :placeholder(name) => {
-        (_, value) = values.first_where(pair => pair.0 == name) else panic("templates are checked")
+        (_, value) = values.first_where(pair => pair.0 == name) else panic("it's required")
         text.add(value.replace("\n", line_break))
       }
     }
