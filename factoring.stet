@@ -17,7 +17,7 @@ pub fn factored(node: Node, indices: [Index]) -> Node {
       factors: List<Node> = if inner.kind is :product(parts) { parts } else { [inner] }
 
       // Of two sums that cost the same, the one that suits an inner loop is taken first.
-      sum_cheapest_first(loop_order(summed, [], body).reversed(), factors, indices)
+      sum_cheapest_first(loop_order(summed, [], body, indices).reversed(), factors, indices)
     }
   }
 }

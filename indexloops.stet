@@ -32,12 +32,21 @@ pub type IndexUse = problem.IndexUse
 
 // Writes a routine called `name`. It takes one flat buffer for each storage, in the order in which
 // `arrays` first names them. Careful: buffers that overlap have to be declared as one storage.
-export fn generate(name: Str, formula: Str, arrays: [Array], target: Language) -> Routine
-    fails Problem {
+//
+// `max_temporary` limits the elements in each temporary that only saves time. By default it's
+// 65,536, or the span of the formula's largest array if that's more. Work that doesn't fit is
+// repeated.
+export fn generate(
+  name: Str,
+  formula: Str,
+  arrays: [Array],
+  target: Language,
+  max_temporary: Int? = none,
+) -> Routine fails Problem {
   parsed = parse(formula)
   placed = memory.lay_out(arrays)
   code = match resolve(parsed, placed.views) {
-    some(assignment) => plan(assignment, parsed.update, placed.storages)
+    some(assignment) => plan(assignment, parsed.update, placed.storages, max_temporary)
     none => Code { parameters: placed.storages, output: placed.views[parsed.output.array].storage }
   }
 

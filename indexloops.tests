@@ -124,11 +124,21 @@ test "a sum inside a larger formula keeps its best order, by way of one row" {
   expect generate("f", formula, arrays, c()).temporary_elements == 600
 }
 
-test "work is repeated if its table would be larger than any of the arrays" {
-  arrays = [array("y", [9]), array("x", [9])]
-  routine =
-    generate("f", "y[i] = (x[i] + (x[j] + x[k]) * (x[j] - x[k])) * (x[j] + x[k])", arrays, c())
-  expect routine.temporary_elements == 0
+test "work is repeated if its table would pass the limit, but shared storage is still protected" {
+  arrays = [array("y", [9]), array("A", [9, 9]), array("x", [9])]
+  formula = "y[i] = A[i,j] * A[j,k] * x[k]"
+  expect generate("f", formula, arrays, c(), max_temporary: 9).multiplications == 81 + 81
+  limited = generate("f", formula, arrays, c(), max_temporary: 8)
+  expect limited.temporary_elements == 0 and limited.multiplications == 729 + 81
+  expect generate("f", "y[i] = A[i,j] * y[j]", arrays, c(), max_temporary: 0).temporary_elements
+    == 9
+}
+
+test "by default, a table is no larger than the largest array, unless it's small" {
+  formula = "s = x[i] * (x[i] * x[j] + x[k]) * (x[j] * x[k] + x[i]) * (x[i] * x[k] + x[j])"
+  small = generate("f", formula, [array("s", []), array("x", [256])], c())
+  large = generate("f", formula, [array("s", []), array("x", [100_000])], c())
+  expect small.temporary_elements >= 256 * 256 and large.temporary_elements <= 3 * 100_000
 }
 
 fn count(formula: Str) -> Int {
@@ -180,4 +190,17 @@ test temporary_elements {
   "y[i] = A[i,j] * y[j]"            => 9
   "y[i] += shifted[i]"              => 9
   "A[i,j] = A[j,i]"                 => 81
+}
+
+test "a temporary is laid out to suit the loops that fill it" {
+  arrays = [array("D", [50, 50]), array("A", [50, 50])]
+  source = body("D[i,l] = A[i,j] * A[j,k] * A[k,l]", arrays)
+  expect not source.contains("+ 50 *")
+}
+
+test "a covariance reads its data a row at a time" {
+  arrays = [array("S", [8, 8]), array("X", [1000, 8]), array("m", [8])]
+  formula = "S[j,k] = (X[i,j] - m[j]) * (X[i,k] - m[k])"
+  expect nesting(formula, arrays) == "ijk"
+  expect generate("f", formula, arrays, c()).temporary_elements == 8
 }

@@ -1,27 +1,42 @@
 // Chooses the order of loops, so that the inner ones move through memory in the smallest steps.
 
-import ./expression { Node, Step }
+import ./expression { Index, Node, Step }
 
-// Orders the indices from the outermost loop inward, for a nest that computes `body` and writes it
-// with the steps in `written`. Ties keep the given order.
-pub fn loop_order(indices: [Size], written: [Step], body: Node) -> List<Size> {
-  claim is_permutation(result, indices)
+// Orders a nest's loops from the outermost inward. The nest computes `body`, and writes it with the
+// steps in `written`. Ties keep the given order.
+pub fn loop_order(loops: [Size], written: [Step], body: Node, indices: [Index]) -> List<Size> {
+  claim is_permutation(result, loops)
 
-  steps = written + steps_read(body, indices)
-  indices.sorted_by(index => -distance(index, steps))
+  if loops.size < 2 { return copy loops }
+  steps = written + steps_read(body, loops, indices)
+  loops.sorted_by(index => -distance(index, steps))
 }
 
-// Leaves out any computed part that lacks one of the nest's indices, since that will be lifted out
-// and get an order of its own.
-fn steps_read(node: Node, indices: [Size]) -> List<Step> {
+// A computed part that lacks one of the loops will be lifted out of the nest. So it counts as a
+// temporary, laid out in the order in which that part is best computed.
+fn steps_read(node: Node, loops: [Size], indices: [Index]) -> List<Step> {
   match node.kind {
     :element(access) => access.steps
     :number(_) => []
-    _ if indices.any(index => not node.indices.has(index)) => []
-    :product(factors) => factors.flat_map(factor => steps_read(factor, indices))
-    :terms(terms) => terms.flat_map(term => steps_read(term.node, indices))
-    :sum(_, body) => steps_read(body, indices)
+    _ if loops.any(index => not node.indices.has(index)) => {
+      temporary_steps(loop_order(node.indices, [], node, indices), indices)
+    }
+    :product(factors) => factors.flat_map(factor => steps_read(factor, loops, indices))
+    :terms(terms) => terms.flat_map(term => steps_read(term.node, loops, indices))
+    :sum(_, body) => steps_read(body, loops, indices)
   }
+}
+
+// The steps through a temporary over these loops, of which the last varies fastest. They only rank
+// loops, so a stride that's too large for any real temporary may saturate.
+pub fn temporary_steps(loops: [Size], indices: [Index]) -> List<Step> {
+  var steps = List<Step>(), stride = 1
+  for index in reverse loops {
+    steps.push(Step { index, stride })
+    stride = stride.saturating_mul(indices[index].size)
+  }
+
+  steps
 }
 
 // How far an index moves all of the arrays. It adds up logarithms, so that one huge stride doesn't

@@ -6,11 +6,10 @@ import ./expression { Access, Assignment, Index, Node, Step, product, zero }
 import ./factoring { factored }
 import ./formula { Update }
 import ./memory { Storage }
-import ./order { loop_order }
-import ./problem { Problem }
+import ./order { loop_order, temporary_steps }
 import ./view { View, packed }
 
-pub fn plan(assignment: Assignment, update: Update, parameters: [Storage]) -> Code {
+pub fn plan(assignment: Assignment, update: Update, parameters: [Storage], room: Int?) -> Code {
   claim if succeeds { is_safe(result.body) }
 
   output = assignment.output
@@ -18,8 +17,7 @@ pub fn plan(assignment: Assignment, update: Update, parameters: [Storage]) -> Co
   inputs = value.accesses()
   var planner = Planner {
     indices: assignment.indices,
-    room: (inputs + [output]).map(access => access.view.end - access.view.first).max()
-      else panic("there's an output"),
+    room: room else default_room(inputs + [output]),
     code: Code {
       parameters,
       output: output.view.storage,
@@ -35,7 +33,10 @@ pub fn plan(assignment: Assignment, update: Update, parameters: [Storage]) -> Co
 
     // Every input has been read by the time that the output is first written.
     :overlapping => {
-      result_copy = planner.temporary("result", loop_order(output.indices(), output.steps, zero()))
+      result_copy = planner.temporary(
+        "result",
+        loop_order(output.indices(), output.steps, zero(), assignment.indices),
+      )
       planner.assign(result_copy, :set, value)
       planner.assign(output, update, Node(:element(result_copy)))
     }
@@ -43,6 +44,13 @@ pub fn plan(assignment: Assignment, update: Update, parameters: [Storage]) -> Co
 
   if not stays_in_bounds(planner.code.body) { panic("the planned loops leave an array") }
   planner.code
+}
+
+// Half a megabyte of floats is cheap anywhere, and so is as much again as the largest array spans.
+fn default_room(accesses: [Access]) -> Int {
+  var room = 65_536
+  for access in accesses { room = max(room, access.view.end - access.view.first) }
+  room
 }
 
 // With `same_element`, each element of the output is read only to work out its own new value.
@@ -60,7 +68,7 @@ fn sharing(output: Access, inputs: [Access]) -> Sharing {
 // when it's closed. An index's loop variable has the same number as the index.
 type Planner {
   indices: [Index],
-  room: Int,  // No temporary is larger than this, which is the span of the largest array.
+  room: Int,  // The most elements in a temporary that only saves time.
   code: Code,
   open: List<Loop> = [],
 }
@@ -77,7 +85,7 @@ fn Planner.assign(edit self, target: Access, update: Update, node: Node) {
 
 // Writes each element once, after all the reads that its value takes.
 fn Planner.assign_each(edit self, target: Access, update: Update, node: Node) {
-  order = loop_order(@unopened(target), target.steps, node)
+  order = loop_order(@unopened(target), target.steps, node, @indices)
   @open_loops(order)
   @emit(:store(@element(target), update, @value(node)))
   @close_loops(order.size)
@@ -86,7 +94,7 @@ fn Planner.assign_each(edit self, target: Access, update: Update, node: Node) {
 // Summed loops that come last get an accumulator. Any that come earlier add into the target itself.
 fn Planner.assign_sum(edit self, target: Access, update: Update, summed: [Size], body: Node) {
   // The target's indices are listed first, so that a tie favors an accumulator.
-  order = loop_order(@unopened(target) + summed, target.steps, body)
+  order = loop_order(@unopened(target) + summed, target.steps, body, @indices)
   first_summed = first_of(summed, order)
   innermost = (order.find_last_where(index => not summed.has(index)) else -1) + 1
 
@@ -137,7 +145,7 @@ fn Planner.tabulate(edit self, node: Node) -> Access? {
 // Of the loops that a node needs, returns those that are best kept outside its own.
 fn Planner.loops_outside(self, node: Node, needed: [Size]) -> List<Size> {
   :sum(summed, body) = node.kind else return needed
-  order = loop_order(needed + summed, @packed_access(0, needed).steps, body)
+  order = loop_order(needed + summed, temporary_steps(needed, @indices), body, @indices)
   order[..first_of(summed, order)]
 }
 
@@ -160,7 +168,7 @@ fn Planner.compute(edit self, node: Node) -> Value {
       is_negated: term.is_negated,
       value: @value(term.node),
     }))
-    :sum(summed, body) => @accumulate(loop_order(summed, [], body), body)
+    :sum(summed, body) => @accumulate(loop_order(summed, [], body, @indices), body)
   }
 }
 
@@ -218,19 +226,14 @@ fn Planner.name_offset(edit self, offset: Offset, level: Size) -> Size {
   fresh
 }
 
-fn Planner.temporary(edit self, name: Str, indices: [Size]) -> Access {
-  access = @packed_access(@code.parameters.size + @code.temporaries.size, indices)
-  @code.temporaries.push(Storage { name, size: access.view.end })
-  access
-}
-
-// Lays out an array over these loops, of which the last varies fastest.
-fn Planner.packed_access(self, storage: Size, loops: [Size]) -> Access {
-  // If the elements can't be counted, then nor can the passes through the loops.
+// Declares an array over these loops, of which the last varies fastest.
+fn Planner.temporary(edit self, name: Str, loops: [Size]) -> Access {
+  storage = @code.parameters.size + @code.temporaries.size
   view = View(storage, 0, packed(loops.map(index => @indices[index].size))) catch _ {
-    fail Problem.too_much_work
+    panic("a temporary fits in the room, or is no larger than the output")
   }
 
+  @code.temporaries.push(Storage { name, size: view.end })
   steps = List.filled_by(loops.size, at => Step { index: loops[at], stride: view.axes[at].stride })
   Access { view, steps }
 }

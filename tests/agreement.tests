@@ -5,7 +5,8 @@ import ./model { Case, random_case }
 
 fn check(case: Case, edit rng: Rng) {
   language = lisp(has_updates: rng.chance(0.7), counts_from_one: rng.chance(0.3))
-  routine = generate("f", case.formula(), case.uses.map(use => use.array), language)
+  max_temporary: Int? = if rng.chance(0.3) { rng.below(9) } else { none }
+  routine = generate("f", case.formula(), case.uses.map(use => use.array), language, max_temporary)
 
   // Only the elements that the formula names can be read, and not the gaps between them.
   var before = Map<Text, List<Int?>>()
