@@ -3,6 +3,7 @@
 
 import ./expression { Index, Node, Signed, product, sum }
 import ./order { loop_order }
+import ./problem { Problem }
 
 pub fn factored(node: Node, indices: [Index]) -> Node {
   match node.kind {
@@ -38,7 +39,12 @@ fn sum_cheapest_first(take summed: List<Size>, take factors: List<Node>, indices
     var inside = List<Node>()
     for at in reverse positions { inside.push(factors.remove(at)) }
     inside.reverse()
-    factors.insert(positions[0], sum_over(index, product(inside)))
+    body = product(inside)
+
+    // Each loop makes at least two passes, so these couldn't be counted. Finding that out only
+    // after planning them can take minutes.
+    if body.indices.size >= 63 { fail Problem.too_much_work }
+    factors.insert(positions[0], sum_over(index, body))
   }
 }
 

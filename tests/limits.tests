@@ -1,0 +1,44 @@
+import indexloops { Array, Layout, c, generate, python }
+
+fn numbered(count: Size, text: fn(Int) -> Text) -> List<Text> {
+  List.filled_by(count, n => text(n))
+}
+
+fn total_of_rank(rank: Size) -> (Text, List<Array>) {
+  x = Array { name: "x", dimensions: List.filled(rank, 2), layout: :strides(List.filled(rank, 0)) }
+  ("s = x[{numbered(rank, n => "i{n}").join(",")}]", [Array { name: "s" }, x])
+}
+
+test "62 loops can be counted, and more are refused at once" {
+  (formula, arrays) = total_of_rank(62)
+  expect generate("f", formula, arrays, c()) succeeds
+  expect generate("f", formula, arrays, python()) fails :loops_too_deep(20)
+
+  (longer, more) = total_of_rank(each(63, 1000))
+  expect generate("f", longer, more, c()) fails :too_much_work
+}
+
+test "a long chain of matrices is applied one at a time" {
+  formula = "y[i0] = {numbered(100, n => "A[i{n},i{n + 1}]").join(" * ")} * y[i100]"
+  arrays = [Array { name: "y", dimensions: [9] }, Array { name: "A", dimensions: [9, 9] }]
+  expect generate("f", formula, arrays, c()).multiplications == 100 * 81
+}
+
+test "the deepest parentheses that are allowed can be planned" {
+  formula = "s = {"s * (1 + ".repeat(99)}s{")".repeat(99)}"
+  expect generate("f", formula, [Array { name: "s" }], c()).multiplications == 99
+}
+
+test "extreme sizes, strides and offsets are planned or refused, and never panic" {
+  size = each(0, 1, 2, 1 << 31, Int.max_value())
+  stride = each(Int.min_value(), -(1 << 31), -1, 0, 1 << 31, Int.max_value())
+  offset = each(Int.min_value(), 0, 1 << 62, Int.max_value() - 1)
+  arrays = [
+    Array { name: "y", dimensions: [size], layout: :strides([stride]), offset },
+    Array { name: "A", dimensions: [size, size], layout: :strides([stride, 1]), offset },
+  ]
+
+  formula = each("y[i] = A[i,j] * y[j] + A[i,i]", "A[i,j] = A[j,i] * y[i] * y[j]")
+  routine = generate("f", formula, arrays, c()) catch _ { return }
+  expect routine.parameters.all(parameter => parameter.size == 0 or parameter.size > offset)
+}
