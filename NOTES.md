@@ -18,3 +18,16 @@
 4. If my output shares storage with an input, the answer is the one that separate storage would give.
 5. The count of multiplications is exactly what one call of the routine performs.
 6. No name of mine can clash with a name in the routine, or put other code into it.
+
+## Other rules
+- An index has one size in the whole formula, even in separate terms. A size of 1 isn't stretched.
+- A sum over an index of size 0 is zero. An output with no elements gets an empty routine.
+- An output is refused unless each of its strides steps past all that the smaller ones reach. That
+  also refuses a few interleaved layouts whose elements are in fact distinct.
+- Arrays whose elements interleave in one storage count as overlapping, and get a temporary.
+- A name is an ASCII letter followed by letters, digits and underscores. A buffer or an index whose
+  name is reserved or taken gets a suffix, such as `lambda_2`. A reserved routine name is refused.
+- An array that the formula doesn't use still gets its parameter.
+- Numbers are decimal, even with leading zeros, and have to be finite as 64-bit floats.
+- Parentheses nest at most 99 deep. A routine is refused if an offset, a count or the passes through a
+  loop wouldn't fit in a signed 64-bit integer, or in Python if it nests more than 20 loops.
