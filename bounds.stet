@@ -85,13 +85,7 @@ fn range_of(offset: Offset, scope: Scope) -> Range? {
   }
 
   var range = Range { low: offset.constant, high: offset.constant }
-  for at, part in offset.parts {
-    invariant every values: Values {
-      if within(values, scope) {
-        range.low <= offset.constant + total(offset.parts[..at], values) <= range.high
-      }
-    }
-
+  for part in offset.parts {
     known = try scope.get(part.variable)
     range.low += part.stride * if part.stride < 0 { known.high } else { known.low }
     range.high += part.stride * if part.stride < 0 { known.low } else { known.high }

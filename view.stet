@@ -101,20 +101,9 @@ spec fn distance(axes: [Axis], subscripts: [Int]) -> Int {
   distance(axes[..axes.size - 1], subscripts[..subscripts.size - 1]) + axis.stride * subscript
 }
 
-proof fn distance_is_bounded(axes: [Axis], subscripts: [Int]) {
-  require is_element(axes, subscripts)
-  claim lowest(axes) <= distance(axes, subscripts) <= highest(axes)
-
-  if axes.size > 0 {
-    distance_is_bounded(axes[..axes.size - 1], subscripts[..axes.size - 1])
-  }
-}
-
 pub proof fn holds_its_elements(view: View, subscripts: [Int]) {
   require is_element(view.axes, subscripts)
   claim 0 <= view.first <= view.start + distance(view.axes, subscripts) < view.end
-
-  distance_is_bounded(view.axes, subscripts)
 }
 
 pub proof fn no_overlap_is_missed(a: View, in_a: [Int], b: View, in_b: [Int]) {
@@ -122,6 +111,9 @@ pub proof fn no_overlap_is_missed(a: View, in_a: [Int], b: View, in_b: [Int]) {
   require a.start + distance(a.axes, in_a) == b.start + distance(b.axes, in_b)
   claim a.may_overlap(b)
 
+  // The shared element lies in one stretch,
   holds_its_elements(a, in_a)
+
+  // and in the other.
   holds_its_elements(b, in_b)
 }
