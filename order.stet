@@ -7,8 +7,9 @@ import ./expression { Index, Node, Step }
 pub fn loop_order(loops: [Size], written: [Step], body: Node, indices: [Index]) -> List<Size> {
   claim is_permutation(result, loops)
 
-  // allow(may-not-terminate): a part has all of its own indices, so its parts are visited next.
   if loops.size < 2 { return copy loops }
+
+  // allow(may-not-terminate): a part has all of its own indices, so its parts are visited next.
   steps = written + steps_read(body, loops, indices)
   loops.sorted_by(index => -distance(index, steps))
 }

@@ -111,9 +111,6 @@ pub proof fn no_overlap_is_missed(a: View, in_a: [Int], b: View, in_b: [Int]) {
   require a.start + distance(a.axes, in_a) == b.start + distance(b.axes, in_b)
   claim a.may_overlap(b)
 
-  // The shared element lies in one stretch,
-  holds_its_elements(a, in_a)
-
-  // and in the other.
-  holds_its_elements(b, in_b)
+  holds_its_elements(a, in_a)  // The shared element lies in a's stretch.
+  holds_its_elements(b, in_b)  // It lies in b's too, so the two meet.
 }
