@@ -26,7 +26,10 @@
   also refuses a few interleaved layouts whose elements are in fact distinct.
 - Arrays whose elements interleave in one storage count as overlapping, and get a temporary.
 - A name is an ASCII letter followed by letters, digits and underscores. A buffer or an index whose
-  name is reserved or taken gets a suffix, such as `lambda_2`. A reserved routine name is refused.
+  name is reserved or taken gets a suffix, such as `lambda_2`. A reserved routine name is refused,
+  and in C so is a function of the standard library, or a common extension such as `gamma`.
+- A routine in C includes only stddef.h. Names from other headers in the file that it's pasted into
+  are up to the caller.
 - An array that the formula doesn't use still gets its parameter.
 - Numbers are decimal, even with leading zeros, and have to be finite as 64-bit floats.
 - Parentheses nest at most 99 deep. A routine is refused if an offset, a count or the passes through a

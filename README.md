@@ -22,7 +22,6 @@ fn main() {
 ```c
 // 6 multiplications
 #include <stddef.h>
-#include <stdlib.h>
 
 void apply(double *y, const double *A, const double *x) {
   for (ptrdiff_t i = 0; i < 2; i++) {

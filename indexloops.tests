@@ -12,7 +12,6 @@ test "a matrix is applied to a vector" {
   expect routine.multiplications == 6
   expect routine.source == """
     #include <stddef.h>
-    #include <stdlib.h>
 
     void apply(double *y, const double *A, const double *x) \{
       for (ptrdiff_t i = 0; i < 2; i++) \{

@@ -35,6 +35,9 @@ pub data Language {
   // Keywords, and any other names that the templates rely on. Variables avoid them.
   reserved_words: List<Text> = [],
   ignores_case: Bool = false,
+
+  // Names that a variable may have but the routine may not, such as those of a standard library.
+  reserved_routine_names: List<Text> = [],
 }
 
 // Infix operators have to group from the left, with `multiply` binding tighter than `add`.
@@ -50,8 +53,15 @@ pub data Operators {
 // in `stack_elements` together, and the others are allocated.
 pub data Allocation {
   stack_elements: Int,
-  allocate: Text,  // $name [$size]
-  release: Text,   // $name [$size]
+  allocate: Text,         // $name [$size]
+  release: Text,          // $name [$size]
+  prepare: Text? = none,  // Plain text, which comes once before the first allocation.
+}
+
+pub fn Language.reserves_routine_name(self, name: Str) -> Bool {
+  @reserved_routine_names.any(word => {
+    if @ignores_case { word.equals_no_case_ascii(name) } else { word == name }
+  })
 }
 
 pub fn Language.check(self) fails Problem {

@@ -1,12 +1,13 @@
 // The languages that come with the package. All of them compute with 64-bit floats.
 
+import ./c_library { library_names }
 import ./language { Allocation, Language }
 
 pub fn c() -> Language {
   Language {
+    // Any other header would bring in names that differ from one system to the next.
     routine: """
       #include <stddef.h>
-      #include <stdlib.h>
 
       void $name($parameters) \{
         $body
@@ -21,6 +22,7 @@ pub fn c() -> Language {
     declare_temporary: "double $name[$size];",
     allocation: Allocation {
       stack_elements: 2048,  // That's 16 KB, which even a small thread's stack can spare.
+      prepare: "void *calloc(size_t, size_t), free(void *), abort(void);",
       allocate: "double *$name = calloc($size, sizeof(double));\nif (!$name) abort();",
       release: "free($name);",
     },
@@ -33,9 +35,11 @@ pub fn c() -> Language {
       enum extern false float for goto if inline int long nullptr register restrict return short
       signed sizeof static static_assert struct switch thread_local true typedef typeof
       typeof_unqual union unsigned void volatile while
-      abort calloc free linux main offsetof ptrdiff_t size_t unix
-      EXIT_FAILURE EXIT_SUCCESS MB_CUR_MAX NULL RAND_MAX
+      abort calloc free main
+      NULL max_align_t nullptr_t offsetof ptrdiff_t rsize_t size_t unreachable wchar_t
+      WIN32 WIN64 WINNT i386 linux mips sparc sun unix
       """),
+    reserved_routine_names: library_names,
   }
 }
 
@@ -80,6 +84,7 @@ pub fn javascript() -> Language {
       typeof var void while with yield
       Float64Array
       """),
+    reserved_routine_names: words("Infinity NaN undefined"),  // A script can't redeclare these.
   }
 }
 

@@ -24,7 +24,9 @@ pub fn render(code: Code, language: Language, name: Str) -> Routine {
   language.check()
   if not is_name(name) { fail Problem.bad_name(name) }
   var names = Names(language)
-  if names.fresh(name) != name { fail Problem.reserved_name(name) }
+  if language.reserves_routine_name(name) or names.fresh(name) != name {
+    fail Problem.reserved_name(name)
+  }
 
   // The caller's names go first, so that the made-up ones give way.
   parameter_names = code.parameters.map(storage => names.fresh(storage.name))
@@ -60,6 +62,7 @@ fn temporaries(storages: [Storage], names: [Text], language: Language) -> (List<
   for at, storage in storages {
     if language.allocation is some(allocation)
         and on_stack + storage.size > allocation.stack_elements {
+      if releases.is_empty() and allocation.prepare is some(text) { declarations.push(text) }
       declarations.push(fill_storage(allocation.allocate, names[at], storage.size))
       releases.push(fill_storage(allocation.release, names[at], storage.size))
     } else {

@@ -39,11 +39,18 @@ test "a language with no -= pays for a second offset" {
 
 test "temporaries that don't fit on the stack together are allocated and released" {
   temporary = Storage { name: "t", size: 2000 }
-  routine = render(Code { ..sample(), temporaries: [temporary, temporary] }, c(), "f")
-  expect routine.source.contains(
-    "  double t[2000];\n  double *t_2 = calloc(2000, sizeof(double));\n"
-  )
-  expect routine.source.ends_with("  }\n  free(t_2);\n}\n") and routine.temporary_elements == 4000
+  routine = render(Code { ..sample(), temporaries: [temporary, temporary, temporary] }, c(), "f")
+  expect routine.source.lines()[3..9] == [
+    "  double t[2000];",
+    "  void *calloc(size_t, size_t), free(void *), abort(void);",
+    "  double *t_2 = calloc(2000, sizeof(double));",
+    "  if (!t_2) abort();",
+    "  double *t_3 = calloc(2000, sizeof(double));",
+    "  if (!t_3) abort();",
+  ]
+
+  expect routine.source.ends_with("  }\n  free(t_2);\n  free(t_3);\n}\n")
+  expect routine.temporary_elements == 6000
 }
 
 test "a routine that the language can't express is refused" {
@@ -51,4 +58,15 @@ test "a routine that the language can't express is refused" {
   expect render(sample(), c(), "f()") fails :bad_name("f()")
   expect render(sample(), Language { ..c(), max_loop_depth: 0 }, "f") fails :loops_too_deep(0)
   expect render(sample(), Language { ..c(), max_loop_depth: 1 }, "f") succeeds
+}
+
+test "a routine can't take a name from C's library, though a variable can" {
+  name = each("div", "abs", "exit", "rand", "memset", "sinf")
+  expect render(sample(), c(), name) fails :reserved_name(_)
+  expect render(Code { ..sample(), variables: [name] }, c(), "f").source.contains("{name}++")
+}
+
+test "a reserved routine name follows the language's rule for case" {
+  expect render(sample(), c(), "Exit") succeeds
+  expect render(sample(), Language { ..c(), ignores_case: true }, "Exit") fails :reserved_name(_)
 }
