@@ -33,4 +33,7 @@
 - An array that the formula doesn't use still gets its parameter.
 - Numbers are decimal, even with leading zeros, and have to be finite as 64-bit floats.
 - Parentheses nest at most 99 deep. A routine is refused if an offset, a count or the passes through a
-  loop wouldn't fit in a signed 64-bit integer, or in Python if it nests more than 20 loops.
+  loop wouldn't fit in a signed 64-bit integer, in Python if it nests more than 20 loops, and in
+  JavaScript if it takes more than 65,534 buffers.
+- A long or deeply nested value is worked out over several statements, so that compilers accept it.
+  That doesn't change its rounding. A described language gets this only if it sets `max_value_depth`.

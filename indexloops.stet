@@ -46,7 +46,8 @@ export fn generate(
   parsed = parse(formula)
   placed = memory.lay_out(arrays)
   code = match resolve(parsed, placed.views) {
-    some(assignment) => plan(assignment, parsed.update, placed.storages, max_temporary)
+    some(assignment) =>
+      plan(assignment, parsed.update, placed.storages, max_temporary, target.max_value_depth)
     none => Code { parameters: placed.storages, output: placed.views[parsed.output.array].storage }
   }
 

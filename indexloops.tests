@@ -203,3 +203,22 @@ test "a covariance reads its data a row at a time" {
   expect nesting(formula, arrays) == "ijk"
   expect generate("f", formula, arrays, c()).temporary_elements == 8
 }
+
+// The body of "s = formula", where at most `limit` operators may nest.
+fn split_body(formula: Str, limit: Int) -> Text {
+  language = Language { ..python(), element: "$array$offset", max_value_depth: limit }
+  lines = generate("f", "s = {formula}", [array("s", []), array("x", [])], language).source.lines()
+  lines[1..]
+    .map(line => line.trim().replace("0", "").replace(".", "").replace("value", "v"))
+    .join("; ")
+}
+
+test split_body {
+  "x + 1 - 2", 2             => "s = x + 1 - 2"
+  "x + 1 - 2 + 3 - 4 + 5", 2 => "v = x + 1 - 2; v_2 = v + 3 - 4; s = v_2 + 5"
+  "x * 2 * 3 * 4", 2         => "v = x * 2 * 3; s = v * 4"
+  "-x - 1 - 2", 2            => "v = -x - 1; s = v - 2"
+  "1 - 2 * (x + 3)", 2       => "v = 2 * (x + 3); s = 1 - v"
+  "-(x + 1)", 1              => "v = x + 1; s = -v"
+  "x + 1 + 2", 0             => "v = x + 1; s = v + 2"
+}

@@ -9,6 +9,7 @@ pub data Language {
   input_parameter: Text = "$name",   // $name [$size]
   output_parameter: Text = "$name",  // $name [$size]
   parameter_separator: Text = ", ",
+  max_parameters: Int? = none,
   empty_body: Text = "",  // The body of a routine whose output has no elements.
 
   // $index $body, and $size or $last. It has to count from 0 to $last, which is $size - 1.
@@ -31,6 +32,12 @@ pub data Language {
   decimal_number: Text = "$digits",   // $digits, such as 0.5 or 1e-3.
   value_operators: Operators = Operators {},
   offset_operators: Operators = Operators {},
+
+  // How deeply a value's operators may nest, if there's a limit. In a + b + c, that's 2. A deeper
+  // value is worked out by way of constants, which doesn't change its rounding. Offsets aren't
+  // counted, and nor is the operator that stands in for a missing `add_assign` or
+  // `subtract_assign`.
+  max_value_depth: Int? = none,
 
   // Keywords, and any other names that the templates rely on. Variables avoid them.
   reserved_words: List<Text> = [],

@@ -30,6 +30,7 @@ pub fn c() -> Language {
     add_assign: "$target += $value;",
     subtract_assign: "$target -= $value;",
     whole_number: "$digits.0",
+    max_value_depth: 63,  // Every compiler has to accept this many levels of parentheses.
     reserved_words: words("""
       alignas alignof asm auto bool break case char const constexpr continue default do double else
       enum extern false float for goto if inline int long nullptr register restrict return short
@@ -57,6 +58,7 @@ pub fn python() -> Language {
     add_assign: "$target += $value",
     subtract_assign: "$target -= $value",
     whole_number: "$digits.0",
+    max_value_depth: 100,  // CPython takes 200 levels of parentheses, and some 3,000 operators.
     reserved_words: words("""
       False None True and as assert async await break class continue def del elif else except
       finally for from global if import in is lambda nonlocal not or pass raise return try while
@@ -69,6 +71,7 @@ pub fn python() -> Language {
 pub fn javascript() -> Language {
   Language {
     routine: "function $name($parameters) \{\n  $body\n}",
+    max_parameters: 65_534,  // V8 can't compile more.
     for_loop: "for (let $index = 0; $index < $size; $index++) \{\n  $body\n}",
     declare_offset: "const $name = $value;",
     declare_constant: "const $name = $value;",
@@ -77,6 +80,7 @@ pub fn javascript() -> Language {
     assign: "$target = $value;",
     add_assign: "$target += $value;",
     subtract_assign: "$target -= $value;",
+    max_value_depth: 100,  // An engine's compiler recurses, and can run out of stack.
     reserved_words: words("""
       arguments await break case catch class const continue debugger default delete do else enum
       eval export extends false finally for function if implements import in instanceof interface

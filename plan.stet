@@ -7,9 +7,16 @@ import ./factoring { factored }
 import ./formula { Update }
 import ./memory { Storage }
 import ./order { loop_order, temporary_steps }
+import ./splitting { split_deep_values }
 import ./view { View, packed }
 
-pub fn plan(assignment: Assignment, update: Update, parameters: [Storage], room: Int?) -> Code {
+pub fn plan(
+  assignment: Assignment,
+  update: Update,
+  parameters: [Storage],
+  room: Int?,
+  max_value_depth: Int?,
+) -> Code {
   claim if succeeds { is_safe(result.body) }
 
   output = assignment.output
@@ -42,6 +49,7 @@ pub fn plan(assignment: Assignment, update: Update, parameters: [Storage], room:
     }
   }
 
+  if max_value_depth is some(limit) { split_deep_values(edit planner.code, limit) }
   if not stays_in_bounds(planner.code.body) { panic("the planned loops leave an array") }
   planner.code
 }

@@ -18,6 +18,7 @@ pub type Problem =
   | reserved_name(Text)
   | loops_too_deep(Int)
   | too_much_work
+  | too_many_parameters(Int)
 
 // An index, and the size of a dimension that the formula uses it for.
 pub data IndexUse { index: Text, array: Text, size: Int }
@@ -37,6 +38,8 @@ Problem is Shown {
       :bad_template(field, reason) => "the template {field} {reason}"
       :reserved_name(name) => "the routine can't be called {name}, which the language reserves"
       :loops_too_deep(limit) => "the routine nests more loops than the max_loop_depth of {limit}"
+      :too_many_parameters(limit) =>
+        "the routine takes more buffers than the max_parameters of {limit}"
       :too_much_work => "the routine does too much work to count in 64 bits"
       :unknown_array(name) => "{name} isn't declared"
       :wrong_index_count(name) => "{name} needs one index for each dimension"

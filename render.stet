@@ -28,6 +28,10 @@ pub fn render(code: Code, language: Language, name: Str) -> Routine {
     fail Problem.reserved_name(name)
   }
 
+  if language.max_parameters is some(limit) and code.parameters.size > limit {
+    fail Problem.too_many_parameters(limit)
+  }
+
   // The caller's names go first, so that the made-up ones give way.
   parameter_names = code.parameters.map(storage => names.fresh(storage.name))
   variables = code.variables.map(wanted => names.fresh(wanted))

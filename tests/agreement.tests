@@ -4,7 +4,8 @@ import ./machine { lisp, run, updated }
 import ./model { Case, random_case }
 
 fn check(case: Case, edit rng: Rng) {
-  language = lisp(has_updates: rng.chance(0.7), counts_from_one: rng.chance(0.3))
+  var language = lisp(has_updates: rng.chance(0.7), counts_from_one: rng.chance(0.3))
+  if rng.chance(0.3) { language.max_value_depth = rng.below(4) }
   max_temporary: Int? = if rng.chance(0.3) { rng.below(9) } else { none }
   routine = generate("f", case.formula(), case.uses.map(use => use.array), language, max_temporary)
 
@@ -36,6 +37,9 @@ fn check(case: Case, edit rng: Rng) {
   expect machine.multiplications == routine.multiplications
   expect machine.offset_multiplications == routine.offset_multiplications
   expect routine.multiplications <= plain_count
+  if language.max_value_depth is some(limit) {
+    expect machine.value_depth <= max(limit, 1) + if language.add_assign is none { 1 } else { 0 }
+  }
 }
 
 test "a routine's text does what its formula means, in bounds and as counted" (seed: u64) {

@@ -35,6 +35,11 @@ fn operators(multiply: Str) -> Operators {
 // A word, or a list of forms whose first is in `word`.
 type Form { word: Text, items: List<Form> }
 
+fn Form.depth(self) -> Int {
+  if @items.is_empty() or @word == "get" { return 0 }
+  1 + max(@items[0].depth(), @items[1].depth())
+}
+
 fn read_form(edit tokens: Deque<Text>) -> Form {
   token = tokens.pop_front() else panic("the text ends early")
   if token != "(" { return Form { word: token, items: [] } }
@@ -51,6 +56,7 @@ pub data Machine {
   writes: Set<(Text, Int)> = Set(),
   multiplications: Int = 0,
   offset_multiplications: Int = 0,
+  value_depth: Int = 0,  // How deeply the operators of any value were nested.
 }
 
 // Panics if the routine reads what it shouldn't, leaves a buffer, or misuses a name.
@@ -76,6 +82,8 @@ fn Machine.block(edit self, forms: [Form]) {
 fn Machine.statement(edit self, form: Form) {
   name = form.items[0].word
   value = @value(form.items[1])
+  is_offset = form.word == "let" and name.starts_with("at")
+  if not is_offset { @value_depth = max(@value_depth, form.items[1].depth()) }
   if form.word is "=" | "+=" | "-=" { return @store(form.items[0], form.word, value) }
   if @variables.has(name) or @buffers.has(name) { panic("a name is declared twice") }
 

@@ -1,0 +1,87 @@
+"""Compiles and runs the routines of very large formulas, and expects answers that are exact."""
+
+import functools
+import operator
+import pathlib
+import subprocess
+import tempfile
+import unittest
+
+import stet_indexloops as loops
+
+X = 1.001
+ARRAYS = [loops.Array("s"), loops.Array("x"), loops.Array("v", [2])]
+
+
+def chain(combine, values):
+    """Works from the left, so it rounds as the formula does when it's written in one piece."""
+    return functools.reduce(combine, values)
+
+
+def nested(combine, depth):
+    return functools.reduce(lambda inner, _: combine(inner), range(depth), X)
+
+
+# Each has the right side of a formula, and its value where x and both elements of v are X.
+FORMULAS = {
+    "sum": (" + ".join(["x"] * 3000), chain(operator.add, [X] * 3000)),
+    "product": (" * ".join(["x"] * 3000), chain(operator.mul, [X] * 3000)),
+    "mixed signs": ("x" + " + x - 0.1" * 10_000, chain(operator.add, [X] + [X, -0.1] * 10_000)),
+    "many loops": (" + ".join(["v[i]"] * 3000), chain(operator.add, [X + X] * 3000)),
+    "deep": ("x * -(0.1 + " * 99 + "x" + ")" * 99, nested(lambda inner: X * -(0.1 + inner), 99)),
+    "deep and wide": ("(" * 99 + "x" + (" + x" * 50 + ")") * 99, chain(operator.add, [X] * 4951)),
+}
+
+
+def run(command, text):
+    return subprocess.run(command, input=text, stdout=subprocess.PIPE, text=True, check=True).stdout
+
+
+def in_python(source):
+    scope, s = {}, [0.0]
+    exec(source, scope)
+    scope["f"](s, [X], [X, X])
+    return s[0]
+
+
+def in_javascript(source):
+    return float(run(["node"], f"{source}const s = [0]; f(s, [{X}], [{X}, {X}]); console.log(s[0])"))
+
+
+def in_c(source):
+    main = f'int main(void) {{ double s, x[] = {{{X}, {X}}}; f(&s, x, x); printf("%.17g", s); }}'
+    with tempfile.TemporaryDirectory() as folder:
+        program = str(pathlib.Path(folder, "large"))
+        run(["cc", "-std=c99", "-x", "c", "-", "-o", program], f"#include <stdio.h>\n{source}{main}")
+        return float(run([program], ""))
+
+
+class Large(unittest.TestCase):
+    def check(self, language, answer_of):
+        for name, (formula, answer) in FORMULAS.items():
+            with self.subTest(name):
+                source = loops.generate("f", f"s = {formula}", ARRAYS, language).source
+                self.assertEqual(answer_of(source), answer)
+
+    def test_c(self):
+        self.check(loops.c(), in_c)
+
+    def test_python(self):
+        self.check(loops.python(), in_python)
+
+    def test_javascript(self):
+        self.check(loops.javascript(), in_javascript)
+
+    def test_the_most_loops_that_python_allows(self):
+        indices = ",".join(f"i{n}" for n in range(20))
+        x = loops.Array("x", [2] * 20, loops.Layout.strides([0] * 20))
+        arrays = [ARRAYS[0], x, ARRAYS[2]]
+        source = loops.generate("f", f"s = x[{indices}]", arrays, loops.python()).source
+        self.assertEqual(in_python(source), chain(operator.add, [X] * 2**20))
+
+    def test_the_most_parameters_that_javascript_allows(self):
+        arrays = [loops.Array(f"a{n}") for n in range(65_535)]
+        with self.assertRaisesRegex(loops.Problem, "max_parameters"):
+            loops.generate("f", "a0 = 1", arrays, loops.javascript())
+        source = loops.generate("f", "a0 = 1", arrays[:-1], loops.javascript()).source
+        self.assertEqual(run(["node"], f"{source}const a = [0]; f(a); console.log(a[0])"), "1\n")
