@@ -43,8 +43,23 @@ export fn generate(
   target: Language,
   max_temporary: Int? = none,
 ) -> Routine fails Problem {
+  // A buffer of the size that's reported holds every element of every array that's declared in it.
+  claim if succeeds {
+    every array in arrays {
+      any parameter in result.parameters {
+        parameter.storage == (array.storage else array.name) and memory.fits(array, parameter.size)
+      }
+    }
+  }
+
   parsed = parse(formula)
   placed = memory.lay_out(arrays)
+  prove every array in arrays {
+    memory.fits(array, placed.storages[placed.views[array.name].storage].size)
+  } by {
+    memory.fits_its_storage(placed.storages, placed.views, array)
+  }
+
   code = match resolve(parsed, placed.views) {
     some(assignment) =>
       plan(assignment, parsed.update, placed.storages, max_temporary, target.max_value_depth)

@@ -18,6 +18,7 @@ pub fn plan(
   max_value_depth: Int?,
 ) -> Code {
   claim if succeeds { is_safe(result.body) }
+  claim if succeeds { result.parameters == parameters }
 
   output = assignment.output
   value = factored(assignment.value, assignment.indices)
@@ -25,11 +26,8 @@ pub fn plan(
   var planner = Planner {
     indices: assignment.indices,
     room: room else default_room(inputs + [output]),
-    code: Code {
-      parameters,
-      output: output.view.storage,
-      variables: assignment.indices.map(index => index.name),
-    },
+    parameter_count: parameters.size,
+    variables: assignment.indices.map(index => index.name),
   }
 
   match sharing(output, inputs) {
@@ -49,9 +47,11 @@ pub fn plan(
     }
   }
 
-  if max_value_depth is some(limit) { split_deep_values(edit planner.code, limit) }
-  if not stays_in_bounds(planner.code.body) { panic("the planned loops leave an array") }
-  planner.code
+  Planner { temporaries, variables, body, .. } = take planner
+  var code = Code { parameters, output: output.view.storage, temporaries, variables, body }
+  if max_value_depth is some(limit) { split_deep_values(edit code, limit) }
+  if not stays_in_bounds(code.body) { panic("the planned loops leave an array") }
+  code
 }
 
 // Half a megabyte of floats is cheap anywhere, and so is as much again as the largest array spans.
@@ -77,7 +77,10 @@ fn sharing(output: Access, inputs: [Access]) -> Sharing {
 type Planner {
   indices: [Index],
   room: Int,  // The most elements in a temporary that only saves time.
-  code: Code,
+  parameter_count: Size,
+  temporaries: List<Storage> = [],
+  variables: List<Text>,
+  body: List<Statement> = [],
   open: List<Loop> = [],
 }
 
@@ -236,12 +239,12 @@ fn Planner.name_offset(edit self, offset: Offset, level: Size) -> Size {
 
 // Declares an array over these loops, of which the last varies fastest.
 fn Planner.temporary(edit self, name: Str, loops: [Size]) -> Access {
-  storage = @code.parameters.size + @code.temporaries.size
+  storage = @parameter_count + @temporaries.size
   view = View(storage, 0, packed(loops.map(index => @indices[index].size))) catch _ {
     panic("a temporary fits in the room, or is no larger than the output")
   }
 
-  @code.temporaries.push(Storage { name, size: view.end })
+  @temporaries.push(Storage { name, size: view.end })
   steps = List.filled_by(loops.size, at => Step { index: loops[at], stride: view.axes[at].stride })
   Access { view, steps }
 }
@@ -254,16 +257,12 @@ fn Planner.name(edit self, take value: Value) -> Value {
 }
 
 fn Planner.variable(edit self, name: Str) -> Size {
-  @code.variables.push(name)
-  @code.variables.size - 1
+  @variables.push(name)
+  @variables.size - 1
 }
 
 fn Planner.emit(edit self, take statement: Statement) {
-  if edit @open.last() is some(inner) {
-    inner.body.push(statement)
-  } else {
-    @code.body.push(statement)
-  }
+  if edit @open.last() is some(inner) { inner.body.push(statement) } else { @body.push(statement) }
 }
 
 // How many of the open loops it takes to reach all of these indices.

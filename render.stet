@@ -21,6 +21,14 @@ pub data Routine {
 pub data Parameter { storage: Text, size: Int, is_written: Bool }
 
 pub fn render(code: Code, language: Language, name: Str) -> Routine {
+  claim if succeeds {
+    result.parameters.size == code.parameters.size and every at, parameter in result.parameters {
+      parameter.storage == code.parameters[at].name
+        and parameter.size == code.parameters[at].size
+        and parameter.is_written == (at == code.output)
+    }
+  }
+
   language.check()
   if not is_name(name) { fail Problem.bad_name(name) }
   var names = Names(language)

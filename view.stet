@@ -12,6 +12,8 @@ pub type View {
 }
   claim if has_elements(@axes) {
     0 <= @first and @first == @start + lowest(@axes) and @end == @start + highest(@axes) + 1
+  } else {
+    @first == 0 and @end == 0
   }
 
 pub type Misfit = before_storage | too_large
@@ -46,10 +48,17 @@ pub fn View.new(storage: Size, start: Int, take axes: List<Axis>) -> View fails 
 // Returns the axes of an array with no gaps, in which the last index varies fastest.
 pub fn packed(sizes: [Int]) -> List<Axis> fails Misfit {
   require every size in sizes { size >= 0 }
+  claim if succeeds { has_sizes(result, sizes) }
+  claim if succeeds and has_elements(result) { is_row_major(result) }
 
   if sizes.has(0) { return sizes.map(size => Axis { size, stride: 0 }) }
   var axes = List<Axis>(), stride = 1
-  for size in reverse sizes {
+  for at, size in reverse sizes {
+    invariant axes.size == sizes.size - at
+    invariant every n, axis in axes { axis.size == sizes[sizes.size - 1 - n] }
+    invariant is_column_major(axes)
+    invariant stride == if axes.last() is some(axis) { axis.stride * axis.size } else { 1 }
+
     axes.push(Axis { size, stride })
     stride = stride.checked_mul(size) else fail :too_large
   }
@@ -74,7 +83,23 @@ pub fn View.keeps_elements_apart(self) -> Bool {
   true
 }
 
-spec fn has_elements(axes: [Axis]) -> Bool {
+pub spec fn has_sizes(axes: [Axis], sizes: [Int]) -> Bool {
+  axes.size == sizes.size and every at, axis in axes { axis.size == sizes[at] }
+}
+
+pub spec fn is_row_major(axes: [Axis]) -> Bool {
+  every at, axis in axes {
+    axis.stride == if at == axes.size - 1 { 1 } else { axes[at + 1].stride * axes[at + 1].size }
+  }
+}
+
+pub spec fn is_column_major(axes: [Axis]) -> Bool {
+  every at, axis in axes {
+    axis.stride == if at == 0 { 1 } else { axes[at - 1].stride * axes[at - 1].size }
+  }
+}
+
+pub spec fn has_elements(axes: [Axis]) -> Bool {
   every axis in axes { axis.size > 0 }
 }
 
@@ -90,12 +115,12 @@ spec fn highest(axes: [Axis]) -> Int {
   axes.sum(axis => max(0, axis.stride * (axis.size - 1)))
 }
 
-spec fn is_element(axes: [Axis], subscripts: [Int]) -> Bool {
+pub spec fn is_element(axes: [Axis], subscripts: [Int]) -> Bool {
   subscripts.size == axes.size and every at, axis in axes { 0 <= subscripts[at] < axis.size }
 }
 
 // How far an element is from the one whose subscripts are all 0.
-spec fn distance(axes: [Axis], subscripts: [Int]) -> Int {
+pub spec fn distance(axes: [Axis], subscripts: [Int]) -> Int {
   axis = axes.last() else return 0
   subscript = subscripts.last() else return 0
   distance(axes[..axes.size - 1], subscripts[..subscripts.size - 1]) + axis.stride * subscript
