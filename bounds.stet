@@ -1,45 +1,53 @@
 // Checks finished code for any access outside its array, whatever the planner did to produce it.
 
-import ./code { Offset, Part, Place, Statement, Value }
+import ./code { Code, Element, Offset, Part, Place, Statement, Value }
+import ./point { Point, Whole, address_at, moved, names_an_element, subscripts_at, value_at }
+import ./view { Axis, View, distance, is_element }
 
-// The values that an integer variable takes, from low to high inclusive.
-data Range { low: Int, high: Int }
-type Scope = Map<Size, Range>
+// What a variable holds. An offset is spelled out in terms of the loops' indices.
+type Known = index_below(Int) | offset(Frozen<Offset>)
+type Scope = Map<Size, Known>
 
-// Whether every element that a run touches lies between the first and the last of its array.
-pub fn stays_in_bounds(statements: [Statement]) -> Bool {
-  claim if result { is_safe(statements) }
+// Whether a run touches only elements of declared arrays, each subscript within its own dimension.
+pub fn stays_in_bounds(code: Code) -> Bool {
+  claim if result { is_safe(code) }
 
-  block_fits(statements, Map())
+  block_fits(code, code.body, Map())
 }
 
-fn block_fits(statements: [Statement], outer: Scope) -> Bool {
+fn block_fits(code: Code, statements: [Statement], outer: Scope) -> Bool {
   claim if result {
-    every values: Values {
-      if within(values, outer) { block_is_safe(statements, values) }
+    every point: Point {
+      if within(point, outer) { block_is_safe(code, statements, point) }
     }
   }
 
   var scope = copy outer
   for at, statement in statements {
-    invariant every values: Values {
-      if within(values, outer) {
-        within(after(statements[..at], values), scope) and block_is_safe(statements[..at], values)
+    invariant every point: Point {
+      if within(point, outer) {
+        within(after(statements[..at], point), scope)
+          and block_is_safe(code, statements[..at], point)
       }
     }
 
     match statement {
       :repeat(inner) => {
+        if scope.has(inner.index) { return false }
         var inside = copy scope
-        inside[inner.index] = Range { low: 0, high: inner.size - 1 }
-        if not block_fits(inner.body, inside) { return false }
+        declare(edit inside, inner.index, :index_below(inner.size))
+        if not block_fits(code, inner.body, inside) { return false }
       }
-      :declare_offset(variable, offset) =>
-        scope[variable] = range_of(offset, scope) else return false
-      :declare_constant(_, value) => if not value_fits(value, scope) { return false }
+      :declare_offset(variable, offset) => {
+        if scope.has(variable) { return false }
+        known = spelled_out(offset, scope) else return false
+        declare(edit scope, variable, :offset(Frozen.of(known)))
+      }
+      :declare_constant(_, value) => if not value_fits(code, value, scope) { return false }
       :declare_accumulator(_) => {}
       :store(place, _, value) => {
-        if not (place_fits(place, scope) and value_fits(value, scope)) { return false }
+        if place is :element(element) and not may_write(code, element.view) { return false }
+        if not (place_fits(code, place, scope) and value_fits(code, value, scope)) { return false }
       }
     }
   }
@@ -47,107 +55,246 @@ fn block_fits(statements: [Statement], outer: Scope) -> Bool {
   true
 }
 
-fn value_fits(value: Value, scope: Scope) -> Bool {
-  claim if result {
-    every values: Values {
-      if within(values, scope) { value_is_safe(value, values) }
-    }
-  }
-
-  match value {
-    :number(_) => true
-    :load(place) => place_fits(place, scope)
-    :product(factors) => factors.all(factor => value_fits(factor, scope))
-    :terms(terms) => terms.all(term => value_fits(term.value, scope))
-  }
-}
-
-fn place_fits(place: Place, scope: Scope) -> Bool {
-  claim if result {
-    every values: Values {
-      if within(values, scope) { place_is_safe(place, values) }
-    }
-  }
-
-  :element(element) = place else return true
-  range = range_of(element.offset, scope) else return false
-  element.view.first <= range.low and range.high < element.view.end
-}
-
-// Returns none if the offset uses a variable that isn't in scope.
-fn range_of(offset: Offset, scope: Scope) -> Range? {
-  claim if result is some(found) {
-    every values: Values {
-      if within(values, scope) {
-        found.low <= offset.constant + total(offset.parts, values) <= found.high
+fn declare(edit scope: Scope, variable: Size, take known: Known) {
+  require not scope.has(variable)
+  claim every point: Point {
+    every value: Whole {
+      if within(point, old scope) and describes(old known, value.n, point, old scope) {
+        within(moved(point, variable, value.n), scope)
       }
     }
   }
 
-  var range = Range { low: offset.constant, high: offset.constant }
-  for part in offset.parts {
-    known = try scope.get(part.variable)
-    range.low += part.stride * if part.stride < 0 { known.high } else { known.low }
-    range.high += part.stride * if part.stride < 0 { known.low } else { known.high }
-  }
-
-  range
+  scope[variable] = known
 }
 
-// What follows says how code runs, for the claims above.
-
-// An integer of any size, so that an offset which overflows would count as out of bounds.
-spec data Whole { n: Int }
-type Values = SpecMap<Size, Whole>
-
-pub spec fn is_safe(statements: [Statement]) -> Bool { block_is_safe(statements, SpecMap()) }
-
-spec fn within(values: Values, scope: Scope) -> Bool {
-  every variable, range in scope {
-    values.get(variable) is some(value) and range.low <= value.n <= range.high
-  }
-}
-
-spec fn total(parts: [Part], values: Values) -> Int {
-  parts.sum(part => part.stride * (values.get(part.variable)?.n else 0))
-}
-
-spec fn after(statements: [Statement], values: Values) -> Values {
-  last = statements.last() else return values
-  before = after(statements[..statements.size - 1], values)
-  :declare_offset(variable, offset) = last else return before
-  before.with_entry(variable, Whole { n: offset.constant + total(offset.parts, before) })
-}
-
-spec fn block_is_safe(statements: [Statement], values: Values) -> Bool {
-  every at, statement in statements {
-    statement_is_safe(statement, after(statements[..at], values))
-  }
-}
-
-spec fn statement_is_safe(statement: Statement, values: Values) -> Bool {
-  match statement {
-    :repeat(inner) => every n in 0..inner.size {
-      block_is_safe(inner.body, values.with_entry(inner.index, Whole { n }))
+fn value_fits(code: Code, value: Value, scope: Scope) -> Bool {
+  claim if result {
+    every point: Point {
+      if within(point, scope) { value_is_safe(code, value, point) }
     }
-    :declare_offset(_, _) | :declare_accumulator(_) => true
-    :declare_constant(_, value) => value_is_safe(value, values)
-    :store(place, _, value) => place_is_safe(place, values) and value_is_safe(value, values)
   }
-}
 
-spec fn value_is_safe(value: Value, values: Values) -> Bool {
   match value {
     :number(_) => true
-    :load(place) => place_is_safe(place, values)
-    :product(factors) => every factor in factors { value_is_safe(factor, values) }
-    :terms(terms) => every term in terms { value_is_safe(term.value, values) }
+    :load(place) => place_fits(code, place, scope)
+    :product(factors) => factors.all(factor => value_fits(code, factor, scope))
+    :terms(terms) => terms.all(term => value_fits(code, term.value, scope))
   }
 }
 
-spec fn place_is_safe(place: Place, values: Values) -> Bool {
+fn place_fits(code: Code, place: Place, scope: Scope) -> Bool {
+  claim if result {
+    every point: Point {
+      if within(point, scope) { place_is_safe(code, place, point) }
+    }
+  }
+
   :element(element) = place else return true
-  element.view.first
-    <= element.offset.constant + total(element.offset.parts, values)
-    < element.view.end
+  offset = spelled_out(element.offset, scope) else return false
+  wanted = parts_for(element.view.axes, element.subscripts, scope) else return false
+  is_declared(code, element.view)
+    and offset.constant == element.view.start
+    and are_equal(offset.parts, wanted)
+}
+
+fn is_declared(code: Code, view: View) -> Bool {
+  if view.storage < code.parameters.size { return code.arrays.has(view) }
+  code.temporaries.get(view.storage - code.parameters.size) is some(temporary)
+    and view.end <= temporary.size
+}
+
+fn may_write(code: Code, view: View) -> Bool {
+  view == code.output or view.storage >= code.parameters.size
+}
+
+// Returns the steps that these subscripts should take. Returns none unless each subscript covers
+// exactly its own dimension, since a loop that stopped short would leave terms out.
+fn parts_for(axes: [Axis], subscripts: [Size?], scope: Scope) -> List<Part>? {
+  claim if result is some(found) {
+    every point: Point {
+      if within(point, scope) {
+        is_element(axes, subscripts_at(subscripts, point))
+          and total(found, point) == distance(axes, subscripts_at(subscripts, point))
+      }
+    }
+  }
+
+  if subscripts.size != axes.size { return none }
+  var parts = List<Part>()
+  for at, axis in axes {
+    invariant every n in 0..at { covers(subscripts[n], axes[n], scope) }
+    invariant every point: Point {
+      total(parts, point) == distance(axes[..at], subscripts_at(subscripts, point)[..at])
+    }
+
+    if not covers(subscripts[at], axis, scope) { return none }
+    if subscripts[at] is some(variable) { parts.push(Part { variable, stride: axis.stride }) }
+  }
+
+  parts
+}
+
+fn covers(subscript: Size?, axis: Axis, scope: Scope) -> Bool {
+  index = subscript else return axis.size == 1
+  scope.get(index) is some(:index_below(size)) and size == axis.size
+}
+
+// Replaces each named offset by what it holds. Returns none if a variable isn't in scope.
+fn spelled_out(offset: Offset, scope: Scope) -> Offset? {
+  claim if result is some(found) {
+    every point: Point {
+      if within(point, scope) {
+        offset_at(found, point) == offset_at(offset, point) and uses_only(found.parts, scope)
+      }
+    }
+  }
+
+  var found = Offset { constant: offset.constant, parts: [] }
+  for at, part in offset.parts {
+    invariant every point: Point {
+      if within(point, scope) {
+        offset_at(found, point) == offset.constant + total(offset.parts[..at], point)
+          and uses_only(found.parts, scope)
+      }
+    }
+
+    match try scope.get(part.variable) {
+      :index_below(_) => found.parts.push(part)
+      :offset(named) => {
+        if part.stride != 1 { return none }
+        found.constant += named.constant
+        found.parts.extend(named.parts)
+      }
+    }
+  }
+
+  found
+}
+
+// Whether each variable has the same stride in both, once its repeats are added together.
+fn are_equal(a: [Part], b: [Part]) -> Bool {
+  claim if result {
+    every point: Point { total(a, point) == total(b, point) }
+  }
+
+  var gaps = Map<Size, Int>()
+  for at, part in a {
+    invariant every point: Point { weighted(gaps, point) == total(a[..at], point) }
+
+    add_stride(edit gaps, part.variable, part.stride)
+  }
+
+  for at, part in b {
+    invariant every point: Point {
+      weighted(gaps, point) == total(a, point) - total(b[..at], point)
+    }
+
+    add_stride(edit gaps, part.variable, -part.stride)
+  }
+
+  gaps.all((_, gap) => gap == 0)
+}
+
+fn add_stride(edit strides: Map<Size, Int>, variable: Size, stride: Int) {
+  claim every point: Point {
+    weighted(strides, point) == weighted(old strides, point) + stride * value_at(point, variable)
+  }
+
+  strides[variable] = (strides.get(variable) else 0) + stride
+}
+
+spec fn weighted(strides: Map<Size, Int>, point: Point) -> Int {
+  strides.entry_list().sum(entry => entry.value * value_at(point, entry.key))
+}
+
+spec fn within(point: Point, scope: Scope) -> Bool {
+  every variable, known in scope { describes(known, value_at(point, variable), point, scope) }
+}
+
+spec fn describes(known: Known, value: Int, point: Point, scope: Scope) -> Bool {
+  match known {
+    :index_below(size) => 0 <= value < size
+    :offset(offset) => value == offset_at(offset, point) and uses_only(offset.parts, scope)
+  }
+}
+
+proof fn others_are_ignored(parts: [Part], point: Point, variable: Size, n: Int) {
+  about total(parts, moved(point, variable, n))
+  claim if every part in parts { part.variable != variable } {
+    total(parts, moved(point, variable, n)) == total(parts, point)
+  }
+}
+
+spec fn uses_only(parts: [Part], scope: Scope) -> Bool {
+  every part in parts { scope.has(part.variable) }
+}
+
+// What follows says how code runs, and what it may touch.
+
+pub spec fn is_safe(code: Code) -> Bool { block_is_safe(code, code.body, SpecMap()) }
+
+spec fn total(parts: [Part], point: Point) -> Int {
+  parts.sum(part => part.stride * value_at(point, part.variable))
+}
+
+spec fn offset_at(offset: Offset, point: Point) -> Int {
+  offset.constant + total(offset.parts, point)
+}
+
+spec fn after(statements: [Statement], point: Point) -> Point {
+  last = statements.last() else return point
+  before = after(statements[..statements.size - 1], point)
+  :declare_offset(variable, offset) = last else return before
+  moved(before, variable, offset_at(offset, before))
+}
+
+spec fn block_is_safe(code: Code, statements: [Statement], point: Point) -> Bool {
+  every at, statement in statements {
+    statement_is_safe(code, statement, after(statements[..at], point))
+  }
+}
+
+spec fn statement_is_safe(code: Code, statement: Statement, point: Point) -> Bool {
+  match statement {
+    :repeat(inner) => every n in 0..inner.size {
+      block_is_safe(code, inner.body, moved(point, inner.index, n))
+    }
+    :declare_offset(_, _) | :declare_accumulator(_) => true
+    :declare_constant(_, value) => value_is_safe(code, value, point)
+    :store(place, _, value) => is_writable(code, place)
+      and place_is_safe(code, place, point)
+      and value_is_safe(code, value, point)
+  }
+}
+
+spec fn value_is_safe(code: Code, value: Value, point: Point) -> Bool {
+  match value {
+    :number(_) => true
+    :load(place) => place_is_safe(code, place, point)
+    :product(factors) => every factor in factors { value_is_safe(code, factor, point) }
+    :terms(terms) => every term in terms { value_is_safe(code, term.value, point) }
+  }
+}
+
+// Of the caller's arrays, only the output is written.
+spec fn is_writable(code: Code, place: Place) -> Bool {
+  :element(element) = place else return true
+  element.view.storage >= code.parameters.size or element.view == code.output
+}
+
+// The offset is that of the very element that the subscripts name. That's in one of the caller's
+// arrays, or within the size that a temporary is declared with.
+spec fn place_is_safe(code: Code, place: Place, point: Point) -> Bool {
+  :element(element) = place else return true
+  view = element.view
+  address = offset_at(element.offset, point)
+  names_an_element(view, element.subscripts, point)
+    and address == address_at(view, element.subscripts, point)
+    and if view.storage < code.parameters.size {
+      code.arrays.has(view)
+    } else {
+      code.temporaries.get(view.storage - code.parameters.size) is some(temporary)
+        and 0 <= address < temporary.size
+    }
 }

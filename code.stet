@@ -1,17 +1,29 @@
 // A routine's loops and statements, in no particular language.
 
 import ./formula { Update }
-import ./memory { Storage }
+import ./memory { Memory, Storage }
 import ./view { View }
 
 // Storages are numbered through the parameters and on through the temporaries. A variable is known
 // by its position in `variables`, which has the name that it would like.
 pub data Code {
   parameters: List<Storage>,
-  output: Size,
+  arrays: Set<View> = Set(),  // Those that the caller declared.
+  output: View,
   temporaries: List<Storage> = [],
   variables: List<Text> = [],
   body: List<Statement> = [],
+}
+
+pub fn empty_code(memory: Memory, output: View) -> Code {
+  Code { parameters: memory.storages, arrays: Set.of(memory.views.values()), output }
+}
+
+// The code takes the memory's storages, and knows of no other arrays than the memory's.
+pub spec fn is_for(code: Code, memory: Memory) -> Bool {
+  code.parameters == memory.storages and every array in code.arrays {
+    any _, view in memory.views { view == array }
+  }
 }
 
 pub type Statement =
@@ -30,8 +42,9 @@ pub type Value = number(Text) | load(Place) | product(List<Value>) | terms(List<
 
 pub data SignedValue { is_negated: Bool, value: Value }
 
-// The offset is from the start of the view's storage.
-pub data Element { view: View, offset: Offset }
+// The offset is from the start of the view's storage. The subscripts say which element that's meant
+// to be, so that it can be checked.
+pub data Element { view: View, subscripts: List<Size?>, offset: Offset }
 
 // The constant, plus each part's variable times its stride.
 pub data Offset { constant: Int, parts: List<Part> }

@@ -8,8 +8,9 @@ import ./view { View }
 // Elsewhere an index is known by its position in the assignment's list of these.
 pub data Index { name: Text, size: Int }
 
-// An array's element is at `start`, plus each step's index times its stride.
-pub data Access { view: View, steps: List<Step> }
+// An array's element is at `start`, plus each step's index times its stride. `subscripts` has each
+// axis's index, or none if the axis has only one element.
+pub data Access { view: View, subscripts: List<Size?>, steps: List<Step> }
 pub data Step { index: Size, stride: Int }
 
 // `indices` are those that the value depends on, in increasing order.
@@ -131,14 +132,16 @@ fn summed_in(term: Term, bound: Set<Text>) -> Set<Text> {
 fn Scope.access(self, reference: Reference) -> Access {
   view = @views[reference.array]
 
+  subscripts: List<Size?> = List.filled_by(view.axes.size, at => {
+    if view.axes[at].size > 1 { @numbers[reference.indices[at]] } else { none }
+  })
+
   // An index that's repeated, as on a diagonal, moves along all of its axes at once.
   var strides = Map<Size, Int>()
   for at, axis in view.axes {
-    if axis.size > 1 {
-      strides.get_or_insert(@numbers[reference.indices[at]], 0) += axis.stride
-    }
+    if subscripts[at] is some(index) { strides.get_or_insert(index, 0) += axis.stride }
   }
 
   steps = strides.map((index, stride) => Step { index, stride })
-  Access { view, steps: steps.sorted_by(step => step.index) }
+  Access { view, subscripts, steps: steps.sorted_by(step => step.index) }
 }

@@ -10,7 +10,8 @@
 
 pub module
 
-import ./code { Code }
+import ./bounds { is_safe }
+import ./code { empty_code, is_for }
 import ./expression { resolve }
 import ./formula { parse }
 import ./language
@@ -52,6 +53,14 @@ export fn generate(
     }
   }
 
+  // Only loops that stay inside those arrays are written out.
+  claim before render.render(written, _, _) {
+    is_safe(written)
+      and last memory.lay_out(declared) returned found
+      and declared == arrays
+      and is_for(written, found)
+  }
+
   parsed = parse(formula)
   placed = memory.lay_out(arrays)
   prove every array in arrays {
@@ -62,8 +71,8 @@ export fn generate(
 
   code = match resolve(parsed, placed.views) {
     some(assignment) =>
-      plan(assignment, parsed.update, placed.storages, max_temporary, target.max_value_depth)
-    none => Code { parameters: placed.storages, output: placed.views[parsed.output.array].storage }
+      plan(assignment, parsed.update, placed, max_temporary, target.max_value_depth)
+    none => empty_code(placed, placed.views[parsed.output.array])
   }
 
   render.render(code, target, name)

@@ -1,11 +1,13 @@
 // Turns an assignment into loops.
 
 import ./bounds { is_safe, stays_in_bounds }
-import ./code { Code, Element, Loop, Offset, Part, Place, SignedValue, Statement, Value }
+import ./code {
+  Code, Element, Loop, Offset, Part, Place, SignedValue, Statement, Value, empty_code, is_for,
+}
 import ./expression { Access, Assignment, Index, Node, Step, product, zero }
 import ./factoring { factored }
 import ./formula { Update }
-import ./memory { Storage }
+import ./memory { Memory, Storage }
 import ./order { loop_order, temporary_steps }
 import ./splitting { split_deep_values }
 import ./view { View, packed }
@@ -13,12 +15,13 @@ import ./view { View, packed }
 pub fn plan(
   assignment: Assignment,
   update: Update,
-  parameters: [Storage],
+  memory: Memory,
   room: Int?,
   max_value_depth: Int?,
 ) -> Code {
-  claim if succeeds { is_safe(result.body) }
-  claim if succeeds { result.parameters == parameters }
+  claim if succeeds {
+    is_safe(result) and is_for(result, memory) and result.output == assignment.output.view
+  }
 
   output = assignment.output
   value = factored(assignment.value, assignment.indices)
@@ -26,7 +29,7 @@ pub fn plan(
   var planner = Planner {
     indices: assignment.indices,
     room: room else default_room(inputs + [output]),
-    parameter_count: parameters.size,
+    parameter_count: memory.storages.size,
     variables: assignment.indices.map(index => index.name),
   }
 
@@ -48,9 +51,9 @@ pub fn plan(
   }
 
   Planner { temporaries, variables, body, .. } = take planner
-  var code = Code { parameters, output: output.view.storage, temporaries, variables, body }
+  var code = Code { ..empty_code(memory, output.view), temporaries, variables, body }
   if max_value_depth is some(limit) { split_deep_values(edit code, limit) }
-  if not stays_in_bounds(code.body) { panic("the planned loops leave an array") }
+  if not stays_in_bounds(code) { panic("the planned loops leave an array") }
   code
 }
 
@@ -223,7 +226,7 @@ fn Planner.element(edit self, access: Access) -> Place {
     }
   }
 
-  :element(Element { view: access.view, offset })
+  :element(Element { view: access.view, subscripts: access.subscripts, offset })
 }
 
 // Returns a variable that holds the offset in an open loop. Arrays that move alike share one.
@@ -246,7 +249,7 @@ fn Planner.temporary(edit self, name: Str, loops: [Size]) -> Access {
 
   @temporaries.push(Storage { name, size: view.end })
   steps = List.filled_by(loops.size, at => Step { index: loops[at], stride: view.axes[at].stride })
-  Access { view, steps }
+  Access { view, subscripts: loops.map(index => some(index)), steps }
 }
 
 fn Planner.name(edit self, take value: Value) -> Value {

@@ -25,7 +25,7 @@ pub fn render(code: Code, language: Language, name: Str) -> Routine {
     result.parameters.size == code.parameters.size and every at, parameter in result.parameters {
       parameter.storage == code.parameters[at].name
         and parameter.size == code.parameters[at].size
-        and parameter.is_written == (at == code.output)
+        and parameter.is_written == (at == code.output.storage)
     }
   }
 
@@ -52,7 +52,7 @@ pub fn render(code: Code, language: Language, name: Str) -> Routine {
 
   var parameters = List<Parameter>(), signature = List<Text>()
   for at, storage in code.parameters {
-    is_written = at == code.output
+    is_written = at == code.output.storage
     parameters.push(Parameter { storage: storage.name, size: storage.size, is_written })
     template = if is_written { language.output_parameter } else { language.input_parameter }
     signature.push(fill_storage(template, parameter_names[at], storage.size))

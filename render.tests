@@ -4,7 +4,7 @@ import ./view { View, packed }
 
 fn element(storage: Size, constant: Int, stride: Int) -> Place {
   offset = Offset { constant, parts: [Part { variable: 0, stride }] }
-  :element(Element { view: View(storage, 0, packed([9])), offset })
+  :element(Element { view: View(storage, 0, packed([9])), subscripts: [0], offset })
 }
 
 // Subtracts (2 - x[8 - 2 * in]) * 0.5 from y[3 * in].
@@ -17,7 +17,7 @@ fn sample() -> Code {
   store = Statement.store(element(1, 0, 3), :subtract, :product([difference, :number("0.5")]))
   Code {
     parameters: [Storage { name: "x", size: 9 }, Storage { name: "y", size: 9 }],
-    output: 1,
+    output: View(1, 0, packed([9])),
     variables: ["in"],
     body: [:repeat(Loop { index: 0, size: 3, body: [store] })],
   }

@@ -1,0 +1,26 @@
+// The values of a routine's integer variables at one moment, for claims to talk about.
+
+import ./view { Axis, View, distance, is_element }
+
+// An integer of any size, so that an offset which overflows would count as out of bounds.
+pub spec data Whole { n: Int }
+pub type Point = SpecMap<Size, Whole>
+
+pub spec fn value_at(point: Point, variable: Size) -> Int { point.get(variable)?.n else 0 }
+
+pub spec fn moved(point: Point, variable: Size, n: Int) -> Point {
+  point.with_entry(variable, Whole { n })
+}
+
+// A subscript with no index is 0.
+pub spec fn subscripts_at(subscripts: [Size?], point: Point) -> [Int] {
+  subscripts.map(subscript => if subscript is some(index) { value_at(point, index) } else { 0 })
+}
+
+pub spec fn names_an_element(view: View, subscripts: [Size?], point: Point) -> Bool {
+  is_element(view.axes, subscripts_at(subscripts, point))
+}
+
+pub spec fn address_at(view: View, subscripts: [Size?], point: Point) -> Int {
+  view.start + distance(view.axes, subscripts_at(subscripts, point))
+}
