@@ -1,7 +1,9 @@
 // Checks finished code for any access outside its array, whatever the planner did to produce it.
 
 import ./code { Code, Element, Offset, Part, Place, Statement, Value }
-import ./point { Point, Whole, address_at, moved, names_an_element, subscripts_at, value_at }
+import ./point {
+  Point, Whole, add_stride, weighted, address_at, moved, names_an_element, subscripts_at, value_at,
+}
 import ./view { Axis, View, distance, is_element }
 
 // What a variable holds. An offset is spelled out in terms of the loops' indices.
@@ -194,18 +196,6 @@ fn are_equal(a: [Part], b: [Part]) -> Bool {
   }
 
   gaps.all((_, gap) => gap == 0)
-}
-
-fn add_stride(edit strides: Map<Size, Int>, variable: Size, stride: Int) {
-  claim every point: Point {
-    weighted(strides, point) == weighted(old strides, point) + stride * value_at(point, variable)
-  }
-
-  strides[variable] = (strides.get(variable) else 0) + stride
-}
-
-spec fn weighted(strides: Map<Size, Int>, point: Point) -> Int {
-  strides.entry_list().sum(entry => entry.value * value_at(point, entry.key))
 }
 
 spec fn within(point: Point, scope: Scope) -> Bool {

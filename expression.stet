@@ -1,5 +1,6 @@
 // A formula with its sums made explicit, and its arrays reduced to strides.
 
+import ./access { Access }
 import ./formula { Factor, Formula, Reference, Term }
 import ./indices { index_sizes, references }
 import ./problem { Problem }
@@ -7,11 +8,6 @@ import ./view { View }
 
 // Elsewhere an index is known by its position in the assignment's list of these.
 pub data Index { name: Text, size: Int }
-
-// An array's element is at `start`, plus each step's index times its stride. `subscripts` has each
-// axis's index, or none if the axis has only one element.
-pub data Access { view: View, subscripts: List<Size?>, steps: List<Step> }
-pub data Step { index: Size, stride: Int }
 
 // `indices` are those that the value depends on, in increasing order.
 pub type Node { pub readonly indices: List<Size>, pub readonly kind: Kind }
@@ -63,8 +59,6 @@ pub fn Node.accesses(self) -> List<Access> {
     :sum(_, body) => body.accesses()
   }
 }
-
-pub fn Access.indices(self) -> List<Size> { @steps.map(step => step.index) }
 
 // Returns none if the output has no elements, since there's then nothing to do.
 pub fn resolve(formula: Formula, views: Map<Text, View>) -> Assignment? {
@@ -136,12 +130,5 @@ fn Scope.access(self, reference: Reference) -> Access {
     if view.axes[at].size > 1 { @numbers[reference.indices[at]] } else { none }
   })
 
-  // An index that's repeated, as on a diagonal, moves along all of its axes at once.
-  var strides = Map<Size, Int>()
-  for at, axis in view.axes {
-    if subscripts[at] is some(index) { strides.get_or_insert(index, 0) += axis.stride }
-  }
-
-  steps = strides.map((index, stride) => Step { index, stride })
-  Access { view, subscripts, steps: steps.sorted_by(step => step.index) }
+  Access(view, subscripts).sorted()
 }

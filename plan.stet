@@ -1,10 +1,11 @@
 // Turns an assignment into loops.
 
+import ./access { Access }
 import ./bounds { is_safe, stays_in_bounds }
 import ./code {
   Code, Element, Loop, Offset, Part, Place, SignedValue, Statement, Value, empty_code, is_for,
 }
-import ./expression { Access, Assignment, Index, Node, Step, product, zero }
+import ./expression { Assignment, Index, Node, product, zero }
 import ./factoring { factored }
 import ./formula { Update }
 import ./memory { Memory, Storage }
@@ -248,8 +249,7 @@ fn Planner.temporary(edit self, name: Str, loops: [Size]) -> Access {
   }
 
   @temporaries.push(Storage { name, size: view.end })
-  steps = List.filled_by(loops.size, at => Step { index: loops[at], stride: view.axes[at].stride })
-  Access { view, subscripts: loops.map(index => some(index)), steps }
+  Access(view, loops.map(index => some(index)))
 }
 
 fn Planner.name(edit self, take value: Value) -> Value {

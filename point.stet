@@ -1,4 +1,4 @@
-// The values of a routine's integer variables at one moment, for claims to talk about.
+// The values of a routine's integer variables at one moment, and sums of their multiples.
 
 import ./view { Axis, View, distance, is_element }
 
@@ -23,4 +23,16 @@ pub spec fn names_an_element(view: View, subscripts: [Size?], point: Point) -> B
 
 pub spec fn address_at(view: View, subscripts: [Size?], point: Point) -> Int {
   view.start + distance(view.axes, subscripts_at(subscripts, point))
+}
+
+pub fn add_stride(edit strides: Map<Size, Int>, variable: Size, stride: Int) {
+  claim every point: Point {
+    weighted(strides, point) == weighted(old strides, point) + stride * value_at(point, variable)
+  }
+
+  strides[variable] = (strides.get(variable) else 0) + stride
+}
+
+pub spec fn weighted(strides: Map<Size, Int>, point: Point) -> Int {
+  strides.entry_list().sum(entry => entry.value * value_at(point, entry.key))
 }
