@@ -73,14 +73,123 @@ pub fn View.may_overlap(self, other: View) -> Bool {
 
 // Whether each stride steps past all that the smaller ones reach, so that no two elements coincide.
 pub fn View.keeps_elements_apart(self) -> Bool {
+  claim if result { has_distinct_elements(self) }
+
   if @first == @end { return true }
-  var reach = 0
-  for axis in @axes.filter(each => each.size > 1).sorted_by(each => each.stride.abs()) {
-    if axis.stride.abs() <= reach { return false }
-    reach += axis.stride.abs() * (axis.size - 1)
+  are_spread = @axes.all(axis => axis.size == 1 or steps_past_the_rest(axis, @axes))
+  if are_spread {
+    proof spread_elements_are_distinct(self)
   }
 
-  true
+  are_spread
+}
+
+fn steps_past_the_rest(axis: Axis, axes: [Axis]) -> Bool {
+  claim result == is_spread(axis, axes)
+
+  stride = axis.stride.abs()
+  reach = axes.sum(each => {
+    if each.size > 1 and each.stride.abs() <= stride {
+      each.stride.abs() * (each.size - 1)
+    } else {
+      0
+    }
+  })
+
+  reach - stride * (axis.size - 1) < stride
+}
+
+pub spec fn has_distinct_elements(view: View) -> Bool {
+  every a: Subscripts {
+    every b: Subscripts {
+      if is_element(view.axes, a.list)
+          and is_element(view.axes, b.list)
+          and distance(view.axes, a.list) == distance(view.axes, b.list) {
+        a.list == b.list
+      }
+    }
+  }
+}
+
+pub spec data Subscripts { list: List<Int> }
+
+// How far the axes whose strides are at most `limit` can move an address.
+spec fn reach_of(axes: [Axis], limit: Int) -> Int {
+  axes.sum(axis => if axis.size > 1 and axis.stride.abs() <= limit {
+    axis.stride.abs() * (axis.size - 1)
+  } else {
+    0
+  })
+}
+
+spec fn is_spread(axis: Axis, axes: [Axis]) -> Bool {
+  reach_of(axes, axis.stride.abs()) < axis.stride.abs() * axis.size
+}
+
+proof fn spread_elements_are_distinct(view: View) {
+  require every axis in view.axes { axis.size == 1 or is_spread(axis, view.axes) }
+  claim has_distinct_elements(view)
+
+  prove every a: Subscripts {
+    every b: Subscripts {
+      if is_element(view.axes, a.list) and is_element(view.axes, b.list) and a.list != b.list {
+        distance(view.axes, a.list) != distance(view.axes, b.list)
+      }
+    }
+  } by {
+    spec axis = widest_difference(view.axes, a.list, b.list)
+    others_fall_short(view.axes, a.list, b.list, axis, view.axes[axis].stride.abs())
+  }
+}
+
+// Of the axes on which two elements differ, the one with the largest stride, or else -1.
+spec fn widest_difference(axes: [Axis], a: [Int], b: [Int]) -> Int {
+  require a.size == axes.size, b.size == axes.size
+  claim -1 <= result < axes.size
+  claim if result >= 0 { a[result] != b[result] }
+  claim every at, axis in axes {
+    if a[at] != b[at] {
+      result >= 0 and axis.stride.abs() <= axes[result].stride.abs()
+    }
+  }
+
+  if axes.size == 0 { return -1 }
+  last = axes.size - 1
+  before = widest_difference(axes[..last], a[..last], b[..last])
+  if a[last] != b[last] and (before < 0 or axes[before].stride.abs() < axes[last].stride.abs()) {
+    last
+  } else {
+    before
+  }
+}
+
+// Apart from the `widest` axis, two elements are no further apart than the other axes reach.
+proof fn others_fall_short(axes: [Axis], a: [Int], b: [Int], widest: Int, limit: Int) {
+  require is_element(axes, a), is_element(axes, b), widest >= 0
+  require every at, axis in axes { a[at] == b[at] or axis.stride.abs() <= limit }
+  require widest >= axes.size or (a[widest] != b[widest] and axes[widest].stride.abs() == limit)
+
+  spec gap = distance(axes, a) - distance(axes, b)
+  claim if widest < axes.size {
+    gap.abs() >= limit * axes[widest].size - reach_of(axes, limit)
+  } else {
+    gap.abs() <= reach_of(axes, limit)
+  }
+
+  if axes.size > 0 {
+    last = axes.size - 1
+    others_fall_short(axes[..last], a[..last], b[..last], widest, limit)
+    one_axis(axes[last], a[last], b[last])
+  }
+}
+
+proof fn one_axis(axis: Axis, a: Int, b: Int) {
+  require 0 <= a < axis.size, 0 <= b < axis.size
+  claim if a != b {
+    axis.stride.abs()
+      <= (axis.stride * a - axis.stride * b).abs()
+      <= axis.stride.abs() * (axis.size - 1)
+  }
 }
 
 pub spec fn has_sizes(axes: [Axis], sizes: [Int]) -> Bool {
