@@ -1,49 +1,49 @@
 // Checks finished code for any access outside its array, whatever the planner did to produce it.
 
-import ./code { Code, Element, Offset, Part, Place, Statement, Value }
+import ./code { Code, Loop, Offset, Part, Place, Statement, Value }
 import ./point {
   Point, Whole, add_stride, weighted, address_at, moved, names_an_element, subscripts_at, value_at,
 }
 import ./view { Axis, View, distance, is_element }
 
 // What a variable holds. An offset is spelled out in terms of the loops' indices.
-type Known = index_below(Int) | offset(Frozen<Offset>)
+type Known = index_below(Int) | offset(Offset)
 type Scope = Map<Size, Known>
 
 // Whether a run touches only elements of declared arrays, each subscript within its own dimension.
 pub fn stays_in_bounds(code: Code) -> Bool {
   claim if result { is_safe(code) }
 
-  block_fits(code, code.body, Map())
+  var scope = Scope()
+  block_fits(code, code.body, edit scope)
 }
 
-fn block_fits(code: Code, statements: [Statement], outer: Scope) -> Bool {
+// Careful: this runs for every loop, so copying the scope would make large routines slow.
+fn block_fits(code: Code, statements: [Statement], edit scope: Scope) -> Bool {
   claim if result {
-    every point: Point {
-      if within(point, outer) { block_is_safe(code, statements, point) }
+    are_same(scope, old scope) and every point: Point {
+      if within(point, old scope) { block_is_safe(code, statements, point) }
     }
   }
 
-  var scope = copy outer
+  var locals = List<Size>()
   for at, statement in statements {
     invariant every point: Point {
-      if within(point, outer) {
+      if within(point, old scope) {
         within(after(statements[..at], point), scope)
           and block_is_safe(code, statements[..at], point)
       }
     }
 
+    invariant extends(scope, old scope, locals)
+
     match statement {
-      :repeat(inner) => {
-        if scope.has(inner.index) { return false }
-        var inside = copy scope
-        declare(edit inside, inner.index, :index_below(inner.size))
-        if not block_fits(code, inner.body, inside) { return false }
-      }
+      :repeat(inner) => if not loop_fits(code, inner, edit scope) { return false }
       :declare_offset(variable, offset) => {
         if scope.has(variable) { return false }
         known = spelled_out(offset, scope) else return false
-        declare(edit scope, variable, :offset(Frozen.of(known)))
+        declare(edit scope, variable, :offset(known))
+        locals.push(variable)
       }
       :declare_constant(_, value) => if not value_fits(code, value, scope) { return false }
       :declare_accumulator(_) => {}
@@ -54,11 +54,39 @@ fn block_fits(code: Code, statements: [Statement], outer: Scope) -> Bool {
     }
   }
 
+  while locals.pop() is some(variable) {
+    invariant extends(scope, old scope, locals)
+
+    _ = scope.swap_remove(variable)
+  }
+
+  true
+}
+
+fn loop_fits(code: Code, inner: Loop, edit scope: Scope) -> Bool {
+  claim if result {
+    are_same(scope, old scope) and every point: Point {
+      if within(point, old scope) {
+        within(point, scope) and every n in 0..inner.size {
+          block_is_safe(code, inner.body, moved(point, inner.index, n))
+        }
+      }
+    }
+  }
+
+  if scope.has(inner.index) { return false }
+  declare(edit scope, inner.index, :index_below(inner.size))
+  if not block_fits(code, inner.body, edit scope) { return false }
+  _ = scope.swap_remove(inner.index)
   true
 }
 
 fn declare(edit scope: Scope, variable: Size, take known: Known) {
   require not scope.has(variable)
+  claim scope.has(variable) and every other: Size {
+    other == variable or scope.get(other) == (old scope).get(other)
+  }
+
   claim every point: Point {
     every value: Whole {
       if within(point, old scope) and describes(old known, value.n, point, old scope) {
@@ -196,6 +224,20 @@ fn are_equal(a: [Part], b: [Part]) -> Bool {
   }
 
   gaps.all((_, gap) => gap == 0)
+}
+
+spec fn are_same(a: Scope, b: Scope) -> Bool {
+  every variable: Size { a.get(variable) == b.get(variable) }
+}
+
+// The scope is the outer one with these new variables, each listed once.
+spec fn extends(scope: Scope, outer: Scope, locals: [Size]) -> Bool {
+  every at, variable in locals {
+    scope.has(variable) and not outer.has(variable) and not locals[..at].has(variable)
+  }
+    and every variable: Size {
+      locals.has(variable) or scope.get(variable) == outer.get(variable)
+    }
 }
 
 spec fn within(point: Point, scope: Scope) -> Bool {
