@@ -38,6 +38,8 @@ pub fn Access.new(take view: View, take subscripts: List<Size?>) -> Access {
 
 // Sorts the steps by index, so that two arrays which move alike have equal steps.
 pub fn Access.sorted(take self) -> Access {
+  claim result.view == old @view and result.subscripts == old @subscripts
+
   Access { ..self, steps: @steps.sorted_by(step => step.index) }
 }
 

@@ -4,7 +4,7 @@ import ./access { Access }
 import ./formula { Factor, Formula, Reference, Term }
 import ./indices { index_sizes, references }
 import ./problem { Problem }
-import ./view { View }
+import ./view { View, has_distinct_elements }
 
 // Elsewhere an index is known by its position in the assignment's list of these.
 pub data Index { name: Text, size: Int }
@@ -23,7 +23,12 @@ pub data Signed { is_negated: Bool, node: Node }
 
 // An index of size 1 is always 0, so it's left out of every step and sum. A sum over an index of
 // size 0 is replaced by zero. That leaves only indices that need a loop.
-pub data Assignment { indices: List<Index>, output: Access, value: Node }
+pub type Assignment {
+  pub readonly indices: List<Index>,
+  pub readonly output: Access,
+  pub readonly value: Node,
+}
+  claim has_distinct_elements(@output.view)
 
 pub fn Node.new(take kind: Kind) -> Node {
   var indices: List<Size> = match kind {
@@ -51,12 +56,24 @@ pub fn sum(take summed: List<Size>, take body: Node) -> Node {
 
 // Lists the elements that a node reads.
 pub fn Node.accesses(self) -> List<Access> {
+  claim result == reads(self)
+
   match @kind {
     :number(_) => []
     :element(access) => [access]
     :product(factors) => factors.flat_map(factor => factor.accesses())
     :terms(terms) => terms.flat_map(term => term.node.accesses())
     :sum(_, body) => body.accesses()
+  }
+}
+
+pub spec fn reads(node: Node) -> [Access] {
+  match node.kind {
+    :number(_) => []
+    :element(access) => [access]
+    :product(factors) => factors.flat_map(factor => reads(factor))
+    :terms(terms) => terms.flat_map(term => reads(term.node))
+    :sum(_, body) => reads(body)
   }
 }
 

@@ -10,6 +10,7 @@ import ./factoring { factored }
 import ./formula { Update }
 import ./memory { Memory, Storage }
 import ./order { loop_order, temporary_steps }
+import ./sharing { sharing }
 import ./splitting { split_deep_values }
 import ./view { View, packed }
 
@@ -26,15 +27,14 @@ pub fn plan(
 
   output = assignment.output
   value = factored(assignment.value, assignment.indices)
-  inputs = value.accesses()
   var planner = Planner {
     indices: assignment.indices,
-    room: room else default_room(inputs + [output]),
+    room: room else default_room(value.accesses() + [output]),
     parameter_count: memory.storages.size,
     variables: assignment.indices.map(index => index.name),
   }
 
-  match sharing(output, inputs) {
+  match sharing(output, value) {
     :apart => planner.assign(output, update, value)
 
     // The output can't hold a partial sum, since its old value may still be needed.
@@ -63,17 +63,6 @@ fn default_room(accesses: [Access]) -> Int {
   var room = 65_536
   for access in accesses { room = max(room, access.view.end - access.view.first) }
   room
-}
-
-// With `same_element`, each element of the output is read only to work out its own new value.
-type Sharing = apart | same_element | overlapping
-
-fn sharing(output: Access, inputs: [Access]) -> Sharing {
-  near = inputs.filter(input => input.view.may_overlap(output.view))
-  if near.is_empty() { return :apart }
-  is_in_step =
-    near.all(input => input.view.start == output.view.start and input.steps == output.steps)
-  if is_in_step { :same_element } else { :overlapping }
 }
 
 // `open` has the loops that are still being filled, outermost first. Each joins its parent's body
