@@ -45,6 +45,6 @@ pub fn Access.sorted(take self) -> Access {
 
 pub fn Access.indices(self) -> List<Size> { @steps.map(step => step.index) }
 
-spec fn travel(steps: [Step], point: Point) -> Int {
+pub spec fn travel(steps: [Step], point: Point) -> Int {
   steps.sum(step => step.stride * value_at(point, step.index))
 }

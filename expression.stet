@@ -11,6 +11,7 @@ pub data Index { name: Text, size: Int }
 
 // `indices` are those that the value depends on, in increasing order.
 pub type Node { pub readonly indices: List<Size>, pub readonly kind: Kind }
+  claim lists_its_indices(@kind, @indices)
 
 pub type Kind =
   | number(Text)
@@ -30,7 +31,23 @@ pub type Assignment {
 }
   claim has_distinct_elements(@output.view)
 
+spec fn lists_its_indices(kind: Kind, indices: [Size]) -> Bool {
+  match kind {
+    :number(_) => true
+    :element(access) => every step in access.steps { indices.has(step.index) }
+    :product(factors) => every factor in factors {
+      every index in factor.indices { indices.has(index) }
+    }
+    :terms(terms) => every term in terms {
+      every index in term.node.indices { indices.has(index) }
+    }
+    :sum(summed, body) => every index in body.indices { summed.has(index) or indices.has(index) }
+  }
+}
+
 pub fn Node.new(take kind: Kind) -> Node {
+  claim result.kind == old kind
+
   var indices: List<Size> = match kind {
     :number(_) => []
     :element(access) => access.indices()

@@ -1,51 +1,89 @@
 // Moves each sum inward, past the factors that don't depend on its index. So A[i,j] * B[j,k] * x[k]
 // takes two matrix-vector products, and not a pass over every i, j and k.
 
+part proofs/factoring
+
+import ./access { travel }
 import ./expression { Index, Node, Signed, product, sum }
+import ./meaning { World, are_equivalent, meaning, node_count, product_at, sum_of, total_at }
 import ./order { loop_order }
+import ./point { Point, moved, value_at }
 import ./problem { Problem }
 
 pub fn factored(node: Node, indices: [Index]) -> Node {
+  // No term is lost or repeated, whatever the arrays hold and however large they are.
+  claim if succeeds { are_equivalent(result, node) }
+
   match node.kind {
     :number(_) | :element(_) => node
-    :product(factors) => product(factors.map(factor => factored(factor, indices)))
-    :terms(terms) => Node(:terms(terms.map(term => Signed {
-      is_negated: term.is_negated,
-      node: factored(term.node, indices),
-    })))
+    :product(factors) => {
+      parts = factors.map(factor => factored(factor, indices))
+      proof same_products(parts, factors)
+      product(parts)
+    }
+    :terms(terms) => {
+      parts = terms.map(term => Signed {
+        is_negated: term.is_negated,
+        node: factored(term.node, indices),
+      })
+
+      proof same_totals(parts, terms)
+      Node(:terms(parts))
+    }
     :sum(summed, body) => {
       inner = factored(body, indices)
       factors: List<Node> = if inner.kind is :product(parts) { parts } else { [inner] }
 
       // Of two sums that cost the same, the one that suits an inner loop is taken first.
-      sum_cheapest_first(loop_order(summed, [], body, indices).reversed(), factors, indices)
+      order = loop_order(summed, [], body, indices).reversed()
+      proof sum_is_reordered(summed, order, body, factors)
+      sum_cheapest_first(order, factors, indices)
     }
   }
 }
 
 // This is greedy, since finding the best order is NP-hard.
 fn sum_cheapest_first(take summed: List<Size>, take factors: List<Node>, indices: [Index]) -> Node {
+  claim if succeeds { is_sum_of_product(result, old summed, old factors) }
+
   loop {
+    invariant are_equal_sums(summed, factors, old summed, old factors)
+
     users = users_by_index(factors)
     index = summed
         .filter(each => users.has(each))
         .min_by(each => cost(each, users[each], factors, indices)) else {
       // No factor has the indices that are left, which happens if they were beside an empty sum.
-      return sum(summed, product(factors))
+      spec before = factors
+      body = product(factors)
+      proof sum_is_reordered(summed, summed, body, before)
+      return sum(summed, body)
     }
 
-    summed.retain(each => each != index)
-    positions = users[index]
-    var inside = List<Node>()
-    for at in reverse positions { inside.push(factors.remove(at)) }
-    inside.reverse()
-    body = product(inside)
-
-    // Each loop makes at least two passes, so these couldn't be counted. Finding that out only
-    // after planning them can take minutes.
-    if body.indices.size >= 63 { fail Problem.too_much_work }
-    factors.insert(positions[0], sum_over(index, body))
+    at = summed.find(index) else panic("it was chosen from these")
+    spec before = factors
+    factors = with_sum_inside(index, factors, users[index][0])
+    proof one_sum_is_done(summed, at, before, factors)
+    summed.remove(at)
   }
+}
+
+// Replaces the factors that depend on an index by their sum over it, which goes at `position`.
+fn with_sum_inside(index: Size, take factors: List<Node>, position: Size) -> List<Node> {
+  claim if succeeds { is_summed(result, index, old factors) }
+
+  var inside = List<Node>(), outside = List<Node>()
+  for at, factor in take factors {
+    invariant every each in outside { not each.indices.has(index) }
+    invariant is_permutation(outside + inside, (old factors)[..at])
+
+    if factor.indices.has(index) { inside.push(factor) } else { outside.push(factor) }
+  }
+
+  spec (outer, inner) = (outside, inside)
+  outside.insert(position, sum_over(index, inside))
+  proof sum_is_inside(index, old factors, outer, inner, outside, position)
+  outside
 }
 
 // Gives the positions of the factors that depend on each index, in increasing order.
@@ -70,6 +108,14 @@ fn cost(summed: Size, positions: [Size], factors: [Node], indices: [Index]) -> (
 }
 
 // A sum of a sum becomes one, so that its loops can go in any order.
-fn sum_over(index: Size, take body: Node) -> Node {
+fn sum_over(index: Size, take factors: List<Node>) -> Node {
+  claim if succeeds { is_sum_of_product(result, [index], old factors) }
+
+  body = product(factors)
+
+  // Each loop makes at least two passes, so these couldn't be counted. Finding that out only
+  // after planning them can take minutes.
+  if body.indices.size >= 63 { fail Problem.too_much_work }
+  proof sum_is_reordered([index], [index], body, old factors)
   if body.kind is :sum(summed, inner) { sum([index] + summed, inner) } else { sum([index], body) }
 }
