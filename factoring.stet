@@ -119,3 +119,28 @@ fn sum_over(index: Size, take factors: List<Node>) -> Node {
   proof sum_is_reordered([index], [index], body, old factors)
   if body.kind is :sum(summed, inner) { sum([index] + summed, inner) } else { sum([index], body) }
 }
+
+// Returns the product of the other factors, and that of those with just these indices. Returns none
+// if that wouldn't regroup anything.
+pub fn set_apart(factors: [Node], indices: [Size]) -> (Node, Node)? {
+  claim if result is some((others, chosen)) {
+    every world: World {
+      every point: Point {
+        meaning(others, point, world) * meaning(chosen, point, world)
+          == product_at(factors, point, world)
+      }
+    }
+  }
+
+  if factors.size == 2 { return none }
+  others = factors.filter(factor => factor.indices != indices)
+  if others.is_empty() { return none }
+  chosen = factors.filter(factor => factor.indices == indices)
+  proof permutation_partition(
+    factors,
+    factor => factor.indices != indices,
+    factor => factor.indices == indices,
+  )
+  proof product_is_split(factors, others, chosen)
+  (product(others), product(chosen))
+}

@@ -5,10 +5,11 @@ import ./bounds { is_safe, stays_in_bounds }
 import ./code {
   Code, Element, Loop, Offset, Part, Place, SignedValue, Statement, Value, empty_code, is_for,
 }
-import ./expression { Assignment, Index, Node, product, zero }
-import ./factoring { factored }
+import ./expression { Assignment, Index, Node, zero }
+import ./factoring { factored, set_apart }
 import ./formula { Update }
 import ./memory { Memory, Storage }
+import ./nest { arrange, first_of }
 import ./order { loop_order, temporary_steps }
 import ./sharing { sharing }
 import ./splitting { split_deep_values }
@@ -95,25 +96,22 @@ fn Planner.assign_each(edit self, target: Access, update: Update, node: Node) {
   @close_loops(order.size)
 }
 
-// Summed loops that come last get an accumulator. Any that come earlier add into the target itself.
 fn Planner.assign_sum(edit self, target: Access, update: Update, summed: [Size], body: Node) {
   // The target's indices are listed first, so that a tie favors an accumulator.
   order = loop_order(@unopened(target) + summed, target.steps, body, @indices)
-  first_summed = first_of(summed, order)
-  innermost = (order.find_last_where(index => not summed.has(index)) else -1) + 1
+  nest = arrange(order, summed, update)
 
-  @open_loops(order[..first_summed])
-  adds_to_target = update == :set and first_summed < innermost
-  if adds_to_target { @assign(target, :set, zero()) }
-  @open_loops(order[first_summed..innermost])
-  value = if innermost < order.size { @accumulate(order[innermost..], body) } else { @value(body) }
+  @open_loops(nest.outer)
+  if nest.clears_target { @assign(target, :set, zero()) }
+  @open_loops(nest.adding)
+  value = if nest.accumulated.is_empty() {
+    @value(body)
+  } else {
+    @accumulate(nest.accumulated, body)
+  }
 
-  @emit(:store(@element(target), if adds_to_target { :add } else { update }, value))
-  @close_loops(innermost)
-}
-
-fn first_of(summed: [Size], order: [Size]) -> Size {
-  order.find_where(index => summed.has(index)) else panic("a sum has an index")
+  @emit(:store(@element(target), nest.update, value))
+  @close_loops(nest.outer.size + nest.adding.size)
 }
 
 // Returns a node's value for use in the innermost open loop. If it doesn't change in that loop,
@@ -180,15 +178,10 @@ fn Planner.compute(edit self, node: Node) -> Value {
 fn Planner.multiply(edit self, factors: [Node]) -> Value {
   fastest = factors.max_by(factor => (@depth(factor.indices), factor.indices.size))
     else panic("a product has factors")
-  slower = factors.filter(factor => factor.indices != fastest.indices)
-  if slower.is_empty() or factors.size == 2 {
-    return :product(factors.map(factor => @value(factor)))
+  match set_apart(factors, fastest.indices) {
+    some((slower, faster)) => :product([@value(slower), @value(faster)])
+    none => :product(factors.map(factor => @value(factor)))
   }
-
-  :product([
-    @value(product(slower)),
-    @value(product(factors.filter(factor => factor.indices == fastest.indices))),
-  ])
 }
 
 fn Planner.accumulate(edit self, order: [Size], body: Node) -> Value {

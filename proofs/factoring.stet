@@ -378,3 +378,15 @@ proof fn sum_is_inside(
     others_move_out(index, before, outer, inner, point, world)
   }
 }
+
+proof fn product_is_split(factors: [Node], a: [Node], b: [Node]) {
+  require is_permutation(a + b, factors)
+  claim every world: World {
+    every point: Point {
+      product_at(a, point, world) * product_at(b, point, world) == product_at(factors, point, world)
+    }
+  } by {
+    products_join(a, b, point, world)
+    factors_commute(a + b, factors, point, world)
+  }
+}
