@@ -34,7 +34,7 @@ pub type Statement =
   | store(Place, Update, Value)
 
 // The index counts from 0 to size - 1.
-pub data Loop { index: Size, size: Int, body: List<Statement> }
+pub data Loop { index: Size, size: Int, body: List<Statement> } where size >= 0
 
 pub type Place = variable(Size) | element(Element)
 

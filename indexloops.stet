@@ -20,6 +20,7 @@ import ./memory
 import ./plan { plan }
 import ./problem
 import ./render
+import ./work
 
 pub type Array = memory.Array
 pub type Layout = memory.Layout
@@ -59,6 +60,13 @@ export fn generate(
       and last memory.lay_out(declared) returned found
       and declared == arrays
       and is_for(written, found)
+  }
+
+  // The counts are those of the loops that are written out.
+  claim if succeeds {
+    last render.render(written, _, _) returned _
+      and result.multiplications == work.in_block(written.body, target).of_values
+      and result.offset_multiplications == work.in_block(written.body, target).of_offsets
   }
 
   parsed = parse(formula)

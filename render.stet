@@ -8,6 +8,7 @@ import ./memory { Storage }
 import ./names { Names }
 import ./problem { Problem }
 import ./template { fill }
+import ./work
 
 pub data Routine {
   source: Text,
@@ -27,6 +28,11 @@ pub fn render(code: Code, language: Language, name: Str) -> Routine {
         and parameter.size == code.parameters[at].size
         and parameter.is_written == (at == code.output.storage)
     }
+  }
+
+  claim if succeeds {
+    result.multiplications == work.in_block(code.body, language).of_values
+      and result.offset_multiplications == work.in_block(code.body, language).of_offsets
   }
 
   language.check()
@@ -102,8 +108,33 @@ type Writer {
   offset_multiplications: Int = 0,
 }
 
+// For each run of the current statement, the counts have grown by this much.
+spec fn Writer.has_counted(self, before: Writer, each_run: work.Work) -> Bool {
+  identical(@language, before.language)
+    and @runs == before.runs
+    and @multiplications == before.multiplications + @runs * each_run.of_values
+    and @offset_multiplications == before.offset_multiplications + @runs * each_run.of_offsets
+}
+
 fn Writer.statements(edit self, statements: [Statement]) -> List<Text> {
-  statements.map(statement => match statement {
+  claim if succeeds { @has_counted(old self, work.in_block(statements, @language)) }
+
+  var lines = List<Text>()
+  for at, statement in statements {
+    invariant @has_counted(old self, work.in_block(statements[..at], @language))
+
+    lines.push(@statement(statement))
+  }
+
+  lines
+}
+
+fn Writer.statement(edit self, statement: Statement) -> Text {
+  claim if succeeds {
+    @has_counted(old self, work.in_statement(statement, @language))
+  }
+
+  match statement {
     :repeat(inner) => @repeat(inner)
     :declare_offset(variable, offset) => {
       text = @offset(offset)
@@ -117,10 +148,12 @@ fn Writer.statements(edit self, statements: [Statement]) -> List<Text> {
       @declaration(@language.declare_accumulator, variable, @number("0"))
     }
     :store(place, update, value) => @store(place, update, value)
-  })
+  }
 }
 
 fn Writer.repeat(edit self, inner: Loop) -> Text {
+  claim if succeeds { @has_counted(old self, work.in_loop(inner, @language)) }
+
   if @language.max_loop_depth is some(limit) and @depth >= limit {
     fail Problem.loops_too_deep(limit)
   }
@@ -175,6 +208,8 @@ fn Writer.place(edit self, place: Place) -> Text {
 }
 
 fn Writer.value(edit self, value: Value) -> Text {
+  claim if succeeds { @has_counted(old self, work.in_value(value)) }
+
   match value {
     :number(digits) => @number(digits)
     :load(place) => @place(place)
@@ -191,8 +226,13 @@ fn Writer.number(self, digits: Str) -> Text {
 }
 
 fn Writer.product(edit self, factors: [Value]) -> Text {
+  claim if succeeds { @has_counted(old self, work.in_product(factors)) }
+
   var text = @operand(factors[0])
-  for factor in factors[1..] {
+  for at in 1..factors.size {
+    invariant @has_counted(old self, work.in_product(factors[..at]))
+
+    factor = factors[at]
     right = if factor is :product(_) { @grouped(factor) } else { @operand(factor) }
     text = binary(@language.value_operators.multiply, text, right)
     @multiplications = fitted(i128(@multiplications) + @runs)
@@ -202,10 +242,15 @@ fn Writer.product(edit self, factors: [Value]) -> Text {
 }
 
 fn Writer.terms(edit self, terms: [SignedValue]) -> Text {
+  claim if succeeds { @has_counted(old self, work.in_terms(terms)) }
+
   operators = @language.value_operators
   var text = @operand(terms[0].value)
   if terms[0].is_negated { text = fill(operators.negate, [("value", text)]) }
-  for term in terms[1..] {
+  for at in 1..terms.size {
+    invariant @has_counted(old self, work.in_terms(terms[..at]))
+
+    term = terms[at]
     text = binary(
       if term.is_negated { operators.subtract } else { operators.add },
       text,
@@ -217,26 +262,36 @@ fn Writer.terms(edit self, terms: [SignedValue]) -> Text {
 }
 
 fn Writer.operand(edit self, value: Value) -> Text {
+  claim if succeeds { @has_counted(old self, work.in_value(value)) }
+
   if value is :terms(_) { @grouped(value) } else { @value(value) }
 }
 
 fn Writer.grouped(edit self, value: Value) -> Text {
+  claim if succeeds { @has_counted(old self, work.in_value(value)) }
+
   text = @value(value)
   fill(@language.value_operators.group, [("value", text)])
 }
 
 // Subtractions come last, so that the offset never dips below zero in an unsigned type.
 fn Writer.offset(edit self, offset: Offset) -> Text {
+  claim if succeeds { @has_counted(old self, work.in_parts(offset.parts)) }
+
   operators = @language.offset_operators
-  var added = offset.parts.filter(part => part.stride > 0).map(part => @part(part))
+  var added = List<Text>(), subtracted = List<Text>()
+  for at, part in offset.parts {
+    invariant @has_counted(old self, work.in_parts(offset.parts[..at]))
+
+    if part.stride > 0 { added.push(@part(part)) }
+    if part.stride < 0 { subtracted.push(@part(part)) }
+  }
+
   if offset.constant != 0 or added.is_empty() { added.push("{offset.constant}") }
 
   var text = added.remove(0)
   for right in added { text = binary(operators.add, text, right) }
-  for part in offset.parts {
-    if part.stride < 0 { text = binary(operators.subtract, text, @part(part)) }
-  }
-
+  for right in subtracted { text = binary(operators.subtract, text, right) }
   text
 }
 
