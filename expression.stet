@@ -2,7 +2,7 @@
 
 import ./access { Access }
 import ./formula { Factor, Formula, Reference, Term }
-import ./indices { index_sizes, references }
+import ./indices { has_no_conflict, index_sizes, references }
 import ./problem { Problem }
 import ./view { View, has_distinct_elements }
 
@@ -96,6 +96,8 @@ pub spec fn reads(node: Node) -> [Access] {
 
 // Returns none if the output has no elements, since there's then nothing to do.
 pub fn resolve(formula: Formula, views: Map<Text, View>) -> Assignment? {
+  claim if succeeds { has_no_conflict(formula, views) }
+
   indices = index_sizes(formula, views).map((name, size) => Index { name, size })
   var numbers = Map<Text, Size>()
   for number, index in indices { numbers[index.name] = number }

@@ -11,6 +11,24 @@ pub data Reference { array: Text, indices: List<Text> }
 pub data Term { is_negated: Bool, factors: List<Factor> }
 pub type Factor = number(Text) | element(Reference) | group(List<Term>)
 
+pub spec fn Formula.mentions(self, reference: Reference) -> Bool {
+  reference == @output or appears_in(@terms, reference)
+}
+
+pub spec fn appears_in(terms: [Term], reference: Reference) -> Bool {
+  any term in terms {
+    any factor in term.factors { is_or_holds(factor, reference) }
+  }
+}
+
+pub spec fn is_or_holds(factor: Factor, reference: Reference) -> Bool {
+  match factor {
+    :number(_) => false
+    :element(element) => element == reference
+    :group(terms) => appears_in(terms, reference)
+  }
+}
+
 const digits = ascii_set("0123456789")
 const name_bytes = ascii_set_where(c => c is 'a'..='z' | 'A'..='Z' | '0'..='9' | '_')
 

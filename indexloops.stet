@@ -14,6 +14,7 @@ import ./bounds { is_safe }
 import ./code { empty_code, is_for }
 import ./expression { resolve }
 import ./formula { parse }
+import ./indices { has_no_conflict }
 import ./language
 import ./languages
 import ./memory
@@ -52,6 +53,15 @@ export fn generate(
         parameter.storage == (array.storage else array.name) and memory.fits(array, parameter.size)
       }
     }
+  }
+
+  // A formula that uses one index for two different sizes gets no code.
+  claim if succeeds {
+    last parse(text) returned written
+      and text == formula
+      and last memory.lay_out(declared) returned found
+      and declared == arrays
+      and has_no_conflict(written, found.views)
   }
 
   // Only loops that stay inside those arrays are written out.

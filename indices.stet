@@ -1,28 +1,51 @@
 // Finds the size of each index from the dimensions that it's used for.
 
-import ./formula { Formula, Reference, Term }
+import ./formula { Formula, Reference, Term, appears_in, is_or_holds }
 import ./problem { IndexUse, Problem }
 import ./view { View }
 
 // Returns the indices in the order of their first use. A formula that passes has only declared
 // arrays, each with the right number of indices.
 pub fn index_sizes(formula: Formula, views: Map<Text, View>) -> Map<Text, Int> {
+  claim if succeeds {
+    every reference: Reference {
+      if formula.mentions(reference) { has_sizes(reference, views, result) }
+    }
+  }
+
+  claim if succeeds { has_no_conflict(formula, views) }
+
   var uses = List<IndexUse>()
-  for reference in [formula.output] + references(formula.terms) {
+  mentioned = [formula.output] + references(formula.terms)
+  for done, reference in mentioned {
+    invariant every earlier in mentioned[..done] { is_listed(earlier, views, uses) }
+
     view = views.get(reference.array) else fail Problem.unknown_array(reference.array)
     if reference.indices.size != view.axes.size { fail Problem.wrong_index_count(reference.array) }
-    for at, index in reference.indices {
-      uses.push(IndexUse { index, array: reference.array, size: view.axes[at].size })
-    }
+    uses.append(List.filled_by(view.axes.size, at => IndexUse {
+      index: reference.indices[at],
+      array: reference.array,
+      size: view.axes[at].size,
+    }))
   }
 
   agree_on_sizes(uses)
 }
 
 pub fn references(terms: [Term]) -> List<Reference> {
+  claim every reference: Reference { result.has(reference) == appears_in(terms, reference) }
+
   var found = List<Reference>()
-  for term in terms {
-    for factor in term.factors {
+  for done, term in terms {
+    invariant every wanted: Reference { found.has(wanted) == appears_in(terms[..done], wanted) }
+
+    for at, factor in term.factors {
+      invariant every wanted: Reference {
+        found.has(wanted)
+          == (appears_in(terms[..done], wanted)
+            or any each in term.factors[..at] { is_or_holds(each, wanted) })
+      }
+
       match factor {
         :number(_) => {}
         :element(reference) => found.push(reference)
@@ -60,4 +83,41 @@ fn agree_on_sizes(uses: [IndexUse]) -> Map<Text, Int> {
   }
 
   sizes
+}
+
+// No index is used for two dimensions of different sizes, anywhere in the formula.
+pub spec fn has_no_conflict(formula: Formula, views: Map<Text, View>) -> Bool {
+  every a: Reference {
+    every b: Reference {
+      if formula.mentions(a) and formula.mentions(b) { agree(a, b, views) }
+    }
+  }
+}
+
+spec fn agree(a: Reference, b: Reference, views: Map<Text, View>) -> Bool {
+  every m, index in a.indices {
+    every n, other in b.indices {
+      if index == other {
+        dimension(a, m, views) is some(size) and dimension(b, n, views) == size
+      }
+    }
+  }
+}
+
+spec fn dimension(reference: Reference, at: Int, views: Map<Text, View>) -> Int? {
+  view = views.get(reference.array) else return none
+  view.axes.get(at)?.size
+}
+
+spec fn has_sizes(reference: Reference, views: Map<Text, View>, sizes: Map<Text, Int>) -> Bool {
+  view = views.get(reference.array) else return false
+  view.axes.size == reference.indices.size
+    and every at, index in reference.indices { sizes.get(index) == view.axes[at].size }
+}
+
+spec fn is_listed(reference: Reference, views: Map<Text, View>, uses: [IndexUse]) -> Bool {
+  view = views.get(reference.array) else return false
+  view.axes.size == reference.indices.size and every at, index in reference.indices {
+    any use in uses { use.index == index and use.size == view.axes[at].size }
+  }
 }
