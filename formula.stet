@@ -34,6 +34,11 @@ const name_bytes = ascii_set_where(c => c is 'a'..='z' | 'A'..='Z' | '0'..='9' |
 
 // Names go into source text, so they're limited to what nearly every language accepts.
 pub fn is_name(text: Str) -> Bool {
+  claim result
+    == (text.size > 0 and every at, c in text.bytes {
+      c is 'a'..='z' | 'A'..='Z' or (at > 0 and c is '0'..='9' | '_')
+    })
+
   text.get(0) is some(first) and first.is_letter() and text.bytes.all(c => name_bytes.has(c))
 }
 

@@ -1,8 +1,7 @@
 import ./languages { python }
 
 fn handed_out(wanted: Str, ignores_case: Bool) -> Text {
-  var names = Names(Language { ..python(), ignores_case })
-  wanted.words().map(name => names.fresh(name)).join(" ")
+  hand_out(wanted.words().map(word => copy word), Language { ..python(), ignores_case }).join(" ")
 }
 
 test handed_out {

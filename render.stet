@@ -5,7 +5,7 @@ import ./code { Code, Loop, Offset, Part, Place, SignedValue, Statement, Value }
 import ./formula { Update, is_name }
 import ./language { Language }
 import ./memory { Storage }
-import ./names { Names }
+import ./names { hand_out }
 import ./problem { Problem }
 import ./template { fill }
 import ./work
@@ -37,19 +37,20 @@ pub fn render(code: Code, language: Language, name: Str) -> Routine {
 
   language.check()
   if not is_name(name) { fail Problem.bad_name(name) }
-  var names = Names(language)
-  if language.reserves_routine_name(name) or names.fresh(name) != name {
-    fail Problem.reserved_name(name)
-  }
-
   if language.max_parameters is some(limit) and code.parameters.size > limit {
     fail Problem.too_many_parameters(limit)
   }
 
   // The caller's names go first, so that the made-up ones give way.
-  parameter_names = code.parameters.map(storage => names.fresh(storage.name))
-  variables = code.variables.map(wanted => names.fresh(wanted))
-  temporary_names = code.temporaries.map(storage => names.fresh(storage.name))
+  var wanted: List<Text> = [name]
+  wanted.append(code.parameters.map(storage => storage.name))
+  wanted.extend(code.variables)
+  wanted.append(code.temporaries.map(storage => storage.name))
+  var names = hand_out(wanted, language)
+  if names[0] != name or language.reserves_routine_name(name) { fail Problem.reserved_name(name) }
+  temporary_names = names.split_off(names.size - code.temporaries.size)
+  variables = names.split_off(names.size - code.variables.size)
+  parameter_names = names.split_off(1)
 
   var writer = Writer { language, variables, storages: parameter_names + temporary_names }
   (declarations, releases) = temporaries(code.temporaries, temporary_names, language)
