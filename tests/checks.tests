@@ -2,11 +2,17 @@
 
 import indexloops { generate }
 import random { Rng }
-import ./machine { lisp, run, updated }
+import ./machine { infix, lisp, run, updated }
 import ./model { Case }
 
 pub fn check(case: Case, edit rng: Rng) {
-  var language = lisp(has_updates: rng.chance(0.7), counts_from_one: rng.chance(0.3))
+  (has_updates, counts_from_one) = (rng.chance(0.7), rng.chance(0.3))
+  var language = if rng.chance(0.5) {
+    lisp(has_updates, counts_from_one)
+  } else {
+    infix(has_updates, counts_from_one)
+  }
+
   if rng.chance(0.3) { language.max_value_depth = rng.below(4) }
   max_temporary: Int? = if rng.chance(0.3) { rng.below(9) } else { none }
   routine = generate("f", case.formula(), case.uses.map(use => use.array), language, max_temporary)
@@ -36,6 +42,8 @@ pub fn check(case: Case, edit rng: Rng) {
   machine = run(routine.source, before.values())
   for storage, contents in expected { expect machine.buffers[storage] == contents }
   expect machine.writes.all(write => writable.has(write) or not before.has(write.0))
+  expect routine.temporary_elements
+    == machine.buffers.values()[before.size..].sum(buffer => buffer.size)
   expect machine.multiplications == routine.multiplications
   expect machine.offset_multiplications == routine.offset_multiplications
   expect routine.multiplications <= plain_count

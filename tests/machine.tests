@@ -22,6 +22,30 @@ pub fn lisp(has_updates: Bool, counts_from_one: Bool) -> Language {
   }
 }
 
+// The same language, but with operators between their operands, so that parentheses matter.
+pub fn infix(has_updates: Bool, counts_from_one: Bool) -> Language {
+  plain = lisp(has_updates, counts_from_one)
+  Language {
+    ..plain,
+    declare_offset: wrapped(plain.declare_offset),
+    declare_constant: wrapped(plain.declare_constant),
+    assign: wrapped(plain.assign),
+    add_assign: plain.add_assign.map(text => wrapped(text)),
+    subtract_assign: plain.subtract_assign.map(text => wrapped(text)),
+    element: wrapped(plain.element),
+    value_operators: Operators {
+      multiply: "$left times $right",
+      negate: "0 - $value",
+      group: "(infix $value)",
+    },
+    offset_operators: Operators { multiply: "$left scale $right", group: "(infix $value)" },
+  }
+}
+
+fn wrapped(template: Str) -> Text {
+  template.replace("$value", "(infix $value)").replace("$offset", "(infix $offset)")
+}
+
 fn operators(multiply: Str) -> Operators {
   Operators {
     add: "(+ $left $right)",
@@ -46,7 +70,15 @@ fn read_form(edit tokens: Deque<Text>) -> Form {
   var form = read_form(edit tokens)
   while tokens.first() != ")" { form.items.push(read_form(edit tokens)) }
   _ = tokens.pop_front()
-  form
+  if form.word == "infix" { by_precedence(form.items) } else { form }
+}
+
+// Operators group from the left, and multiplication binds tighter than the others.
+fn by_precedence(items: [Form]) -> Form {
+  if items.size == 1 { return items[0] }
+  at = items.find_last_where(item => item.items.is_empty() and item.word is "+" | "-")
+    else items.size - 2
+  Form { word: items[at].word, items: [by_precedence(items[..at]), by_precedence(items[at + 1..])] }
 }
 
 pub data Machine {
