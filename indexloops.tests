@@ -108,6 +108,7 @@ test "what doesn't change in a loop is computed outside it" {
 test "a sum that's copied along a row is computed once" {
   arrays = [array("C", [4, 5]), array("A", [4, 6]), array("x", [6])]
   expect generate("f", "C[i,j] = A[i,k] * x[k]", arrays, c()).multiplications == 4 * 6
+  expect nesting("C[i,j] = A[i,k] * x[k]", arrays) == "ik"
 }
 
 test "work that an outer loop would repeat is tabulated before it" {
@@ -189,6 +190,12 @@ test temporary_elements {
   "y[i] = A[i,j] * y[j]"            => 9
   "y[i] += shifted[i]"              => 9
   "A[i,j] = A[j,i]"                 => 81
+}
+
+test "an input that names the output's elements by other axes needs no temporary" {
+  transposed = Array { ..array("T", [3, 2]), layout: :column_major, storage: "A" }
+  arrays = [array("A", [2, 3]), transposed]
+  expect generate("f", "A[i,j] = 2 * T[j,i]", arrays, c()).temporary_elements == 0
 }
 
 test "a temporary is laid out to suit the loops that fill it" {

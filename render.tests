@@ -37,6 +37,11 @@ test "a language with no -= pays for a second offset" {
   expect routine.multiplications == 3 and routine.offset_multiplications == 9
 }
 
+test "a loop that's given its last index stops there" {
+  language = Language { ..python(), for_loop: "for $index = 0, $last do $body end" }
+  expect render(sample(), language, "f").source.contains("for in_2 = 0, 2 do")
+}
+
 test "temporaries that don't fit on the stack together are allocated and released" {
   temporary = Storage { name: "t", size: 2000 }
   routine = render(Code { ..sample(), temporaries: [temporary, temporary, temporary] }, c(), "f")
