@@ -74,7 +74,6 @@ fn with_sum_inside(index: Size, take factors: List<Node>, position: Size) -> Lis
 
   var inside = List<Node>(), outside = List<Node>()
   for at, factor in take factors {
-    invariant every each in outside { not each.indices.has(index) }
     invariant is_permutation(outside + inside, (old factors)[..at])
 
     if factor.indices.has(index) { inside.push(factor) } else { outside.push(factor) }

@@ -37,8 +37,6 @@ pub fn references(terms: [Term]) -> List<Reference> {
 
   var found = List<Reference>()
   for done, term in terms {
-    invariant every wanted: Reference { found.has(wanted) == appears_in(terms[..done], wanted) }
-
     for at, factor in term.factors {
       invariant every wanted: Reference {
         found.has(wanted)

@@ -42,8 +42,6 @@ fn Names.fresh(edit self, wanted: Str) -> Text {
 
   var name: Text = wanted
   while @taken.has(@key(name)) {
-    invariant if is_name(wanted) { is_name(name) }
-
     suffix = (@last_suffixes.get(wanted) else 1) + 1
     @last_suffixes[wanted] = suffix
     name = "{wanted}_{suffix}"

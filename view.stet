@@ -53,11 +53,9 @@ pub fn packed(sizes: [Int]) -> List<Axis> fails Misfit {
 
   if sizes.has(0) { return sizes.map(size => Axis { size, stride: 0 }) }
   var axes = List<Axis>(), stride = 1
-  for at, size in reverse sizes {
-    invariant axes.size == sizes.size - at
+  for size in reverse sizes {
     invariant every n, axis in axes { axis.size == sizes[sizes.size - 1 - n] }
     invariant is_column_major(axes)
-    invariant stride == if axes.last() is some(axis) { axis.stride * axis.size } else { 1 }
 
     axes.push(Axis { size, stride })
     stride = stride.checked_mul(size) else fail :too_large

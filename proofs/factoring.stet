@@ -143,7 +143,6 @@ proof fn factors_commute(a: [Node], b: [Node], point: Point, world: World) {
   require is_permutation(a, b)
   claim product_at(a, point, world) == product_at(b, point, world)
 
-  permutation_size(a, b)
   if a.last() is some(last) and b.find(last) is some(at) {
     factors_commute(a[..a.size - 1], b.without(at), point, world)
     one_factor_moves_out(b, at, point, world)
@@ -272,10 +271,7 @@ proof fn one_sum_moves_out(summed: [Size], at: Int, factors: [Node], point: Poin
       one_sum_moves_out(summed[1..], at - 1, factors, moved(point, first, n), world)
     }
 
-    prove sum_of_product(summed, factors, point, world)
-      == sum_of_product([first, summed[at]] + rest, factors, point, world)
     two_sums_swap(first, summed[at], rest, factors, point, world)
-    prove [summed[at], first] + rest == [summed[at]] + summed.without(at)
   }
 }
 
@@ -283,7 +279,6 @@ proof fn sums_commute(a: [Size], b: [Size], factors: [Node], point: Point, world
   require is_permutation(a, b)
   claim sum_of_product(a, factors, point, world) == sum_of_product(b, factors, point, world)
 
-  permutation_size(a, b)
   if a.first() is some(index) and b.find(index) is some(at) {
     prove is_permutation(a[1..], b.without(at))
     prove every n in passes(index, world) {
