@@ -35,5 +35,5 @@
 - Parentheses nest at most 99 deep. A routine is refused if an offset, a count or the passes through a
   loop wouldn't fit in a signed 64-bit integer, in Python if it nests more than 20 loops, and in
   JavaScript if it takes more than 65,534 buffers.
-- A long or deeply nested value is worked out over several statements, so that compilers accept it.
-  That doesn't change its rounding. A described language gets this only if it sets `max_value_depth`.
+- A value is split over several statements if it nests more than 63 operators in C, or 100 in Python
+  or JavaScript. That doesn't change its rounding.

@@ -88,20 +88,56 @@ such as `for_loop: "for $index = 0, $last do\n  $body\nend"`, and language.stet 
 as in `Language { ..c(), counts_from_one: true }`. A template's placeholders are checked, but what its
 text means is up to you.
 
+If your language's compiler has limits, give them as `max_loop_depth`, `max_parameters` and
+`max_value_depth`. A routine that passes either of the first two is refused, and a deeper value is split
+over several statements. The stack that a call needs isn't limited, so a routine with more than about
+100,000 separate sums can overflow Node's.
+
 ## What's proved, and what isn't
-**Proved:**
-- Given the list of sizes that each index is used for, a formula is refused for conflicting sizes
-  exactly when two of them differ, and otherwise each index gets that size. Making the list is only
-  tested.
-- Given an array's strides, the stretch of storage that's worked out for it holds all of its elements,
-  and starts at or after 0. Two arrays that share an element are always seen to overlap. Working out
-  row-major and column-major strides is only tested.
+The proofs are about the planned loops. Two steps lie outside all of them, and are only tested: reading
+the formula, including which indices each term sums, and spelling the loops out as text. So is the fact
+that a valid formula gets a routine at all.
 
-**Checked on every call:** each access in the planned loops lies between the first and last element of
-its array. It's proved that no plan which breaks this is returned. Writing the plan as text, and keeping
-out of the gaps in a strided array, are only tested.
+**Accesses stay within the declared dimensions.**
+- *Proved:* each element is placed where its row-major, column-major or strided layout says, and a
+  buffer of the reported size holds every element of every array in it.
+- *Checked on every call:* each subscript stays within its own dimension, and each offset is that of
+  the very element that the subscripts name, so none runs into a gap or the next row. The array is one
+  that you declared, or a temporary whose size holds the element. Only the output and temporaries are
+  written. The check is proved sound, and a plan that failed it would cause a panic.
 
-**Only tested:** that each term contributes exactly once, that shared storage gives the right answer,
-that both counts are exact, that names never clash, and the choice of loop order. The text of random
-formulas with random layouts is run by a strict interpreter and compared with a plain model. A set of
-fixed formulas is also run by a C compiler with sanitizers, Node, Python and awk (test/hosts.sh).
+**Conflicting sizes are refused.**
+- *Proved:* a formula that uses one index for two different sizes, anywhere, gets no routine. Given the
+  list of the sizes that each index is used for, it's refused for this only if two of them differ.
+
+**Each term contributes exactly once.**
+- *Proved:* moving sums past their factors, and regrouping a product, keep the value in exact
+  arithmetic, for any sizes and contents. When a sum's loops are shared out between an accumulator and
+  the output, each is kept once, and the stores to an element add up to one store of their total. No two
+  elements of an accepted output have the same address.
+- *Only tested:* that the planner emits those loops as decided, lifts and tabulates work correctly, and
+  keeps a long value the same when it splits it.
+
+**Shared storage gives the answer that separate storage would.**
+- *Proved:* the temporary is left out only if no element that's read is in the output, or if each such
+  element is read only to work out its own new value.
+- *Only tested:* that the loops then do an element's reads before its write, and that with a temporary
+  they do every read first.
+
+**The counts are exact.**
+- *Proved:* both counts equal the multiplications in one run of the loops that are written out.
+- *Only tested:* that the text has one operator for each of those, and that a template which repeats
+  or drops an operand is refused.
+
+**Names don't clash.**
+- *Proved:* the names that are handed out to the routine, its buffers and its variables have only
+  letters, digits and underscores, differ from each other, and aren't among the `reserved_words`.
+- *Only tested:* that each is written in the right place, that the routine's own name is refused if it's
+  reserved, and that the built-in languages reserve enough.
+
+### The tests
+The text of random formulas with random layouts, and of thousands of near misses in shared storage, is
+run by a strict interpreter and compared with a plain model (tests/). The choice of loop order is tested
+on examples. test/hosts.sh needs cc, Node, Python and awk. It runs fixed formulas in all four, with
+sanitizers in C. In the three built-in languages, it also tries each name in their standard headers or
+globals, and compiles and runs formulas of up to 20,000 terms.

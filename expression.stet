@@ -97,6 +97,9 @@ pub spec fn reads(node: Node) -> [Access] {
 // Returns none if the output has no elements, since there's then nothing to do.
 pub fn resolve(formula: Formula, views: Map<Text, View>) -> Assignment? {
   claim if succeeds { has_no_conflict(formula, views) }
+  claim if succeeds and result is some(found) {
+    views.get(formula.output.array) == found.output.view
+  }
 
   indices = index_sizes(formula, views).map((name, size) => Index { name, size })
   var numbers = Map<Text, Size>()

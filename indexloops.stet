@@ -64,12 +64,15 @@ export fn generate(
       and has_no_conflict(written, found.views)
   }
 
-  // Only loops that stay inside those arrays are written out.
+  // Only loops that stay inside the declared arrays, and change none but the output, are written
+  // out.
   claim before render.render(written, _, _) {
     is_safe(written)
       and last memory.lay_out(declared) returned found
       and declared == arrays
       and is_for(written, found)
+      and last parse(_) returned parsed_formula
+      and found.views.get(parsed_formula.output.array) == written.output
   }
 
   // The counts are those of the loops that are written out.

@@ -25,6 +25,7 @@ pub spec fn address_at(view: View, subscripts: [Size?], point: Point) -> Int {
   view.start + distance(view.axes, subscripts_at(subscripts, point))
 }
 
+// Adds to a variable's stride, in a sum that has one stride for each variable.
 pub fn add_stride(edit strides: Map<Size, Int>, variable: Size, stride: Int) {
   claim every point: Point {
     weighted(strides, point) == weighted(old strides, point) + stride * value_at(point, variable)
