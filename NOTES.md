@@ -35,5 +35,8 @@
 - Parentheses nest at most 99 deep. A routine is refused if an offset, a count or the passes through a
   loop wouldn't fit in a signed 64-bit integer, in Python if it nests more than 20 loops, and in
   JavaScript if it takes more than 65,534 buffers.
+- A chain of sums that each need the one before, as in a product of matrices, is worked out in stages
+  of 64, whose results have to fit in `max_temporary`. It's refused if more than 256 sums are still
+  nested after that.
 - A value is split over several statements if it nests more than 63 operators in C, or 100 in Python
   or JavaScript. That doesn't change its rounding.

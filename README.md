@@ -53,6 +53,8 @@ and parentheses. Each term is summed over those of its indices that the output d
 Factors and sums are regrouped to save work, so `A[i,j] * B[j,k] * x[k]` takes two matrix-vector
 products. That can change rounding, and it assumes that multiplication commutes. Parentheses are never
 multiplied out, so use them to choose a grouping. The choices are heuristics, and not always the best.
+Choosing takes time that grows with the square of the number of indices that one term sums: about a
+twentieth of a second for 1,000, and five seconds for 10,000.
 
 ## Arrays
 | Field | Meaning |
@@ -116,7 +118,7 @@ that a valid formula gets a routine at all.
   the output, each is kept once, and the stores to an element add up to one store of their total. No two
   elements of an accepted output have the same address.
 - *Only tested:* that the planner emits those loops as decided, lifts and tabulates work correctly, and
-  keeps a long value the same when it splits it.
+  keeps a long value the same when it splits it, or a long chain of sums when it cuts it into stages.
 
 **Shared storage gives the answer that separate storage would.**
 - *Proved:* the temporary is left out only if no element that's read is in the output, or if each such
@@ -140,4 +142,5 @@ The text of random formulas with random layouts, and of thousands of near misses
 run by a strict interpreter and compared with a plain model (tests/). The choice of loop order is tested
 on examples. test/hosts.sh needs cc, Node, Python and awk. It runs fixed formulas in all four, with
 sanitizers in C. In the three built-in languages, it also tries each name in their standard headers or
-globals, and compiles and runs formulas of up to 20,000 terms.
+globals, and compiles and runs formulas of up to 20,000 terms. Chains of up to 4,000 matrices are
+planned on a 1 MiB stack, and run in Python.

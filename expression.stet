@@ -61,6 +61,8 @@ pub fn Node.new(take kind: Kind) -> Node {
   Node { indices, kind }
 }
 
+pub fn Node.into_kind(take self) -> Kind { @kind }
+
 pub fn zero() -> Node { Node(:number("0")) }
 
 pub fn product(take factors: List<Node>) -> Node {

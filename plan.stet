@@ -13,6 +13,7 @@ import ./nest { arrange, first_of }
 import ./order { loop_order, temporary_steps }
 import ./sharing { sharing }
 import ./splitting { split_deep_values }
+import ./stages { in_stages }
 import ./view { View, packed }
 
 pub fn plan(
@@ -27,15 +28,15 @@ pub fn plan(
   }
 
   output = assignment.output
-  value = factored(assignment.value, assignment.indices)
   var planner = Planner {
     indices: assignment.indices,
-    room: room else default_room(value.accesses() + [output]),
+    room: room else default_room(assignment.value.accesses() + [output]),
     parameter_count: memory.storages.size,
     variables: assignment.indices.map(index => index.name),
   }
 
-  match sharing(output, value) {
+  value = in_stages(factored(assignment.value, assignment.indices), node => planner.stage(node))
+  match sharing(output, assignment.value) {
     :apart => planner.assign(output, update, value)
 
     // The output can't hold a partial sum, since its old value may still be needed.
@@ -142,6 +143,15 @@ fn Planner.tabulate(edit self, node: Node) -> Access? {
   @assign(temporary, :set, node)
   @open.append(inner_loops)
   temporary
+}
+
+// Computes all of a node's values before anything else, and returns a node that looks them up.
+// Returns none if that would take too much room.
+fn Planner.stage(edit self, node: Node) -> Node? {
+  if not @fits(node.indices) { return none }
+  temporary = @temporary("partial", loop_order(node.indices, [], node, @indices))
+  @assign(temporary, :set, node)
+  Node(:element(temporary))
 }
 
 // Of the loops that a node needs, returns those that are best kept outside its own.
