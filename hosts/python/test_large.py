@@ -85,3 +85,7 @@ class Large(unittest.TestCase):
             loops.generate("f", "a0 = 1", arrays, loops.javascript())
         source = loops.generate("f", "a0 = 1", arrays[:-1], loops.javascript()).source
         self.assertEqual(run(["node"], f"{source}const a = [0]; f(a); console.log(a[0])"), "1\n")
+
+    def test_javascript_refuses_70000_sums(self):
+        with self.assertRaisesRegex(loops.Problem, "max_variables"):
+            loops.generate("f", "s = " + " + ".join(["v[i]"] * 70_000), ARRAYS, loops.javascript())
