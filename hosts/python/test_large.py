@@ -89,3 +89,26 @@ class Large(unittest.TestCase):
     def test_javascript_refuses_70000_sums(self):
         with self.assertRaisesRegex(loops.Problem, "max_variables"):
             loops.generate("f", "s = " + " + ".join(["v[i]"] * 70_000), ARRAYS, loops.javascript())
+
+    def test_node_can_call_any_routine_that_is_accepted(self):
+        # Each has a start, a term, its value, how many of it fit, and how many other buffers.
+        kinds = {
+            "accumulators": ("s = ", "v[i]", 2, 59_000, 0),
+            "offsets": ("s = ", "A[i,j]", 4, 29_500, 0),
+            "constants": ("C[i,j] = 0 * A[i,j] + ", "x", 1, 118_000, 0),
+            "temporaries": ("C[i,j] = 0 * A[i,j] + ", "v[i] * v[i] + v[j] * v[j]", 2, 39_000, 0),
+            "parameters": ("s = ", "v[i]", 2, 29_000, 60_000),
+        }
+        for name, (output, term, value, fitting, buffers) in kinds.items():
+            arrays = ARRAYS + [loops.Array("A", [2, 2]), loops.Array("C", [2, 2], storage="s")]
+            arrays += [loops.Array(f"a{n}") for n in range(buffers)]
+            call = "const s = []; f(s, [1], [1, 1], [1, 1, 1, 1]); console.log(s[0])"
+            for count in [fitting, fitting * 5 // 4]:
+                with self.subTest(name, count=count):
+                    formula = output + " + ".join([term] * count)
+                    try:
+                        source = loops.generate("f", formula, arrays, loops.javascript()).source
+                    except loops.Problem:
+                        self.assertGreater(count, fitting)
+                    else:
+                        self.assertEqual(float(run(["node"], source + call)), value * count)
