@@ -34,7 +34,7 @@
 - Numbers are decimal, even with leading zeros, and have to be finite as 64-bit floats.
 - Parentheses nest at most 99 deep. A routine is refused if an offset, a count or the passes through a
   loop wouldn't fit in a signed 64-bit integer, in Python if it nests more than 20 loops, and in
-  JavaScript if it takes more than 65,534 buffers.
+  JavaScript if it takes more than 65,534 buffers or has more than 120,000 variables.
 - A chain of sums that each need the one before, as in a product of matrices, is worked out in stages
   of 64, whose results have to fit in `max_temporary`. It's refused if more than 256 sums are still
   nested after that.

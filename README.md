@@ -90,10 +90,10 @@ such as `for_loop: "for $index = 0, $last do\n  $body\nend"`, and language.stet 
 as in `Language { ..c(), counts_from_one: true }`. A template's placeholders are checked, but what its
 text means is up to you.
 
-If your language's compiler has limits, give them as `max_loop_depth`, `max_parameters` and
-`max_value_depth`. A routine that passes either of the first two is refused, and a deeper value is split
-over several statements. The stack that a call needs isn't limited, so a routine with more than about
-100,000 separate sums can overflow Node's.
+If your language's compiler has limits, give them as `max_loop_depth`, `max_parameters`,
+`max_variables` and `max_value_depth`. A routine that passes any of the first three is refused, and a
+deeper value is split over several statements. `javascript()` allows 120,000 variables, which nearly fill
+Node's default stack. A separate sum takes two or more.
 
 ## What's proved, and what isn't
 The proofs are about the planned loops. Two steps lie outside all of them, and are only tested: reading
@@ -142,5 +142,6 @@ The text of random formulas with random layouts, and of thousands of near misses
 run by a strict interpreter and compared with a plain model (tests/). The choice of loop order is tested
 on examples. test/hosts.sh needs cc, Node, Python and awk. It runs fixed formulas in all four, with
 sanitizers in C. In the three built-in languages, it also tries each name in their standard headers or
-globals, and compiles and runs formulas of up to 20,000 terms. Chains of up to 4,000 matrices are
-planned on a 1 MiB stack, and run in Python.
+globals, and compiles and runs formulas of up to 20,000 terms, and in Node those with nearly the
+most variables that it allows. Chains of up to 4,000 matrices are planned on a 1 MiB stack, and run in
+Python.

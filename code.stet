@@ -19,6 +19,19 @@ pub fn empty_code(memory: Memory, output: View) -> Code {
   Code { parameters: memory.storages, arrays: Set.of(memory.views.values()), output }
 }
 
+// An index counts once for each of its loops, since each declares it anew.
+pub fn Code.variable_count(self) -> Int {
+  @parameters.size + @temporaries.size + declarations(@body)
+}
+
+fn declarations(statements: [Statement]) -> Int {
+  statements.sum(statement => match statement {
+    :repeat(inner) => 1 + declarations(inner.body)
+    :declare_offset(_, _) | :declare_constant(_, _) | :declare_accumulator(_) => 1
+    :store(_, _, _) => 0
+  })
+}
+
 // The code takes the memory's storages, and knows of no other arrays than the memory's.
 pub spec fn is_for(code: Code, memory: Memory) -> Bool {
   code.parameters == memory.storages and every array in code.arrays {

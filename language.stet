@@ -16,6 +16,10 @@ pub data Language {
   for_loop: Text,
   max_loop_depth: Int? = none,  // How many loops the language can nest, if it has a limit.
 
+  // How many variables a routine may have, if there's a limit. That includes its parameters and its
+  // temporaries, and an index counts once for each of its loops.
+  max_variables: Int? = none,
+
   declare_offset: Text,       // $name $value, for an integer that never changes.
   declare_constant: Text,     // $name $value, for a number that never changes.
   declare_accumulator: Text,  // $name $value, for a number that does.

@@ -72,6 +72,7 @@ pub fn javascript() -> Language {
   Language {
     routine: "function $name($parameters) \{\n  $body\n}",
     max_parameters: 65_534,  // V8 can't compile more.
+    max_variables: 120_000,  // Node's default stack holds about 125,000, so a call would throw.
     for_loop: "for (let $index = 0; $index < $size; $index++) \{\n  $body\n}",
     declare_offset: "const $name = $value;",
     declare_constant: "const $name = $value;",

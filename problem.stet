@@ -20,6 +20,7 @@ pub type Problem =
   | too_much_work
   | too_many_parameters(Int)
   | sums_too_deep(Int)
+  | too_many_variables(Int)
 
 // An index, and the size of a dimension that the formula uses it for.
 pub data IndexUse { index: Text, array: Text, size: Int }
@@ -41,6 +42,8 @@ Problem is Shown {
       :loops_too_deep(limit) => "the routine nests more loops than the max_loop_depth of {limit}"
       :too_many_parameters(limit) =>
         "the routine takes more buffers than the max_parameters of {limit}"
+      :too_many_variables(limit) =>
+        "the routine has more variables than the max_variables of {limit}"
       :sums_too_deep(limit) =>
         "sums nest more than {limit} deep, and their results don't fit in max_temporary"
       :too_much_work => "the routine does too much work to count in 64 bits"

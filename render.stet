@@ -41,6 +41,10 @@ pub fn render(code: Code, language: Language, name: Str) -> Routine {
     fail Problem.too_many_parameters(limit)
   }
 
+  if language.max_variables is some(limit) and code.variable_count() > limit {
+    fail Problem.too_many_variables(limit)
+  }
+
   // The caller's names go first, so that the made-up ones give way.
   var wanted: List<Text> = [name]
   wanted.append(code.parameters.map(storage => storage.name))

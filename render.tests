@@ -65,6 +65,8 @@ test "a routine that the language can't express is refused" {
   expect render(sample(), Language { ..c(), max_loop_depth: 1 }, "f") succeeds
   expect render(sample(), Language { ..c(), max_parameters: 1 }, "f") fails :too_many_parameters(1)
   expect render(sample(), Language { ..c(), max_parameters: 2 }, "f") succeeds
+  expect render(sample(), Language { ..c(), max_variables: 2 }, "f") fails :too_many_variables(2)
+  expect render(sample(), Language { ..c(), max_variables: 3 }, "f") succeeds
 }
 
 test "a routine can't take a name from C's library, though a variable can" {
