@@ -70,7 +70,7 @@ test "a routine that the language can't express is refused" {
 }
 
 test "a routine can't take a name from C's library, though a variable can" {
-  name = each("div", "abs", "exit", "rand", "memset", "sinf")
+  name = each("div", "abs", "exit", "rand", "memset", "sinf", "rsqrt", "ceilf128", "pow10")
   expect render(sample(), c(), name) fails :reserved_name(_)
   expect render(Code { ..sample(), variables: [name] }, c(), "f").source.contains("{name}++")
 }
