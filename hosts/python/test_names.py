@@ -3,6 +3,7 @@
 import builtins
 import json
 import keyword
+import pathlib
 import re
 import subprocess
 import unittest
@@ -59,15 +60,25 @@ def routines_using(language, names):
     return routines
 
 
+def compile_in_each_dialect(text):
+    for flags in (["-std=c99", "-pedantic"], [], ["-std=gnu2x"]):
+        run(["cc", *flags, "-Wall", "-Werror", "-fsyntax-only", "-x", "c", "-"], text)
+
+
 class Names(unittest.TestCase):
     def test_c_accepts_every_name_in_its_headers(self):
         names = names_in(run(["cc", "-E", "-P", "-dD", "-D_GNU_SOURCE", "-x", "c", "-"], C_HEADERS))
         self.assertLessEqual({"div", "BIG_ENDIAN", "FD_SETSIZE"}, names)
         text = "".join(source for _, source in routines_using(loops.c(), names))
+        compile_in_each_dialect(text)
 
-        # GCC's own dialect warns of a few more built-in functions, such as ceilf128.
-        for flags in (["-std=c99", "-Wall", "-Werror", "-pedantic"], ["-w"], ["-w", "-std=gnu2x"]):
-            run(["cc", *flags, "-fsyntax-only", "-x", "c", "-"], text)
+    def test_no_c_routine_conflicts_with_a_built_in_function(self):
+        compiler = pathlib.Path(run(["cc", "-print-prog-name=cc1"], "").strip())
+        if not compiler.is_file():
+            self.skipTest("only GCC's built-in functions can be listed")
+        names = {name.decode() for name in re.findall(rb"__builtin_([a-z]\w*)", compiler.read_bytes())}
+        self.assertLessEqual({"ceilf128", "memcpy"}, names)
+        compile_in_each_dialect("".join(source for _, source in accepted_routines(loops.c(), names)))
 
     def test_no_c_routine_replaces_a_standard_function(self):
         declarations = run(["cc", "-E", "-P", "-std=c11", "-x", "c", "-"], C_HEADERS)
