@@ -142,6 +142,6 @@ The text of random formulas with random layouts, and of thousands of near misses
 run by a strict interpreter and compared with a plain model (tests/). The choice of loop order is tested
 on examples. test/hosts.sh needs cc, Node, Python and awk. It runs fixed formulas in all four, with
 sanitizers in C. In the three built-in languages, it also tries each name in their standard headers or
-globals, and compiles and runs formulas of up to 20,000 terms, and in Node those with nearly the
+globals, and each function that GCC builds in. It compiles and runs formulas of up to 20,000 terms, and in Node those with nearly the
 most variables that it allows. Chains of up to 4,000 matrices are planned on a 1 MiB stack, and run in
 Python.
