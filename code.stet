@@ -5,13 +5,15 @@ import ./memory { Memory, Storage }
 import ./view { View }
 
 // Storages are numbered through the parameters and on through the temporaries. A variable is known
-// by its position in `variables`, which has the name that it would like.
+// by its position in `integers` or `numbers`, which has the name that it would like. They're
+// numbered apart so that no store can change an index or an offset, which the bounds check assumes.
 pub data Code {
   parameters: List<Storage>,
   arrays: Set<View> = Set(),  // Those that the caller declared.
   output: View,
   temporaries: List<Storage> = [],
-  variables: List<Text> = [],
+  integers: List<Text> = [],  // Indices and offsets.
+  numbers: List<Text> = [],   // Constants and accumulators.
   body: List<Statement> = [],
 }
 

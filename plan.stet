@@ -32,7 +32,7 @@ pub fn plan(
     indices: assignment.indices,
     room: room else default_room(assignment.value.accesses() + [output]),
     parameter_count: memory.storages.size,
-    variables: assignment.indices.map(index => index.name),
+    integers: assignment.indices.map(index => index.name),
   }
 
   value = in_stages(factored(assignment.value, assignment.indices), node => planner.stage(node))
@@ -53,8 +53,8 @@ pub fn plan(
     }
   }
 
-  Planner { temporaries, variables, body, .. } = take planner
-  var code = Code { ..empty_code(memory, output.view), temporaries, variables, body }
+  Planner { temporaries, integers, numbers, body, .. } = take planner
+  var code = Code { ..empty_code(memory, output.view), temporaries, integers, numbers, body }
   if max_value_depth is some(limit) { split_deep_values(edit code, limit) }
   if not stays_in_bounds(code) { panic("the planned loops leave an array") }
   code
@@ -74,7 +74,8 @@ type Planner {
   room: Int,  // The most elements in a temporary that only saves time.
   parameter_count: Size,
   temporaries: List<Storage> = [],
-  variables: List<Text>,
+  integers: List<Text>,
+  numbers: List<Text> = [],
   body: List<Statement> = [],
   open: List<Loop> = [],
 }
@@ -228,7 +229,8 @@ fn Planner.name_offset(edit self, offset: Offset, level: Size) -> Size {
     if statement is :declare_offset(variable, known) and known == offset { return variable }
   }
 
-  fresh = @variable("at")
+  fresh = @integers.size
+  @integers.push("at")
   @open[level].body.push(:declare_offset(fresh, offset))
   fresh
 }
@@ -252,8 +254,8 @@ fn Planner.name(edit self, take value: Value) -> Value {
 }
 
 fn Planner.variable(edit self, name: Str) -> Size {
-  @variables.push(name)
-  @variables.size - 1
+  @numbers.push(name)
+  @numbers.size - 1
 }
 
 fn Planner.emit(edit self, take statement: Statement) {

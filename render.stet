@@ -48,15 +48,17 @@ pub fn render(code: Code, language: Language, name: Str) -> Routine {
   // The caller's names go first, so that the made-up ones give way.
   var wanted: List<Text> = [name]
   wanted.append(code.parameters.map(storage => storage.name))
-  wanted.extend(code.variables)
+  wanted.extend(code.integers)
+  wanted.extend(code.numbers)
   wanted.append(code.temporaries.map(storage => storage.name))
   var names = hand_out(wanted, language)
   if names[0] != name or language.reserves_routine_name(name) { fail Problem.reserved_name(name) }
   temporary_names = names.split_off(names.size - code.temporaries.size)
-  variables = names.split_off(names.size - code.variables.size)
+  numbers = names.split_off(names.size - code.numbers.size)
+  integers = names.split_off(names.size - code.integers.size)
   parameter_names = names.split_off(1)
 
-  var writer = Writer { language, variables, storages: parameter_names + temporary_names }
+  var writer = Writer { language, integers, numbers, storages: parameter_names + temporary_names }
   (declarations, releases) = temporaries(code.temporaries, temporary_names, language)
   lines = declarations + writer.statements(code.body) + releases
   body = if lines.is_empty() { language.empty_body } else { lines.join("\n") }
@@ -105,7 +107,8 @@ fn fitted(count: i128) -> Int { Int.of(count) else fail Problem.too_much_work }
 
 type Writer {
   language: read Language,
-  variables: List<Text>,
+  integers: List<Text>,
+  numbers: List<Text>,
   storages: List<Text>,
   depth: Int = 0,
   runs: Int = 1,  // How often one call runs the statement that's being written.
@@ -143,14 +146,14 @@ fn Writer.statement(edit self, statement: Statement) -> Text {
     :repeat(inner) => @repeat(inner)
     :declare_offset(variable, offset) => {
       text = @offset(offset)
-      @declaration(@language.declare_offset, variable, text)
+      declaration(@language.declare_offset, @integers[variable], text)
     }
     :declare_constant(variable, value) => {
       text = @value(value)
-      @declaration(@language.declare_constant, variable, text)
+      declaration(@language.declare_constant, @numbers[variable], text)
     }
     :declare_accumulator(variable) => {
-      @declaration(@language.declare_accumulator, variable, @number("0"))
+      declaration(@language.declare_accumulator, @numbers[variable], @number("0"))
     }
     :store(place, update, value) => @store(place, update, value)
   }
@@ -170,7 +173,7 @@ fn Writer.repeat(edit self, inner: Loop) -> Text {
   @depth -= 1
   @runs = outer_runs
 
-  index = @variables[inner.index]
+  index = @integers[inner.index]
   fill(@language.for_loop, [
     ("index", index),
     ("size", "{inner.size}"),
@@ -179,8 +182,8 @@ fn Writer.repeat(edit self, inner: Loop) -> Text {
   ])
 }
 
-fn Writer.declaration(self, template: Str, variable: Size, value: Str) -> Text {
-  fill(template, [("name", @variables[variable]), ("value", value)])
+fn declaration(template: Str, name: Str, value: Str) -> Text {
+  fill(template, [("name", name), ("value", value)])
 }
 
 fn Writer.store(edit self, place: Place, update: Update, value: Value) -> Text {
@@ -203,7 +206,7 @@ fn Writer.store(edit self, place: Place, update: Update, value: Value) -> Text {
 
 fn Writer.place(edit self, place: Place) -> Text {
   match place {
-    :variable(variable) => @variables[variable]
+    :variable(variable) => @numbers[variable]
     :element(element) => {
       constant = element.offset.constant + if @language.counts_from_one { 1 } else { 0 }
       offset = @offset(Offset { ..element.offset, constant })
@@ -302,9 +305,9 @@ fn Writer.offset(edit self, offset: Offset) -> Text {
 
 // Writes a part without its sign.
 fn Writer.part(edit self, part: Part) -> Text {
-  if part.stride.abs() == 1 { return @variables[part.variable] }
+  if part.stride.abs() == 1 { return @integers[part.variable] }
   @offset_multiplications = fitted(i128(@offset_multiplications) + @runs)
-  binary(@language.offset_operators.multiply, "{part.stride.abs()}", @variables[part.variable])
+  binary(@language.offset_operators.multiply, "{part.stride.abs()}", @integers[part.variable])
 }
 
 fn binary(template: Str, left: Str, right: Str) -> Text {

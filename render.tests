@@ -18,7 +18,7 @@ fn sample() -> Code {
   Code {
     parameters: [Storage { name: "x", size: 9 }, Storage { name: "y", size: 9 }],
     output: View(1, 0, packed([9])),
-    variables: ["in"],
+    integers: ["in"],
     body: [:repeat(Loop { index: 0, size: 3, body: [store] })],
   }
 }
@@ -29,6 +29,13 @@ test "code is written and counted" {
     == "def f(x, y):\n    for in_2 in range(3):\n        y[3 * in_2] -= (2.0 - x[8 - 2 * in_2]) * 0.5\n"
   expect routine.multiplications == 3 and routine.offset_multiplications == 6
   expect routine.parameters.map(parameter => parameter.is_written) == [false, true]
+}
+
+test "a store can't change a loop's index, even by way of a variable with the same number" {
+  body: List<Statement> = [:declare_accumulator(0), :store(:variable(0), :add, :number("9"))]
+  code = Code { ..sample(), numbers: ["in"], body: [:repeat(Loop { index: 0, size: 3, body })] }
+  expect render(code, c(), "f").source
+    .contains("in++) \{\n    double in_2 = 0.0;\n    in_2 += 9.0;")
 }
 
 test "a language with no -= pays for a second offset" {
@@ -72,7 +79,7 @@ test "a routine that the language can't express is refused" {
 test "a routine can't take a name from C's library, though a variable can" {
   name = each("div", "abs", "exit", "rand", "memset", "sinf", "rsqrt", "ceilf128", "pow10")
   expect render(sample(), c(), name) fails :reserved_name(_)
-  expect render(Code { ..sample(), variables: [name] }, c(), "f").source.contains("{name}++")
+  expect render(Code { ..sample(), integers: [name] }, c(), "f").source.contains("{name}++")
 }
 
 test "a reserved routine name follows the language's rule for case" {

@@ -5,13 +5,13 @@ import ./code { Code, Loop, SignedValue, Statement, Value }
 
 // A statement always has room for one operator, even if the limit is less.
 pub fn split_deep_values(edit code: Code, limit: Int) {
-  var splitter = Splitter { limit: max(limit, 1), variables: replace(edit code.variables, []) }
+  var splitter = Splitter { limit: max(limit, 1), numbers: replace(edit code.numbers, []) }
   code.body = splitter.block(code.body)
-  code.variables = take splitter.variables
+  code.numbers = take splitter.numbers
 }
 
 // `written` has the statements so far of the block that's being split.
-type Splitter { limit: Int, variables: List<Text>, written: List<Statement> = [] }
+type Splitter { limit: Int, numbers: List<Text>, written: List<Statement> = [] }
 
 // A value, and how deeply its operators nest.
 data Measured { value: Value, depth: Int }
@@ -75,8 +75,8 @@ fn Splitter.operand(edit self, value: Value) -> Measured {
 }
 
 fn Splitter.name(edit self, take value: Value) -> Value {
-  constant = @variables.size
-  @variables.push("value")
+  constant = @numbers.size
+  @numbers.push("value")
   @written.push(:declare_constant(constant, value))
   :load(:variable(constant))
 }
