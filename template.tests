@@ -5,6 +5,7 @@ test filled {
   "$a[$a]"            => "$b[$b]"
   "$\{a}d0 $$a"       => "$bd0 $a"
   "do\n\t$lines\nend" => "do\n\tone\n\t two\nend"
+  "\t$lines"          => "\tone\n\t two"
 }
 
 expect placeholders("$a $$b $\{c}d $a $") == ["a", "c", "a", ""]
