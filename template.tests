@@ -9,3 +9,8 @@ test filled {
 }
 
 expect placeholders("$a $$b $\{c}d $a $") == ["a", "c", "a", ""]
+
+test "a line is filled in the same way wherever it is in the template" {
+  line = each("", " ", "\t  ") + each("", "do ", "$$", "$a ") + each("$lines", "$lines $lines")
+  expect filled("  begin\n{line}") == "  begin\n{filled(line)}"
+}
