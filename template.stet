@@ -38,14 +38,12 @@ pub fn placeholders(template: Str) -> List<Text> {
 pub fn fill(template: Str, values: [(Str, Str)]) -> Text {
   require placeholders(template).all(name => values.any(pair => pair.0 == name))
 
-  var text = "", line_break = "\n"
+  var text = "", line_break = break_like(template.cut('\n').0)
   for piece in pieces(template) {
     match piece {
       :plain(plain) => {
         text.add(plain)
-        if plain.cut_last('\n').1 is some(line) {
-          line_break = "\n" + line[..line.size - line.trim_start().size]
-        }
+        if plain.cut_last('\n').1 is some(line) { line_break = break_like(line) }
       }
       :placeholder(name) => {
         (_, value) = values.first_where(pair => pair.0 == name) else panic("it's required")
@@ -56,3 +54,6 @@ pub fn fill(template: Str, values: [(Str, Str)]) -> Text {
 
   text
 }
+
+// A line break, followed by this line's indentation.
+fn break_like(line: Str) -> Text { "\n" + line[..line.size - line.trim_start().size] }
