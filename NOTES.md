@@ -10,6 +10,15 @@
   output reads only its own old value, as in `y[i] = 2 * y[i]`.
 - **May rounding change?** Lifting work out of a loop regroups sums and products, so it's taken to be
   allowed. Parentheses are kept.
+- **Should repeated additions be lifted too?** Products, sums over an index and whole parentheses are
+  lifted, but terms are added in the order written. So `C[i,j] = x[i] + z[i] + y[j]` adds `x[i]` and
+  `z[i]` for every `j`, unless they're put in parentheses. Regrouping terms would save that, and would
+  change the rounding of more formulas.
+- **Should a C routine be refused a POSIX name?** `write`, `select` and `random` are accepted. They
+  conflict with the system's header if it's included, and otherwise take that function's place in the
+  program. Refusing them would also refuse callers on systems that don't have them.
+- **Should every output with distinct elements be accepted?** Dimensions `[3, 2]` with strides `[2, 3]`
+  are refused, by the rule on strides below. An exact test takes a search, which can be slow.
 
 ## Rules that must always hold
 1. A routine never reads or writes outside the dimensions that I declared.

@@ -121,10 +121,10 @@ that a valid formula gets a routine at all.
   keeps a long value the same when it splits it, or a long chain of sums when it cuts it into stages.
 
 **Shared storage gives the answer that separate storage would.**
-- *Proved:* the temporary is left out only if no element that's read is in the output, or if each such
-  element is read only to work out its own new value.
-- *Only tested:* that the loops then do an element's reads before its write, and that with a temporary
-  they do every read first.
+- *Proved:* a temporary is judged unnecessary only if no element that's read is in the output, or if
+  each such element is read only to work out its own new value.
+- *Only tested:* that the planner acts on that judgment, that the loops then do an element's reads
+  before its write, and that with a temporary they do every read first.
 
 **The counts are exact.**
 - *Proved:* both counts equal the multiplications in one run of the loops that are written out.
@@ -139,9 +139,9 @@ that a valid formula gets a routine at all.
 
 ### The tests
 The text of random formulas with random layouts, and of thousands of near misses in shared storage, is
-run by a strict interpreter and compared with a plain model (tests/). The choice of loop order is tested
-on examples. test/hosts.sh needs cc, Node, Python and awk. It runs fixed formulas in all four, with
-sanitizers in C. In the three built-in languages, it also tries each name in their standard headers or
-globals, and each function that GCC builds in. It compiles and runs formulas of up to 20,000 terms, and in Node those with nearly the
-most variables that it allows. Chains of up to 4,000 matrices are planned on a 1 MiB stack, and run in
-Python.
+run by a strict interpreter and compared with a plain model (tests/). The choice of loop order is
+tested on examples. test/hosts.sh needs cc, Node, Python and awk. It runs fixed formulas in all four,
+with sanitizers in C. In the three built-in languages, it also tries each name in their standard
+headers or globals, and each function that GCC builds in. It compiles and runs formulas of up to 20,000
+terms, and in Node those with nearly the most variables that it allows. Chains of up to 4,000 matrices
+are planned on a 1 MiB stack, and run in Python.
