@@ -1,42 +1,52 @@
 # Notes
 
 ## Open questions about the spec
-- **Which multiplications are counted?** Offsets have some too. The two kinds are counted apart, and
-  both counts are returned.
-- **How far does a sum reach?** The spec doesn't say what `y[i] = A[i,j] * x[j] + b[i]` sums. Here
-  each term is summed by itself, so `b[i]` is added once, and not once for each `j`.
-- **Does shared storage always need a temporary?** It gets none where nothing can be overwritten too
-  early: when the two arrays lie in separate stretches of the storage, or when each element of the
-  output reads only its own old value, as in `y[i] = 2 * y[i]`.
-- **May rounding change?** Lifting work out of a loop regroups sums and products, so it's taken to be
-  allowed. Parentheses are kept.
-- **Should repeated additions be lifted too?** Products, sums over an index and whole parentheses are
-  lifted, but terms are added in the order written. So `C[i,j] = x[i] + z[i] + y[j]` adds `x[i]` and
-  `z[i]` for every `j`, unless they're put in parentheses. Regrouping terms would save that, and would
-  change the rounding of more formulas.
-- **Should a C routine be refused a POSIX name?** `write`, `select` and `random` are accepted. They
-  conflict with the system's header if it's included, and otherwise take that function's place in the
-  program. Refusing them would also refuse callers on systems that don't have them.
-- **Should every output with distinct elements be accepted?** Dimensions `[3, 2]` with strides `[2, 3]`
-  are refused, by the rule on strides below. An exact test takes a search, which can be slow.
+- **May an old formula lose a temporary that it doesn't need?** None is to be made where the stretches
+  actually read and written are separate, but a formula with only bare indices and no ranges is to keep
+  its text. Those clash for a diagonal such as `A[i,i]` whose strides have opposite signs, if another
+  array lies in a corner that it doesn't reach. Here the text is kept, with its temporary. Giving any
+  index a range gets rid of it.
 
 ## Rules that must always hold
-1. A routine never reads or writes outside the dimensions that I declared.
-2. If I use one index for two different sizes, I get a refusal and no code.
-3. Each term is added to its output exactly once, whatever the loop order.
-4. If my output shares storage with an input, the answer is the one that separate storage would give.
+1. A routine never reads or writes outside the dimensions that I declared. No subscript leaves its own
+   dimension, and no formula is refused for that unless one does.
+2. If I write an index that has no range alone in two dimensions of different sizes, I get a refusal
+   and no code.
+3. A routine changes only the output elements that my subscripts name, and each gets every one of its
+   contributions exactly once, whatever the loop order.
+4. If my output shares storage with an input, the answer is the one that separate storage would give,
+   whatever the shifts.
 5. The count of multiplications is exactly what one call of the routine performs.
 6. No name of mine can clash with a name in the routine, or put other code into it.
 
 ## Other rules
-- An index has one size in the whole formula, even in separate terms. A size of 1 isn't stretched.
-- A sum over an index of size 0 is zero. An output with no elements gets an empty routine.
-- An output is refused unless each of its strides steps past all that the smaller ones reach. That
-  also refuses a few interleaved layouts whose elements are in fact distinct.
-- Arrays whose elements interleave in one storage count as overlapping, and get a temporary.
+- Multiplications of values and those in offsets are counted apart, and both counts are returned.
+- Each term is summed by itself, so `y[i] = A[i,j] * x[j] + b[i]` adds `b[i]` once.
+- Rounding may change, since lifting work regroups sums and products. Parentheses are kept.
+- Products, sums over an index and whole parentheses are lifted, but terms are added in the order
+  written. So `C[i,j] = x[i] + z[i] + y[j]` adds `x[i]` and `z[i]` for every `j`.
+- An index counts as used wherever it's written, even if it cancels out, as in `x[i-i]`.
+- An index has one range or size in the whole formula, even in separate terms. A size of 1 isn't
+  stretched. Only a bare `i` gives a size, and not `i+0` or `1*i`.
+- An index with no range and no size is refused, and so is a second range or an unused one.
+- Each use of an array is judged by itself, over all values of its own indices, even in a term that's
+  empty for another reason. It passes if one of its own indices has no values.
+- A refusal for leaving a dimension numbers the subscripts from 1. It gives the lowest value that's
+  reached if that's negative, and otherwise the highest.
+- A whole number in a subscript or a range is refused unless it fits in a signed 64-bit integer, with
+  its sign. So is a subscript whose value doesn't, and a range with more values than that can count.
+- Where several combinations of the output's indices name one element, their values are totalled.
+- A sum over an index with no values is zero. If the output has such an index, the routine is empty.
+- An output is refused unless each of its strides steps past all that the smaller ones reach, whatever
+  its subscripts are. That also refuses a few interleaved layouts whose elements are in fact distinct,
+  such as dimensions `[3, 2]` with strides `[2, 3]`.
+- Shared storage gets no temporary where the stretches actually read and written are separate, or where
+  each element of the output is written once and reads only its own old value, as in `y[i] = 2 * y[i]`.
+  Elements that interleave count as overlapping. The temporary is never larger than the output array.
 - A name is an ASCII letter followed by letters, digits and underscores. A buffer or an index whose
   name is reserved or taken gets a suffix, such as `lambda_2`. A reserved routine name is refused,
   and in C so is a function of the standard library, or a common extension such as `gamma`.
+  POSIX names such as `write`, `select` and `random` are accepted.
 - A routine in C includes only stddef.h. Names from other headers in the file that it's pasted into
   are up to the caller.
 - An array that the formula doesn't use still gets its parameter.
