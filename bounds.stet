@@ -1,10 +1,11 @@
 // Checks finished code for any access outside its array, whatever the planner did to produce it.
 
-import ./code { Code, Loop, Offset, Part, Place, Statement, Value }
+import ./code { Code, Element, Loop, Offset, Part, Place, Statement, Value }
 import ./point {
-  Point, Whole, add_stride, weighted, address_at, moved, names_an_element, subscripts_at, value_at,
+  Point, Subscript, Whole, add_stride, address_at, are_in_range, moved, names_an_element,
+  subscripts_at, travel, value_at, weighted,
 }
-import ./view { Axis, View, distance, is_element }
+import ./view { View, distance }
 
 // What a variable holds. An offset is spelled out in terms of the loops' indices.
 type Known = index_below(Int) | offset(Offset)
@@ -48,7 +49,7 @@ fn block_fits(code: Code, statements: [Statement], edit scope: Scope) -> Bool {
       :declare_constant(_, value) => if not value_fits(code, value, scope) { return false }
       :declare_accumulator(_) => {}
       :store(place, _, value) => {
-        if place is :element(element) and not may_write(code, element.view) { return false }
+        if place is :element(element) and not may_write(code, element) { return false }
         if not (place_fits(code, place, scope) and value_fits(code, value, scope)) { return false }
       }
     }
@@ -122,10 +123,10 @@ fn place_fits(code: Code, place: Place, scope: Scope) -> Bool {
 
   :element(element) = place else return true
   offset = spelled_out(element.offset, scope) else return false
-  wanted = parts_for(element.view.axes, element.subscripts, scope) else return false
+  wanted = offset_for(element, code.sizes, scope) else return false
   is_declared(code, element.view)
-    and offset.constant == element.view.start
-    and are_equal(offset.parts, wanted)
+    and offset.constant == wanted.constant
+    and are_equal(offset.parts, wanted.parts)
 }
 
 fn is_declared(code: Code, view: View) -> Bool {
@@ -134,40 +135,95 @@ fn is_declared(code: Code, view: View) -> Bool {
     and view.end <= temporary.size
 }
 
-fn may_write(code: Code, view: View) -> Bool {
-  view == code.output or view.storage >= code.parameters.size
+fn may_write(code: Code, element: Element) -> Bool {
+  element.view.storage >= code.parameters.size
+    or (element.view == code.output and element.subscripts == code.output_subscripts)
 }
 
-// Returns the steps that these subscripts should take. Returns none unless each subscript covers
-// exactly its own dimension, since a loop that stopped short would leave terms out.
-fn parts_for(axes: [Axis], subscripts: [Size?], scope: Scope) -> List<Part>? {
+// Returns the offset that an element should have, or none if a subscript doesn't fit.
+fn offset_for(element: Element, sizes: [Int], scope: Scope) -> Offset? {
   claim if result is some(found) {
     every point: Point {
       if within(point, scope) {
-        is_element(axes, subscripts_at(subscripts, point))
-          and total(found, point) == distance(axes, subscripts_at(subscripts, point))
+        names_an_element(element.view, element.subscripts, point)
+          and every subscript in element.subscripts { are_in_range(subscript.steps, sizes, point) }
+          and offset_at(found, point) == address_at(element.view, element.subscripts, point)
       }
     }
   }
 
+  axes = element.view.axes
+  subscripts = element.subscripts
   if subscripts.size != axes.size { return none }
-  var parts = List<Part>()
+  var offset = Offset { constant: element.view.start, parts: [] }
   for at, axis in axes {
-    invariant every n in 0..at { covers(subscripts[n], axes[n], scope) }
     invariant every point: Point {
-      total(parts, point) == distance(axes[..at], subscripts_at(subscripts, point)[..at])
+      if within(point, scope) {
+        every n in 0..at { is_inside(subscripts[n], axes[n].size, sizes, point) }
+      }
     }
 
-    if not covers(subscripts[at], axis, scope) { return none }
-    if subscripts[at] is some(variable) { parts.push(Part { variable, stride: axis.stride }) }
+    invariant every point: Point {
+      offset_at(offset, point)
+        == element.view.start + distance(axes[..at], subscripts_at(subscripts, point)[..at])
+    }
+
+    if not subscript_fits(subscripts[at], axis.size, sizes, scope) { return none }
+    add_scaled(edit offset, subscripts[at], axis.stride)
   }
 
-  parts
+  offset
 }
 
-fn covers(subscript: Size?, axis: Axis, scope: Scope) -> Bool {
-  index = subscript else return axis.size == 1
-  scope.get(index) is some(:index_below(size)) and size == axis.size
+fn add_scaled(edit offset: Offset, subscript: Subscript, scale: Int) {
+  claim every point: Point {
+    offset_at(offset, point)
+      == offset_at(old offset, point)
+        + scale * (subscript.constant + travel(subscript.steps, point))
+  }
+
+  offset.constant += scale * subscript.constant
+  for at, step in subscript.steps {
+    invariant every point: Point {
+      offset_at(offset, point)
+        == offset_at(old offset, point)
+          + scale * (subscript.constant + travel(subscript.steps[..at], point))
+    }
+
+    offset.parts.push(Part { variable: step.index, stride: scale * step.stride })
+  }
+}
+
+// Whether a subscript stays inside its dimension. Each of its loops also has to cover exactly its
+// index's values, since one that stopped short would leave terms out.
+fn subscript_fits(subscript: Subscript, dimension: Int, sizes: [Int], scope: Scope) -> Bool {
+  claim if result {
+    every point: Point {
+      if within(point, scope) { is_inside(subscript, dimension, sizes, point) }
+    }
+  }
+
+  var low = i128(subscript.constant), high = i128(subscript.constant)
+  for at, step in subscript.steps {
+    invariant every point: Point {
+      if within(point, scope) {
+        are_in_range(subscript.steps[..at], sizes, point)
+          and low <= subscript.constant + travel(subscript.steps[..at], point) <= high
+      }
+    }
+
+    some(:index_below(size)) = scope.get(step.index) else return false
+    if sizes.get(step.index) != size { return false }
+    reach = i128(step.stride) * (size - 1)
+    if step.stride < 0 { low += reach } else { high += reach }
+  }
+
+  0 <= low and high < dimension
+}
+
+spec fn is_inside(subscript: Subscript, dimension: Int, sizes: [Int], point: Point) -> Bool {
+  are_in_range(subscript.steps, sizes, point)
+    and 0 <= subscript.constant + travel(subscript.steps, point) < dimension
 }
 
 // Replaces each named offset by what it holds. Returns none if a variable isn't in scope.
@@ -309,10 +365,11 @@ spec fn value_is_safe(code: Code, value: Value, point: Point) -> Bool {
   }
 }
 
-// Of the caller's arrays, only the output is written.
+// Of the caller's arrays, only the output is written, and only by its own subscripts.
 spec fn is_writable(code: Code, place: Place) -> Bool {
   :element(element) = place else return true
-  element.view.storage >= code.parameters.size or element.view == code.output
+  element.view.storage >= code.parameters.size
+    or (element.view == code.output and element.subscripts == code.output_subscripts)
 }
 
 // The offset is that of the very element that the subscripts name. That's in one of the caller's
@@ -322,6 +379,7 @@ spec fn place_is_safe(code: Code, place: Place, point: Point) -> Bool {
   view = element.view
   address = offset_at(element.offset, point)
   names_an_element(view, element.subscripts, point)
+    and every subscript in element.subscripts { are_in_range(subscript.steps, code.sizes, point) }
     and address == address_at(view, element.subscripts, point)
     and if view.storage < code.parameters.size {
       code.arrays.has(view)

@@ -1,6 +1,6 @@
-import ./code { Element, Loop }
 import ./memory { Storage }
-import ./view { packed }
+import ./point { Step, just }
+import ./view { Axis, packed }
 
 // A 3 by 4 array from element 10 of the first storage, with a gap of 2 after each row.
 fn padded() -> View {
@@ -15,6 +15,7 @@ fn with_body(take body: List<Statement>) -> Code {
     parameters: [Storage { name: "x", size: 26 }, Storage { name: "s", size: 2 }],
     arrays: Set.of([padded(), scalar(1), scalar(1, 1)]),
     output: scalar(1),
+    sizes: [3, 4],
     temporaries: [Storage { name: "t", size: 2 }],
     body,
   }
@@ -24,7 +25,12 @@ fn with_body(take body: List<Statement>) -> Code {
 fn reads(rows: Int, columns: Int, start: Int, row_stride: Int, stride: Int) -> Loop {
   at = Offset { constant: start, parts: [Part { variable: 0, stride: row_stride }] }
   parts = [Part { variable: 2, stride: 1 }, Part { variable: 1, stride }]
-  element = Element { view: padded(), subscripts: [0, 1], offset: Offset { constant: 0, parts } }
+  element = Element {
+    view: padded(),
+    subscripts: [just(0), just(1)],
+    offset: Offset { constant: 0, parts },
+  }
+
   use = Statement.declare_constant(3, :product([:number("2"), :load(:element(element))]))
   inner = Loop { index: 1, size: columns, body: [use] }
   Loop { index: 0, size: rows, body: [:declare_offset(2, at), :repeat(inner)] }
@@ -75,4 +81,46 @@ test rights {
   2, 1  => (true, true)    // The end of the temporary.
   2, 2  => (false, false)
   3, 0  => (false, false)
+}
+
+// Loops over i and j, around a statement that uses x[row, constant + a * i + b * j] at its true
+// offset.
+fn shifted(row: Int, constant: Int, a: Int, b: Int, use: fn(Place) -> Statement) -> Code {
+  steps = [Step { index: 0, stride: a }, Step { index: 1, stride: b }]
+  parts = steps.map(step => Part { variable: step.index, stride: step.stride })
+  place = Place.element(Element {
+    view: padded(),
+    subscripts: [Subscript { constant: row }, Subscript { constant, steps }],
+    offset: Offset { constant: 10 + 6 * row + constant, parts },
+  })
+
+  inner = Loop { index: 1, size: 2, body: [use(place)] }
+  Code { ..with_body([:repeat(Loop { index: 0, size: 2, body: [:repeat(inner)] })]), sizes: [2, 2] }
+}
+
+fn accepts_shifted(row: Int, constant: Int, a: Int, b: Int) -> Bool {
+  stays_in_bounds(shifted(row, constant, a, b, place => :declare_constant(0, :load(place))))
+}
+
+test accepts_shifted {
+  1, 0, 2, 1  => true
+  1, 1, 2, 1  => false
+  1, 1, 2, -1 => true
+  1, 0, 2, -1 => false
+  1, 6, 1, 1  => false  // It names elements of the next row.
+  2, 3, 0, -3 => true
+  3, 0, 1, 1  => false
+  -1, 0, 1, 1 => false
+}
+
+test "the output is only written by its own subscripts" {
+  code = Code {
+    ..shifted(1, 0, 1, 1, place => :store(place, :set, :number("1"))),
+    output: padded(),
+  }
+
+  row = each(0, 1, 2)
+  steps = [Step { index: 0, stride: 1 }, Step { index: 1, stride: 1 }]
+  output_subscripts = [Subscript { constant: row }, Subscript { steps }]
+  expect stays_in_bounds(Code { ..code, output_subscripts }) == (row == 1)
 }

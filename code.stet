@@ -2,6 +2,7 @@
 
 import ./formula { Update }
 import ./memory { Memory, Storage }
+import ./point { Subscript }
 import ./view { View }
 
 // Storages are numbered through the parameters and on through the temporaries. A variable is known
@@ -11,6 +12,8 @@ pub data Code {
   parameters: List<Storage>,
   arrays: Set<View> = Set(),  // Those that the caller declared.
   output: View,
+  output_subscripts: List<Subscript> = [],
+  sizes: List<Int> = [],  // How many values each index has.
   temporaries: List<Storage> = [],
   integers: List<Text> = [],  // Indices and offsets.
   numbers: List<Text> = [],   // Constants and accumulators.
@@ -59,7 +62,7 @@ pub data SignedValue { is_negated: Bool, value: Value }
 
 // The offset is from the start of the view's storage. The subscripts say which element that's meant
 // to be, so that it can be checked.
-pub data Element { view: View, subscripts: List<Size?>, offset: Offset }
+pub data Element { view: View, subscripts: List<Subscript>, offset: Offset }
 
 // The constant, plus each part's variable times its stride.
 pub data Offset { constant: Int, parts: List<Part> }

@@ -3,6 +3,7 @@
 import ./access { Access }
 import ./formula { Factor, Formula, Reference, Term }
 import ./indices { has_no_conflict, index_sizes, references }
+import ./point { Subscript, just }
 import ./problem { Problem }
 import ./view { View, has_distinct_elements }
 
@@ -30,6 +31,8 @@ pub type Assignment {
   pub readonly value: Node,
 }
   claim has_distinct_elements(@output.view)
+
+pub fn Assignment.sizes(self) -> List<Int> { @indices.map(index => index.size) }
 
 spec fn lists_its_indices(kind: Kind, indices: [Size]) -> Bool {
   match kind {
@@ -167,8 +170,8 @@ fn summed_in(term: Term, bound: Set<Text>) -> Set<Text> {
 fn Scope.access(self, reference: Reference) -> Access {
   view = @views[reference.array]
 
-  subscripts: List<Size?> = List.filled_by(view.axes.size, at => {
-    if view.axes[at].size > 1 { @numbers[reference.indices[at]] } else { none }
+  subscripts = List.filled_by(view.axes.size, at => {
+    if view.axes[at].size > 1 { just(@numbers[reference.indices[at]]) } else { Subscript {} }
   })
 
   Access(view, subscripts).sorted()

@@ -3,11 +3,10 @@
 
 part proofs/factoring
 
-import ./access { travel }
 import ./expression { Index, Node, Signed, product, sum }
 import ./meaning { World, are_equivalent, meaning, node_count, product_at, sum_of, total_at }
 import ./order { loop_order }
-import ./point { Point, moved, value_at }
+import ./point { Point, moved, travel, value_at }
 import ./problem { Problem }
 
 pub fn factored(node: Node, indices: [Index]) -> Node {

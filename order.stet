@@ -1,7 +1,7 @@
 // Chooses the order of loops, so that the inner ones move through memory in the smallest steps.
 
-import ./access { Step }
 import ./expression { Index, Node }
+import ./point { Step }
 
 // Orders a nest's loops from the outermost inward. The nest computes `body`, and writes it with the
 // steps in `written`. Ties keep the given order.

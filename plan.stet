@@ -11,6 +11,7 @@ import ./formula { Update }
 import ./memory { Memory, Storage }
 import ./nest { arrange, first_of }
 import ./order { loop_order, temporary_steps }
+import ./point { just }
 import ./sharing { sharing }
 import ./splitting { split_deep_values }
 import ./stages { in_stages }
@@ -24,7 +25,11 @@ pub fn plan(
   max_value_depth: Int?,
 ) -> Code {
   claim if succeeds {
-    is_safe(result) and is_for(result, memory) and result.output == assignment.output.view
+    is_safe(result)
+      and is_for(result, memory)
+      and result.output == assignment.output.view
+      and result.output_subscripts == assignment.output.subscripts
+      and result.sizes == assignment.sizes()
   }
 
   output = assignment.output
@@ -54,7 +59,16 @@ pub fn plan(
   }
 
   Planner { temporaries, integers, numbers, body, .. } = take planner
-  var code = Code { ..empty_code(memory, output.view), temporaries, integers, numbers, body }
+  var code = Code {
+    ..empty_code(memory, output.view),
+    output_subscripts: output.subscripts,
+    sizes: assignment.sizes(),
+    temporaries,
+    integers,
+    numbers,
+    body,
+  }
+
   if max_value_depth is some(limit) { split_deep_values(edit code, limit) }
   if not stays_in_bounds(code) { panic("the planned loops leave an array") }
   code
@@ -206,7 +220,7 @@ fn Planner.accumulate(edit self, order: [Size], body: Node) -> Value {
 
 // Each outer loop adds its own step to the offset, which leaves at most one for the innermost.
 fn Planner.element(edit self, access: Access) -> Place {
-  var offset = Offset { constant: access.view.start, parts: [] }
+  var offset = Offset { constant: access.start, parts: [] }
   for step in access.steps.sorted_by(each => @depth([each.index])) {
     if step.stride == 0 { continue }
     offset.parts.push(Part { variable: step.index, stride: step.stride })
@@ -243,7 +257,7 @@ fn Planner.temporary(edit self, name: Str, loops: [Size]) -> Access {
   }
 
   @temporaries.push(Storage { name, size: view.end })
-  Access(view, loops.map(index => some(index)))
+  Access(view, loops.map(index => just(index)))
 }
 
 fn Planner.name(edit self, take value: Value) -> Value {

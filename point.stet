@@ -12,16 +12,33 @@ pub spec fn moved(point: Point, variable: Size, n: Int) -> Point {
   point.with_entry(variable, Whole { n })
 }
 
-// A subscript with no index is 0.
-pub spec fn subscripts_at(subscripts: [Size?], point: Point) -> [Int] {
-  subscripts.map(subscript => if subscript is some(index) { value_at(point, index) } else { 0 })
+pub data Step { index: Size, stride: Int }
+
+// The constant, plus each step's index times its stride. Here every index counts from 0.
+pub data Subscript { constant: Int = 0, steps: List<Step> = [] }
+
+pub fn just(index: Size) -> Subscript { Subscript { steps: [Step { index, stride: 1 }] } }
+
+pub spec fn travel(steps: [Step], point: Point) -> Int {
+  steps.sum(step => step.stride * value_at(point, step.index))
 }
 
-pub spec fn names_an_element(view: View, subscripts: [Size?], point: Point) -> Bool {
+// Each step's index has one of its own values. `sizes` says how many each index has.
+pub spec fn are_in_range(steps: [Step], sizes: [Int], point: Point) -> Bool {
+  every step in steps {
+    sizes.get(step.index) is some(size) and 0 <= value_at(point, step.index) < size
+  }
+}
+
+pub spec fn subscripts_at(subscripts: [Subscript], point: Point) -> [Int] {
+  subscripts.map(subscript => subscript.constant + travel(subscript.steps, point))
+}
+
+pub spec fn names_an_element(view: View, subscripts: [Subscript], point: Point) -> Bool {
   is_element(view.axes, subscripts_at(subscripts, point))
 }
 
-pub spec fn address_at(view: View, subscripts: [Size?], point: Point) -> Int {
+pub spec fn address_at(view: View, subscripts: [Subscript], point: Point) -> Int {
   view.start + distance(view.axes, subscripts_at(subscripts, point))
 }
 

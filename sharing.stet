@@ -30,7 +30,7 @@ pub fn sharing(output: Access, value: Node) -> Sharing {
 fn is_in_step(input: Access, output: Access) -> Bool {
   claim if result and has_distinct_elements(output.view) { meets_only_its_own(input, output) }
 
-  input.view.start == output.view.start and input.steps == output.steps
+  input.start == output.start and input.steps == output.steps
 }
 
 // What the input reads at one point of the loops is what the output writes at another.
