@@ -1,9 +1,10 @@
 // A formula with its sums made explicit, and its arrays reduced to strides.
 
 import ./access { Access }
-import ./formula { Factor, Formula, Reference, Term }
-import ./indices { has_no_conflict, index_sizes, references }
-import ./point { Subscript, just }
+import ./edges { check_edges, gather }
+import ./formula { Factor, Formula, Range, Reference, Term, WrittenSubscript }
+import ./indices { Ranges, has_no_conflict, index_ranges, references }
+import ./point { Step, Subscript }
 import ./problem { Problem }
 import ./view { View, has_distinct_elements }
 
@@ -106,21 +107,28 @@ pub fn resolve(formula: Formula, views: Map<Text, View>) -> Assignment? {
     views.get(formula.output.array) == found.output.view
   }
 
-  indices = index_sizes(formula, views).map((name, size) => Index { name, size })
+  ranges = index_ranges(formula, views)
+  check_edges(formula, views, ranges)
+  indices = ranges.map((name, range) => Index { name, size: range.last - range.first + 1 })
   var numbers = Map<Text, Size>()
   for number, index in indices { numbers[index.name] = number }
-  scope = Scope { views, indices, numbers }
+  scope = Scope { views, ranges, indices, numbers }
 
   // Two elements at one address would each get the other's terms.
   output = views[formula.output.array]
   if not output.keeps_elements_apart() { fail Problem.output_overlaps_itself(formula.output.array) }
   if output.first == output.end { return none }
 
-  value = scope.terms(formula.terms, Set.of(formula.output.indices))
+  value = scope.terms(formula.terms, Set.of(formula.output.indices()))
   Assignment { indices, output: scope.access(formula.output), value }
 }
 
-type Scope { views: read Map<Text, View>, indices: [Index], numbers: Map<Text, Size> }
+type Scope {
+  views: read Map<Text, View>,
+  ranges: read Ranges,
+  indices: [Index],
+  numbers: Map<Text, Size>,
+}
 
 // `bound` has the indices of the output and of the enclosing sums.
 fn Scope.terms(self, terms: [Term], bound: Set<Text>) -> Node {
@@ -157,8 +165,8 @@ fn summed_in(term: Term, bound: Set<Text>) -> Set<Text> {
   for factor in term.factors {
     match factor {
       :number(_) => {}
-      :element(reference) => summed.extend(reference.indices)
-      :group(terms) => for name in Set.of(references(terms).flat_map(each => each.indices)) {
+      :element(reference) => summed.extend(reference.indices())
+      :group(terms) => for name in Set.of(references(terms).flat_map(each => each.indices())) {
         if in_groups.has(name) { summed.add(name) } else { in_groups.add(name) }
       }
     }
@@ -168,11 +176,18 @@ fn summed_in(term: Term, bound: Set<Text>) -> Set<Text> {
 }
 
 fn Scope.access(self, reference: Reference) -> Access {
-  view = @views[reference.array]
+  Access(@views[reference.array], reference.subscripts.map(written => @subscript(written))).sorted()
+}
 
-  subscripts = List.filled_by(view.axes.size, at => {
-    if view.axes[at].size > 1 { just(@numbers[reference.indices[at]]) } else { Subscript {} }
-  })
+// A loop counts from 0, so its index's first value goes into the constant. The subscript stays
+// inside its dimension, which keeps the numbers small for any index that has a second value.
+fn Scope.subscript(self, written: WrittenSubscript) -> Subscript {
+  gathered = gather(written.parts())
+  var steps = List<Step>()
+  for name, times in gathered.multiples {
+    index = @numbers[name]
+    if times != 0 and @indices[index].size > 1 { steps.push(Step { index, stride: Int(times) }) }
+  }
 
-  Access(view, subscripts).sorted()
+  Subscript { constant: gathered.at(:first, @ranges) else panic("the edges were checked"), steps }
 }

@@ -6,10 +6,33 @@ import ./problem { Problem }
 pub data Formula { output: Reference, update: Update, terms: List<Term> }
 pub type Update = set | add | subtract
 
-// An array and its indices. A scalar has none.
-pub data Reference { array: Text, indices: List<Text> }
+// An array and its subscripts. A scalar has none.
+pub data Reference { array: Text, subscripts: List<WrittenSubscript> }
 pub data Term { is_negated: Bool, factors: List<Factor> }
 pub type Factor = number(Text) | element(Reference) | group(List<Term>)
+
+// Only an index that's written alone takes its size from its dimension.
+pub type WrittenSubscript = alone(Text) | arithmetic(List<Multiple>)
+
+// A multiple of an index, or with no index, a whole number.
+pub data Multiple { times: Int, index: Text? = none }
+
+// Both ends are included.
+pub data Range { first: Int, last: Int }
+
+pub fn Range.is_empty(self) -> Bool { @last < @first }
+
+pub fn WrittenSubscript.parts(self) -> List<Multiple> {
+  match self {
+    :alone(index) => [Multiple { times: 1, index }]
+    :arithmetic(parts) => parts
+  }
+}
+
+// Lists each index wherever it's written, even if it cancels out.
+pub fn Reference.indices(self) -> List<Text> {
+  @subscripts.flat_map(subscript => subscript.parts().filter_map(part => part.index))
+}
 
 pub spec fn Formula.mentions(self, reference: Reference) -> Bool {
   reference == @output or appears_in(@terms, reference)
@@ -54,6 +77,10 @@ pub fn parse(text: Str) -> Formula {
 
 fn parse_formula(edit input: scan.Scanner) -> Formula {
   output = parse_reference(edit input)
+  if not output.subscripts.all(subscript => subscript is :alone(_)) {
+    fail input.error("the output's subscripts have to be bare indices")
+  }
+
   update = parse_update(edit input)
   terms = parse_terms(edit input)
   if input.skip_to_token() is not none { fail input.error("expected +, - or *") }
@@ -129,14 +156,59 @@ fn parse_number(edit input: scan.Scanner) -> Text {
 
 fn parse_reference(edit input: scan.Scanner) -> Reference {
   array = parse_name(edit input, "an array")
-  var indices = List<Text>()
+  var subscripts = List<WrittenSubscript>()
   if input.eat_token("[") and not input.eat_token("]") {
-    indices.push(parse_name(edit input, "an index"))
-    while input.eat_token(",") { indices.push(parse_name(edit input, "an index")) }
+    subscripts.push(parse_subscript(edit input))
+    while input.eat_token(",") { subscripts.push(parse_subscript(edit input)) }
     input.expect_token("]")
   }
 
-  Reference { array, indices }
+  Reference { array, subscripts }
+}
+
+fn parse_subscript(edit input: scan.Scanner) -> WrittenSubscript {
+  _ = input.skip_to_token()
+  start = input.offset()
+  first_sign = parse_sign(edit input)
+  var parts: List<Multiple> = [parse_multiple(edit input, first_sign)]
+  while input.skip_to_token() is some('+' | '-') {
+    sign = if input.eat("+") { 1 } else { parse_sign(edit input) }
+    parts.push(parse_multiple(edit input, sign))
+  }
+
+  text = input.text_since(start).trim_end()
+  if is_name(text) { :alone(text) } else { :arithmetic(parts) }
+}
+
+fn parse_multiple(edit input: scan.Scanner, sign: Int) -> Multiple {
+  match input.skip_to_token() {
+    some('0'..='9') => {
+      times = parse_whole(edit input, sign)
+      Multiple {
+        times,
+        index: if input.eat_token("*") { parse_name(edit input, "an index") } else { none },
+      }
+    }
+    some('a'..='z' | 'A'..='Z') => {
+      index = parse_name(edit input, "an index")
+      Multiple {
+        times: if input.eat_token("*") { parse_whole(edit input, sign) } else { sign },
+        index,
+      }
+    }
+    else => fail input.error("expected an index or a whole number")
+  }
+}
+
+fn parse_sign(edit input: scan.Scanner) -> Int {
+  if input.eat_token("-") { -1 } else { 1 }
+}
+
+fn parse_whole(edit input: scan.Scanner, sign: Int) -> Int {
+  if input.skip_to_token() is not some('0'..='9') { fail input.error("expected a whole number") }
+  start = input.offset()
+  "{if sign < 0 { "-" } else { "" }}{input.eat_while(digits)}".to_int()
+    else fail input.error_at(start, "expected a number that fits in 64 bits")
 }
 
 fn parse_name(edit input: scan.Scanner, what: Str) -> Text {

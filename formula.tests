@@ -1,8 +1,10 @@
-fn element(array: Str, indices: List<Text>) -> Factor { :element(Reference { array, indices }) }
+fn element(array: Str, indices: List<Text>) -> Factor {
+  :element(Reference { array, subscripts: indices.map(index => WrittenSubscript.alone(index)) })
+}
 
 test "a formula is a list of signed products" {
   expect parse("y[i] += 2 * A[i, j]*x[j] - (b[i])") == Formula {
-    output: Reference { array: "y", indices: ["i"] },
+    output: Reference { array: "y", subscripts: [:alone("i")] },
     update: :add,
     terms: [
       Term {
@@ -49,8 +51,8 @@ test refusal {
   ""          => "1:1: expected the name of an array"
   "y[i]"      => "1:5: expected =, += or -="
   "y[i] ="    => "1:7: expected an array, a number or ("
-  "y[0] = 1"  => "1:3: expected the name of an index"
-  "y[i,] = 1" => "1:5: expected the name of an index"
+  "y[0] = 1"  => "1:5: the output's subscripts have to be bare indices"
+  "y[i,] = 1" => "1:5: expected an index or a whole number"
   "y = a b"   => "1:7: expected +, - or *"
   "y = a / b" => "1:7: expected +, - or *"
   "y = é"     => "1:5: expected an array, a number or ("
@@ -62,4 +64,37 @@ test refusal {
 test "unclosed and endless nesting are refused" {
   expect parse(each("y = (a", "y = a[i")) fails :syntax(_)
   expect refusal("y = " + "(".repeat(100_000)).ends_with("nested too deeply")
+}
+
+fn subscript(text: Str) -> Text {
+  formula = parse("s = x[{text}]") catch e { return "{e}".cut_last(':').1 else "" }
+  :element(reference) = formula.terms[0].factors[0] else panic("not an element")
+  match reference.subscripts[0] {
+    :alone(index) => "just {index}"
+    :arithmetic(parts) => parts.map(part => "{part.times}{part.index else ""}").join(" ")
+  }
+}
+
+test subscript {
+  " i \n"                       => "just i"
+  "i+0"                         => "1i 0"
+  "1*i"                         => "1i"
+  "-i"                          => "-1i"
+  "010"                         => "10"
+  "- 2 * i + j*3 - k*4 - 5 + i" => "-2i 3j -4k -5 1i"
+  "-9223372036854775808"        => "-9223372036854775808"
+  "9223372036854775808"         => " expected a number that fits in 64 bits"
+  "i*i"                         => " expected a whole number"
+  "i*-2"                        => " expected a whole number"
+  "2*3"                         => " expected the name of an index"
+  "+i"                          => " expected an index or a whole number"
+  "i+-1"                        => " expected an index or a whole number"
+  "i--1"                        => " expected an index or a whole number"
+  "i+"                          => " expected an index or a whole number"
+  "(i)"                         => " expected an index or a whole number"
+}
+
+test "nothing else is a subscript" {
+  text = each("1.5", "1.", "1e1", "2i", "2*i*2", "i*2*2", "i j", "i/2", "x[i]", "--i")
+  expect parse("s = x[{text}]") fails :syntax(_)
 }

@@ -32,6 +32,7 @@ pub type Routine = render.Routine
 pub type Parameter = render.Parameter
 pub type Problem = problem.Problem
 pub type IndexUse = problem.IndexUse
+pub type Overrun = problem.Overrun
 
 // Writes a routine called `name`. It takes one flat buffer for each storage, in the order in which
 // `arrays` first names them. Careful: buffers that overlap have to be declared as one storage.

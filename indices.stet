@@ -1,12 +1,28 @@
-// Finds the size of each index from the dimensions that it's used for.
+// Finds the values that each index runs over.
 
-import ./formula { Formula, Reference, Term, appears_in, is_or_holds }
+import ./formula { Formula, Range, Reference, Term, appears_in, is_or_holds }
 import ./problem { IndexUse, Problem }
 import ./view { View }
 
+pub type Ranges = Map<Text, Range>
+
 // Returns the indices in the order of their first use. A formula that passes has only declared
-// arrays, each with the right number of indices.
-pub fn index_sizes(formula: Formula, views: Map<Text, View>) -> Map<Text, Int> {
+// arrays, each with the right number of subscripts.
+pub fn index_ranges(formula: Formula, views: Map<Text, View>) -> Ranges {
+  claim if succeeds { has_no_conflict(formula, views) }
+
+  sizes = index_sizes(formula, views)
+  var ranges = Ranges()
+  for index in ([formula.output] + references(formula.terms)).flat_map(each => each.indices()) {
+    size = sizes.get(index) else fail Problem.index_has_no_size(index)
+    ranges[index] = Range { first: 0, last: size - 1 }
+  }
+
+  ranges
+}
+
+// Returns the size of each index that's written alone.
+fn index_sizes(formula: Formula, views: Map<Text, View>) -> Map<Text, Int> {
   claim if succeeds {
     every reference: Reference {
       if formula.mentions(reference) { has_sizes(reference, views, result) }
@@ -21,12 +37,15 @@ pub fn index_sizes(formula: Formula, views: Map<Text, View>) -> Map<Text, Int> {
     invariant every earlier in mentioned[..done] { is_listed(earlier, views, uses) }
 
     view = views.get(reference.array) else fail Problem.unknown_array(reference.array)
-    if reference.indices.size != view.axes.size { fail Problem.wrong_index_count(reference.array) }
-    uses.append(List.filled_by(view.axes.size, at => IndexUse {
-      index: reference.indices[at],
-      array: reference.array,
-      size: view.axes[at].size,
-    }))
+    if reference.subscripts.size != view.axes.size {
+      fail Problem.wrong_index_count(reference.array)
+    }
+
+    for at, subscript in reference.subscripts {
+      if subscript is :alone(index) {
+        uses.push(IndexUse { index, array: reference.array, size: view.axes[at].size })
+      }
+    }
   }
 
   agree_on_sizes(uses)
@@ -83,7 +102,7 @@ fn agree_on_sizes(uses: [IndexUse]) -> Map<Text, Int> {
   sizes
 }
 
-// No index is used for two dimensions of different sizes, anywhere in the formula.
+// No index is written alone in two dimensions of different sizes, anywhere in the formula.
 pub spec fn has_no_conflict(formula: Formula, views: Map<Text, View>) -> Bool {
   every a: Reference {
     every b: Reference {
@@ -93,9 +112,9 @@ pub spec fn has_no_conflict(formula: Formula, views: Map<Text, View>) -> Bool {
 }
 
 spec fn agree(a: Reference, b: Reference, views: Map<Text, View>) -> Bool {
-  every m, index in a.indices {
-    every n, other in b.indices {
-      if index == other {
+  every m, subscript in a.subscripts {
+    every n, other in b.subscripts {
+      if subscript is :alone(_) and subscript == other {
         dimension(a, m, views) is some(size) and dimension(b, n, views) == size
       }
     }
@@ -109,13 +128,16 @@ spec fn dimension(reference: Reference, at: Int, views: Map<Text, View>) -> Int?
 
 spec fn has_sizes(reference: Reference, views: Map<Text, View>, sizes: Map<Text, Int>) -> Bool {
   view = views.get(reference.array) else return false
-  view.axes.size == reference.indices.size
-    and every at, index in reference.indices { sizes.get(index) == view.axes[at].size }
+  view.axes.size == reference.subscripts.size and every at, subscript in reference.subscripts {
+    if subscript is :alone(index) { sizes.get(index) == view.axes[at].size }
+  }
 }
 
 spec fn is_listed(reference: Reference, views: Map<Text, View>, uses: [IndexUse]) -> Bool {
   view = views.get(reference.array) else return false
-  view.axes.size == reference.indices.size and every at, index in reference.indices {
-    any use in uses { use.index == index and use.size == view.axes[at].size }
+  view.axes.size == reference.subscripts.size and every at, subscript in reference.subscripts {
+    if subscript is :alone(index) {
+      any use in uses { use.index == index and use.size == view.axes[at].size }
+    }
   }
 }

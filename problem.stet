@@ -21,9 +21,16 @@ pub type Problem =
   | too_many_parameters(Int)
   | sums_too_deep(Int)
   | too_many_variables(Int)
+  | index_has_no_size(Text)
+  | leaves_dimension(Overrun)
+  | subscript_too_large(Text, Int)  // The array, and which of its subscripts, counting from 1.
 
 // An index, and the size of a dimension that the formula uses it for.
 pub data IndexUse { index: Text, array: Text, size: Int }
+
+// A value that a subscript reaches outside its dimension. An array's first subscript has
+// position 1.
+pub data Overrun { array: Text, position: Int, value: Int, size: Int }
 
 Problem is Shown {
   fn text(self) -> Text {
@@ -51,6 +58,11 @@ Problem is Shown {
       :wrong_index_count(name) => "{name} needs one index for each dimension"
       :conflicting_sizes(a, b) =>
         "index {a.index} has size {a.size} in {a.array}, but {b.size} in {b.array}"
+      :index_has_no_size(index) => "index {index} has no size, since it's never a whole subscript"
+      :leaves_dimension(Overrun { array, position, value, size }) =>
+        "subscript {position} of {array} reaches {value}, outside its dimension of size {size}"
+      :subscript_too_large(array, position) =>
+        "subscript {position} of {array} reaches a number that doesn't fit in 64 bits"
     }
   }
 }
