@@ -34,7 +34,8 @@
 - A refusal for leaving a dimension numbers the subscripts from 1. It gives the lowest value that's
   reached if that's negative, and otherwise the highest.
 - A whole number in a subscript or a range is refused unless it fits in a signed 64-bit integer, with
-  its sign. So is a subscript whose value doesn't, and a range with more values than that can count.
+  its sign. So is a subscript whose value doesn't, or that passes 128 bits on the way, and a range with
+  more values than a signed 64-bit integer can count.
 - Where several combinations of the output's indices name one element, their values are totalled.
 - A sum over an index with no values is zero. If the output has such an index, the routine is empty.
 - An output is refused unless each of its strides steps past all that the smaller ones reach, whatever

@@ -100,7 +100,7 @@ pub spec fn reads(node: Node) -> [Access] {
   }
 }
 
-// Returns none if the output has no elements, since there's then nothing to do.
+// Returns none if an index of the output has no values, since there's then nothing to do.
 pub fn resolve(formula: Formula, views: Map<Text, View>) -> Assignment? {
   claim if succeeds { has_no_conflict(formula, views) }
   claim if succeeds and result is some(found) {
@@ -109,7 +109,7 @@ pub fn resolve(formula: Formula, views: Map<Text, View>) -> Assignment? {
 
   ranges = index_ranges(formula, views)
   check_edges(formula, views, ranges)
-  indices = ranges.map((name, range) => Index { name, size: range.last - range.first + 1 })
+  indices = ranges.map((name, range) => Index { name, size: size_of(range) })
   var numbers = Map<Text, Size>()
   for number, index in indices { numbers[index.name] = number }
   scope = Scope { views, ranges, indices, numbers }
@@ -117,10 +117,16 @@ pub fn resolve(formula: Formula, views: Map<Text, View>) -> Assignment? {
   // Two elements at one address would each get the other's terms.
   output = views[formula.output.array]
   if not output.keeps_elements_apart() { fail Problem.output_overlaps_itself(formula.output.array) }
-  if output.first == output.end { return none }
+  output_indices = Set.of(formula.output.indices())
+  if output_indices.any(name => ranges[name].is_empty()) { return none }
 
-  value = scope.terms(formula.terms, Set.of(formula.output.indices()))
+  value = scope.terms(formula.terms, output_indices)
   Assignment { indices, output: scope.access(formula.output), value }
+}
+
+fn size_of(range: Range) -> Int {
+  if range.is_empty() { return 0 }
+  Int.of(i128(range.last) - range.first + 1) else fail Problem.too_much_work
 }
 
 type Scope {

@@ -3,7 +3,13 @@
 import scan
 import ./problem { Problem }
 
-pub data Formula { output: Reference, update: Update, terms: List<Term> }
+pub data Formula {
+  output: Reference,
+  update: Update,
+  terms: List<Term>,
+  ranges: List<GivenRange> = [],
+}
+
 pub type Update = set | add | subtract
 
 // An array and its subscripts. A scalar has none.
@@ -19,6 +25,11 @@ pub data Multiple { times: Int, index: Text? = none }
 
 // Both ends are included.
 pub data Range { first: Int, last: Int }
+pub data GivenRange { index: Text, range: Range }
+
+pub spec fn Formula.has_range(self, index: Text) -> Bool {
+  any given in @ranges { given.index == index }
+}
 
 pub fn Range.is_empty(self) -> Bool { @last < @first }
 
@@ -83,8 +94,32 @@ fn parse_formula(edit input: scan.Scanner) -> Formula {
 
   update = parse_update(edit input)
   terms = parse_terms(edit input)
-  if input.skip_to_token() is not none { fail input.error("expected +, - or *") }
-  Formula { output, update, terms }
+
+  // No name can follow a term, so `for` is only a keyword here.
+  var ranges = List<GivenRange>()
+  if input.eat_keyword("for", name_bytes) {
+    ranges.push(parse_range(edit input))
+    while input.eat_token(",") { ranges.push(parse_range(edit input)) }
+  }
+
+  if input.skip_to_token() is not none {
+    fail input.error(if ranges.is_empty() { "expected +, - or *" } else { "expected a comma" })
+  }
+
+  Formula { output, update, terms, ranges }
+}
+
+fn parse_range(edit input: scan.Scanner) -> GivenRange {
+  index = parse_name(edit input, "an index")
+  input.expect_token("=")
+  first = parse_end(edit input)
+  input.expect_token("..")
+  GivenRange { index, range: Range { first, last: parse_end(edit input) } }
+}
+
+fn parse_end(edit input: scan.Scanner) -> Int {
+  sign = parse_sign(edit input)
+  parse_whole(edit input, sign)
 }
 
 fn parse_update(edit input: scan.Scanner) -> Update {

@@ -98,3 +98,33 @@ test "nothing else is a subscript" {
   text = each("1.5", "1.", "1e1", "2i", "2*i*2", "i*2*2", "i j", "i/2", "x[i]", "--i")
   expect parse("s = x[{text}]") fails :syntax(_)
 }
+
+test "a formula may end with ranges" {
+  expect parse("s = 2for i=-1..- 0 ,for = 9 .. 8 ").ranges == [
+    GivenRange { index: "i", range: Range { first: -1, last: 0 } },
+    GivenRange { index: "for", range: Range { first: 9, last: 8 } },
+  ]
+}
+
+test "an array or an index may be called for" {
+  expect parse("for[for] = for * for[for] + for").ranges.is_empty()
+  expect parse("for = for for for = 0..1").terms == parse("s = for").terms
+}
+
+test "nothing else is a range" {
+  text = each(
+    "",
+    "i",
+    "i = 1",
+    "i = 1..",
+    "i = +1..2",
+    "i = 1...2",
+    "i = 1..2.5",
+    "i = 1..n",
+    "i = 1..2,",
+    "i = 1..2 for k = 1..2",
+    "i = 0..9223372036854775808",
+  )
+  expect parse("s = x[i] for {text}") fails :syntax(_)
+  expect parse(each("s = x[i] fori = 0..1", "s = (x[i] for i = 0..1)")) fails :syntax(_)
+}

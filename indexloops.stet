@@ -56,7 +56,7 @@ export fn generate(
     }
   }
 
-  // A formula that uses one index for two different sizes gets no code.
+  // A formula that takes two different sizes for an index with no range gets no code.
   claim if succeeds {
     last parse(text) returned written
       and text == formula

@@ -11,30 +11,49 @@ pub type Ranges = Map<Text, Range>
 pub fn index_ranges(formula: Formula, views: Map<Text, View>) -> Ranges {
   claim if succeeds { has_no_conflict(formula, views) }
 
-  sizes = index_sizes(formula, views)
+  given = given_ranges(formula)
+  sizes = index_sizes(formula, views, given)
   var ranges = Ranges()
   for index in ([formula.output] + references(formula.terms)).flat_map(each => each.indices()) {
-    size = sizes.get(index) else fail Problem.index_has_no_size(index)
-    ranges[index] = Range { first: 0, last: size - 1 }
+    ranges[index] = given.get(index) else {
+      size = sizes.get(index) else fail Problem.index_has_no_size(index)
+      Range { first: 0, last: size - 1 }
+    }
+  }
+
+  for index, _ in given {
+    if not ranges.has(index) { fail Problem.unused_range(index) }
   }
 
   ranges
 }
 
-// Returns the size of each index that's written alone.
-fn index_sizes(formula: Formula, views: Map<Text, View>) -> Map<Text, Int> {
+fn given_ranges(formula: Formula) -> Ranges {
   claim if succeeds {
-    every reference: Reference {
-      if formula.mentions(reference) { has_sizes(reference, views, result) }
-    }
+    every index: Text { result.has(index) == formula.has_range(index) }
   }
 
-  claim if succeeds { has_no_conflict(formula, views) }
+  var ranges = Ranges()
+  for given in formula.ranges {
+    if ranges.has(given.index) { fail Problem.duplicate_range(given.index) }
+    ranges[given.index] = given.range
+  }
+
+  ranges
+}
+
+// Returns the size of each index that's written alone, and isn't given a range.
+fn index_sizes(formula: Formula, views: Map<Text, View>, given: Ranges) -> Map<Text, Int> {
+  claim if succeeds {
+    every reference: Reference {
+      if formula.mentions(reference) { has_sizes(reference, views, given, result) }
+    }
+  }
 
   var uses = List<IndexUse>()
   mentioned = [formula.output] + references(formula.terms)
   for done, reference in mentioned {
-    invariant every earlier in mentioned[..done] { is_listed(earlier, views, uses) }
+    invariant every earlier in mentioned[..done] { is_listed(earlier, views, given, uses) }
 
     view = views.get(reference.array) else fail Problem.unknown_array(reference.array)
     if reference.subscripts.size != view.axes.size {
@@ -42,7 +61,7 @@ fn index_sizes(formula: Formula, views: Map<Text, View>) -> Map<Text, Int> {
     }
 
     for at, subscript in reference.subscripts {
-      if subscript is :alone(index) {
+      if subscript is :alone(index) and not given.has(index) {
         uses.push(IndexUse { index, array: reference.array, size: view.axes[at].size })
       }
     }
@@ -102,19 +121,20 @@ fn agree_on_sizes(uses: [IndexUse]) -> Map<Text, Int> {
   sizes
 }
 
-// No index is written alone in two dimensions of different sizes, anywhere in the formula.
+// No index without a range is written alone in two dimensions of different sizes, anywhere in the
+// formula.
 pub spec fn has_no_conflict(formula: Formula, views: Map<Text, View>) -> Bool {
   every a: Reference {
     every b: Reference {
-      if formula.mentions(a) and formula.mentions(b) { agree(a, b, views) }
+      if formula.mentions(a) and formula.mentions(b) { agree(formula, a, b, views) }
     }
   }
 }
 
-spec fn agree(a: Reference, b: Reference, views: Map<Text, View>) -> Bool {
+spec fn agree(formula: Formula, a: Reference, b: Reference, views: Map<Text, View>) -> Bool {
   every m, subscript in a.subscripts {
     every n, other in b.subscripts {
-      if subscript is :alone(_) and subscript == other {
+      if subscript is :alone(index) and not formula.has_range(index) and subscript == other {
         dimension(a, m, views) is some(size) and dimension(b, n, views) == size
       }
     }
@@ -126,17 +146,29 @@ spec fn dimension(reference: Reference, at: Int, views: Map<Text, View>) -> Int?
   view.axes.get(at)?.size
 }
 
-spec fn has_sizes(reference: Reference, views: Map<Text, View>, sizes: Map<Text, Int>) -> Bool {
+spec fn has_sizes(
+  reference: Reference,
+  views: Map<Text, View>,
+  given: Ranges,
+  sizes: Map<Text, Int>,
+) -> Bool {
   view = views.get(reference.array) else return false
   view.axes.size == reference.subscripts.size and every at, subscript in reference.subscripts {
-    if subscript is :alone(index) { sizes.get(index) == view.axes[at].size }
+    if subscript is :alone(index) and not given.has(index) {
+      sizes.get(index) == view.axes[at].size
+    }
   }
 }
 
-spec fn is_listed(reference: Reference, views: Map<Text, View>, uses: [IndexUse]) -> Bool {
+spec fn is_listed(
+  reference: Reference,
+  views: Map<Text, View>,
+  given: Ranges,
+  uses: [IndexUse],
+) -> Bool {
   view = views.get(reference.array) else return false
   view.axes.size == reference.subscripts.size and every at, subscript in reference.subscripts {
-    if subscript is :alone(index) {
+    if subscript is :alone(index) and not given.has(index) {
       any use in uses { use.index == index and use.size == view.axes[at].size }
     }
   }

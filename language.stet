@@ -10,7 +10,7 @@ pub data Language {
   output_parameter: Text = "$name",  // $name [$size]
   parameter_separator: Text = ", ",
   max_parameters: Int? = none,
-  empty_body: Text = "",  // The body of a routine whose output has no elements.
+  empty_body: Text = "",  // The body of a routine that names no element of its output.
 
   // $index $body, and $size or $last. It has to count from 0 to $last, which is $size - 1.
   for_loop: Text,

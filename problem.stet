@@ -24,6 +24,8 @@ pub type Problem =
   | index_has_no_size(Text)
   | leaves_dimension(Overrun)
   | subscript_too_large(Text, Int)  // The array, and which of its subscripts, counting from 1.
+  | duplicate_range(Text)
+  | unused_range(Text)
 
 // An index, and the size of a dimension that the formula uses it for.
 pub data IndexUse { index: Text, array: Text, size: Int }
@@ -58,7 +60,9 @@ Problem is Shown {
       :wrong_index_count(name) => "{name} needs one index for each dimension"
       :conflicting_sizes(a, b) =>
         "index {a.index} has size {a.size} in {a.array}, but {b.size} in {b.array}"
-      :index_has_no_size(index) => "index {index} has no size, since it's never a whole subscript"
+      :index_has_no_size(index) => "index {index} needs a range, since it's never written alone"
+      :duplicate_range(index) => "index {index} has two ranges"
+      :unused_range(index) => "index {index} has a range, but isn't used"
       :leaves_dimension(Overrun { array, position, value, size }) =>
         "subscript {position} of {array} reaches {value}, outside its dimension of size {size}"
       :subscript_too_large(array, position) =>

@@ -1,6 +1,6 @@
 // Subscripts with arithmetic, and ranges, on examples whose answers were worked out by hand.
 
-import indexloops { Array, Overrun, Routine, generate }
+import indexloops { Array, Layout, Overrun, Routine, generate }
 import ./machine { infix, run }
 
 // An array with a storage of its own, and all that's in that storage.
@@ -51,23 +51,84 @@ test "a convolution can skip elements, but not run off the end" {
   )
 }
 
+test "a stencil leaves the ends alone, and works in place" {
+  given = [vector("u", [1, 4, 9, 16, 26]), vector("v", [7, 7, 7, 7, 7])]
+  stencil = "u[i-1] - 2*u[i] + u[i+1]"
+  found = outcome("v[i] = {stencil} for i = 1..3", given)
+  expect found.output == [7, 2, 2, 3, 7] and found.routine.multiplications == 3
+  expect outcome("u[i] = {stencil} for i = 1..3", given).output == [1, 2, 2, 3, 26]
+  expect outcome("v[i] = {stencil} for i = 0..3", given) fails :leaves_dimension(Overrun {
+    array: "u",
+    position: 1,
+    value: -1,
+    size: 5,
+  })
+}
+
+test "a range lets an index stand in dimensions of different sizes" {
+  given = [vector("x", [1, 4, 9, 16]), vector("d", [0, 0, 0])]
+  expect refusal("d[i] = x[i+1] - x[i]", given) == "index i has size 3 in d, but 4 in x"
+  expect outcome("d[i] = x[i+1] - x[i] for i = 0..2", given).output == [3, 5, 7]
+}
+
+test "an index that cancels out is still summed" {
+  expect outcome("s = x[i-i] for i = 1..3", [scalar(), vector("x", [1, 4, 9, 16])]).output == [3]
+}
+
+fn filtered(ranges: Str) -> List<Int> {
+  outcome("y[i] = x[i+k+1] * w[k+1] + b[i] for {ranges}", [
+    vector("y", [7, 7]),
+    vector("x", [1, 2, 3, 4]),
+    vector("w", [1, 10, 100]),
+    vector("b", [1000, 2000]),
+  ]).output
+}
+
+test filtered {
+  "k = -1..1"           => [1321, 2432]
+  "k = 9..8"            => [1000, 2000]
+  "k = 1..1, i = 1..1"  => [7, 2400]
+  "k = -1..1, i = 9..0" => [7, 7]
+}
+
+fn smoothed(layout: Layout, contents: List<Int>) -> List<Int> {
+  outcome("U[i,j] = U[i-1,j] + U[i+1,j] + U[i,j-1] + U[i,j+1] for i = 1..1, j = 1..2", [
+    Filled { array: Array { name: "U", dimensions: [3, 4], layout }, contents },
+  ]).output
+}
+
+test "a grid is updated in place, in either layout" {
+  expect smoothed(:row_major, [1, 2, 3, 4, 5, 6, 7, 8, 9, 10, 11, 12])
+    == [1, 2, 3, 4, 5, 24, 28, 8, 9, 10, 11, 12]
+  expect smoothed(:column_major, [1, 5, 9, 2, 6, 10, 3, 7, 11, 4, 8, 12])
+    == [1, 5, 9, 2, 24, 10, 3, 28, 11, 4, 8, 12]
+}
+
 fn edge(formula: Str) -> Text {
   nothing = Filled { array: Array { name: "E", dimensions: [0, 3] }, contents: [] }
   refusal(formula, [scalar(), two_rows(), nothing, vector("x", [1, 2, 3, 4]), vector("y", [1, 2])])
 }
 
 test edge {
-  "y[i] = x[i+2] + x[1-i] + x[3*i] + x[3]" => "accepted"
-  "y[i] = x[i+3]"                          => "subscript 1 of x reaches 4, outside its dimension of size 4"
-  "y[i] = x[-i]"                           => "subscript 1 of x reaches -1, outside its dimension of size 4"
-  "y[i] = x[9*i-8*i]"                      => "accepted"
-  "y[i] = 2 * (1 + A[0,i+2])"              => "subscript 2 of A reaches 3, outside its dimension of size 3"
-  "y[i] = x[9223372036854775807*i+1]"      => "subscript 1 of x reaches a number that doesn't fit in 64 bits"
+  "y[i] = x[i+2] + x[1-i] + x[3*i] + x[3]"    => "accepted"
+  "y[i] = x[i+3]"                             => "subscript 1 of x reaches 4, outside its dimension of size 4"
+  "y[i] = x[-i]"                              => "subscript 1 of x reaches -1, outside its dimension of size 4"
+  "y[i] = x[9*i-8*i]"                         => "accepted"
+  "y[i] = 2 * (1 + A[0,i+2])"                 => "subscript 2 of A reaches 3, outside its dimension of size 3"
+  "y[i] = x[9223372036854775807*i+1]"         => "subscript 1 of x reaches a number that doesn't fit in 64 bits"
+  "s = A[0,j+1] for j = 0..2"                 => "subscript 2 of A reaches 3, outside its dimension of size 3"
+  "s = x[i] for i = 0..9223372036854775807"   => "subscript 1 of x reaches 9223372036854775807, outside its dimension of size 4"
+  "s = x[4611686018427387904*i] for i = 0..4" => "subscript 1 of x reaches a number that doesn't fit in 64 bits"
+  "s = x[i-i] for i = 0..9223372036854775807" => "the routine does too much work to count in 64 bits"
+
+  // Large numbers are fine if the subscript's values are small.
+  "s = x[9223372036854775807*i + 9223372036854775807*i] for i = 0..0" => "accepted"
+  "s = x[2*i - 9223372036854775807 - 1] for i = 4611686018427387904..4611686018427387905" => "accepted"
 
   // A use is only let off if one of its own indices has no values.
-  "s = E[k,9]"                             => "accepted"
-  "s = E[k,0] * x[k-k+9]"                  => "accepted"
-  "s = E[k,0] * x[9]"                      => "subscript 1 of x reaches 9, outside its dimension of size 4"
-  "E[k,j] = x[j+2]"                        => "subscript 1 of x reaches 4, outside its dimension of size 4"
-  "s = E[0,0]"                             => "subscript 1 of E reaches 0, outside its dimension of size 0"
+  "s = E[k,9]"                                => "accepted"
+  "s = E[k,0] * x[k-k+9]"                     => "accepted"
+  "s = E[k,0] * x[9]"                         => "subscript 1 of x reaches 9, outside its dimension of size 4"
+  "E[k,j] = x[j+2]"                           => "subscript 1 of x reaches 4, outside its dimension of size 4"
+  "s = E[0,0]"                                => "subscript 1 of E reaches 0, outside its dimension of size 0"
 }
