@@ -1,6 +1,8 @@
 // An array with a subscript for each of its axes.
 
-import ./point { Point, Step, Subscript, add_stride, address_at, subscripts_at, travel, weighted }
+import ./point {
+  Point, Step, Subscript, add_stride, address_at, subscripts_at, swept, travel, weighted,
+}
 import ./view { View, distance }
 
 pub type Access {
@@ -56,3 +58,6 @@ pub fn Access.sorted(take self) -> Access {
 }
 
 pub fn Access.indices(self) -> List<Size> { @steps.map(step => step.index) }
+
+// Just the elements that the subscripts name.
+pub fn Access.footprint(self, sizes: [Int]) -> View { swept(@view.storage, @start, @steps, sizes) }

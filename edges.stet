@@ -1,7 +1,7 @@
 // Refuses a formula if one of its subscripts would leave its dimension.
 
 import ./formula { Formula, Multiple, Range, Reference }
-import ./indices { Ranges, references }
+import ./indices { Ranges, all_references }
 import ./problem { Overrun, Problem }
 import ./view { View }
 
@@ -13,7 +13,7 @@ pub data Gathered { constant: i128, multiples: Map<Text, i128> }
 pub type Corner = first | lowest | highest
 
 pub fn check_edges(formula: Formula, views: Map<Text, View>, ranges: Ranges) {
-  for reference in [formula.output] + references(formula.terms) {
+  for reference in all_references(formula) {
     if overrun(reference, views[reference.array], ranges) is some(found) {
       fail Problem.leaves_dimension(found)
     }

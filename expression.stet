@@ -3,7 +3,7 @@
 import ./access { Access }
 import ./edges { check_edges, gather }
 import ./formula { Factor, Formula, Range, Reference, Term, WrittenSubscript }
-import ./indices { Ranges, has_no_conflict, index_ranges, references }
+import ./indices { Ranges, all_references, has_no_conflict, index_ranges, references }
 import ./point { Step, Subscript }
 import ./problem { Problem }
 import ./view { View, has_distinct_elements }
@@ -30,6 +30,7 @@ pub type Assignment {
   pub readonly indices: List<Index>,
   pub readonly output: Access,
   pub readonly value: Node,
+  pub readonly is_plain: Bool,  // Whether it has no ranges, and each subscript is a bare index.
 }
   claim has_distinct_elements(@output.view)
 
@@ -121,7 +122,12 @@ pub fn resolve(formula: Formula, views: Map<Text, View>) -> Assignment? {
   if output_indices.any(name => ranges[name].is_empty()) { return none }
 
   value = scope.terms(formula.terms, output_indices)
-  Assignment { indices, output: scope.access(formula.output), value }
+  Assignment { indices, output: scope.access(formula.output), value, is_plain: is_plain(formula) }
+}
+
+fn is_plain(formula: Formula) -> Bool {
+  formula.ranges.is_empty()
+    and all_references(formula).all(use => use.subscripts.all(subscript => subscript is :alone(_)))
 }
 
 fn size_of(range: Range) -> Int {

@@ -184,12 +184,32 @@ fn temporary_elements(formula: Str) -> Int {
 }
 
 test temporary_elements {
-  "y[i] = 2 * y[i]"                 => 0
-  "y[i] = y[i] + A[i,j]"            => 0
-  "y[i] = (y[i] + A[j,i]) * A[j,i]" => 9
-  "y[i] = A[i,j] * y[j]"            => 9
-  "y[i] += shifted[i]"              => 9
-  "A[i,j] = A[j,i]"                 => 81
+  "y[i] = 2 * y[i]"                      => 0
+  "y[i] = y[i] + A[i,j]"                 => 0
+  "y[i] = (y[i] + A[j,i]) * A[j,i]"      => 9
+  "y[i] = A[i,j] * y[j]"                 => 9
+  "y[i] += shifted[i]"                   => 9
+  "A[i,j] = A[j,i]"                      => 81
+
+  // Only the stretches that are read and written matter, and only what's written is held.
+  "y[i] = y[i+4] for i = 0..3"           => 0
+  "y[i] = y[i+3] for i = 0..3"           => 4
+  "y[i] = y[8-i] + y[i] for i = 0..3"    => 0
+  "y[i] = y[8-i] for i = 0..4"           => 5
+  "y[i] = y[i-3] + y[i+3] for i = 3..5"  => 0
+  "y[i] = 2 * shifted[i-1] for i = 1..8" => 0
+  "y[i] = y[i] * y[0] for i = 1..8"      => 0
+  "y[i] = y[i] * y[0]"                   => 9
+}
+
+test "a formula of bare indices keeps its temporary, even beside a diagonal that it doesn't reach" {
+  arrays = [
+    Array { ..array("y", [2]), storage: "A" },
+    Array { ..array("A", [2, 2]), layout: :strides([4, -2]), offset: 2 },
+  ]
+
+  expect generate("f", "y[i] = A[i,i]", arrays, c()).temporary_elements == 2
+  expect generate("f", "y[i] = A[i,i] for i = 0..1", arrays, c()).temporary_elements == 0
 }
 
 test "an input that names the output's elements by other axes needs no temporary" {

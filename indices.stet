@@ -14,7 +14,7 @@ pub fn index_ranges(formula: Formula, views: Map<Text, View>) -> Ranges {
   given = given_ranges(formula)
   sizes = index_sizes(formula, views, given)
   var ranges = Ranges()
-  for index in ([formula.output] + references(formula.terms)).flat_map(each => each.indices()) {
+  for index in all_references(formula).flat_map(each => each.indices()) {
     ranges[index] = given.get(index) else {
       size = sizes.get(index) else fail Problem.index_has_no_size(index)
       Range { first: 0, last: size - 1 }
@@ -51,7 +51,7 @@ fn index_sizes(formula: Formula, views: Map<Text, View>, given: Ranges) -> Map<T
   }
 
   var uses = List<IndexUse>()
-  mentioned = [formula.output] + references(formula.terms)
+  mentioned = all_references(formula)
   for done, reference in mentioned {
     invariant every earlier in mentioned[..done] { is_listed(earlier, views, given, uses) }
 
@@ -68,6 +68,10 @@ fn index_sizes(formula: Formula, views: Map<Text, View>, given: Ranges) -> Map<T
   }
 
   agree_on_sizes(uses)
+}
+
+pub fn all_references(formula: Formula) -> List<Reference> {
+  [formula.output] + references(formula.terms)
 }
 
 pub fn references(terms: [Term]) -> List<Reference> {

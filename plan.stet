@@ -41,7 +41,7 @@ pub fn plan(
   }
 
   value = in_stages(factored(assignment.value, assignment.indices), node => planner.stage(node))
-  match sharing(output, assignment.value) {
+  match sharing(assignment) {
     :apart => planner.assign(output, update, value)
 
     // The output can't hold a partial sum, since its old value may still be needed.

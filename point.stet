@@ -19,6 +19,12 @@ pub data Subscript { constant: Int = 0, steps: List<Step> = [] }
 
 pub fn just(index: Size) -> Subscript { Subscript { steps: [Step { index, stride: 1 }] } }
 
+// The values that a start and some steps reach, as an array with an axis for each step.
+pub fn swept(storage: Size, start: Int, steps: [Step], sizes: [Int]) -> View {
+  axes = steps.map(step => Axis { size: sizes[step.index], stride: step.stride })
+  View(storage, start, axes) catch _ { panic("subscripts stay inside their dimensions") }
+}
+
 pub spec fn travel(steps: [Step], point: Point) -> Int {
   steps.sum(step => step.stride * value_at(point, step.index))
 }

@@ -1,72 +1,90 @@
 // Decides whether writing the output could overwrite an input before it's read.
 
 import ./access { Access }
-import ./expression { Node, reads }
-import ./point { Point, address_at, names_an_element, subscripts_at }
+import ./expression { Assignment, reads }
+import ./point { Point, address_at, are_in_range, names_an_element, subscripts_at }
 import ./view { Subscripts, has_distinct_elements, no_overlap_is_missed }
 
 // With `same_element`, each element of the output is read only to work out its own new value.
 pub type Sharing = apart | same_element | overlapping
 
-pub fn sharing(output: Access, value: Node) -> Sharing {
-  proved require has_distinct_elements(output.view)
+pub fn sharing(assignment: Assignment) -> Sharing {
   claim if result == :apart {
-    every input in reads(value) { never_meets(input, output) }
+    every input in reads(assignment.value) {
+      never_meets(input, assignment.output, assignment.sizes())
+    }
   }
 
   claim if result == :same_element {
-    every input in reads(value) { meets_only_its_own(input, output) }
+    every input in reads(assignment.value) {
+      meets_only_its_own(input, assignment.output, assignment.sizes())
+    }
   }
 
-  near = value.accesses().filter(input => input.view.may_overlap(output.view))
-  prove every input in reads(value) { near.has(input) or never_meets(input, output) } by {
-    if not near.has(input) { apart_never_meet(input, output) }
-  }
-
+  output = assignment.output
+  sizes = assignment.sizes()
+  near =
+    assignment.value.accesses().filter(input => may_meet(input, output, sizes, assignment.is_plain))
   if near.is_empty() { return :apart }
   if near.all(input => is_in_step(input, output)) { :same_element } else { :overlapping }
 }
 
-fn is_in_step(input: Access, output: Access) -> Bool {
-  claim if result and has_distinct_elements(output.view) { meets_only_its_own(input, output) }
+// A plain formula is judged by its whole arrays, so that it keeps the text that it has always had.
+// That only makes a difference to a diagonal whose strides have opposite signs.
+fn may_meet(input: Access, output: Access, sizes: [Int], is_plain: Bool) -> Bool {
+  claim result or never_meets(input, output, sizes)
 
+  if not input.view.may_overlap(output.view) {
+    proof apart_never_meet(input, output, sizes)
+    return false
+  }
+
+  is_plain or input.footprint(sizes).may_overlap(output.footprint(sizes))
+}
+
+fn is_in_step(input: Access, output: Access) -> Bool {
   input.start == output.start and input.steps == output.steps
 }
 
+// The loops can use the access at this point.
+spec fn is_reached(access: Access, point: Point, sizes: [Int]) -> Bool {
+  names_an_element(access.view, access.subscripts, point)
+    and are_in_range(access.steps, sizes, point)
+}
+
 // What the input reads at one point of the loops is what the output writes at another.
-spec fn meets(input: Access, reading: Point, output: Access, writing: Point) -> Bool {
-  names_an_element(input.view, input.subscripts, reading)
-    and names_an_element(output.view, output.subscripts, writing)
+spec fn meets(input: Access, reading: Point, output: Access, writing: Point, sizes: [Int]) -> Bool {
+  is_reached(input, reading, sizes)
+    and is_reached(output, writing, sizes)
     and input.view.storage == output.view.storage
     and address_at(input.view, input.subscripts, reading)
       == address_at(output.view, output.subscripts, writing)
 }
 
-spec fn never_meets(input: Access, output: Access) -> Bool {
+spec fn never_meets(input: Access, output: Access, sizes: [Int]) -> Bool {
   every reading: Point {
-    every writing: Point { not meets(input, reading, output, writing) }
+    every writing: Point { not meets(input, reading, output, writing, sizes) }
   }
 }
 
 // An element of the output is only read at the points that are working out that same element.
-spec fn meets_only_its_own(input: Access, output: Access) -> Bool {
+spec fn meets_only_its_own(input: Access, output: Access, sizes: [Int]) -> Bool {
   every reading: Point {
     every writing: Point {
-      if meets(input, reading, output, writing)
-          and names_an_element(output.view, output.subscripts, reading) {
+      if meets(input, reading, output, writing, sizes) and is_reached(output, reading, sizes) {
         subscripts_at(output.subscripts, reading) == subscripts_at(output.subscripts, writing)
       }
     }
   }
 }
 
-proof fn apart_never_meet(input: Access, output: Access) {
+proof fn apart_never_meet(input: Access, output: Access, sizes: [Int]) {
   require not input.view.may_overlap(output.view)
-  claim never_meets(input, output)
+  claim never_meets(input, output, sizes)
 
   prove every reading: Point {
     every writing: Point {
-      if meets(input, reading, output, writing) { input.view.may_overlap(output.view) }
+      if meets(input, reading, output, writing, sizes) { input.view.may_overlap(output.view) }
     }
   } by {
     no_overlap_is_missed(
