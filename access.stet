@@ -61,3 +61,8 @@ pub fn Access.indices(self) -> List<Size> { @steps.map(step => step.index) }
 
 // Just the elements that the subscripts name.
 pub fn Access.footprint(self, sizes: [Int]) -> View { swept(@view.storage, @start, @steps, sizes) }
+
+// Whether no two combinations of the indices name one element. It may miss a few where that's so.
+pub fn Access.names_each_once(self, sizes: [Int]) -> Bool {
+  @footprint(sizes).keeps_elements_apart()
+}

@@ -121,8 +121,21 @@ pub fn resolve(formula: Formula, views: Map<Text, View>) -> Assignment? {
   output_indices = Set.of(formula.output.indices())
   if output_indices.any(name => ranges[name].is_empty()) { return none }
 
-  value = scope.terms(formula.terms, output_indices)
-  Assignment { indices, output: scope.access(formula.output), value, is_plain: is_plain(formula) }
+  access = scope.access(formula.output)
+  check_loop_count(access.steps.size)
+
+  // An index that cancels out of the output sends all its values to one element, so it's summed.
+  canceled = output_indices
+    .map(name => numbers[name])
+    .filter(index => indices[index].size > 1 and not access.steps.any(step => step.index == index))
+  value = sum(canceled, scope.terms(formula.terms, output_indices))
+  Assignment { indices, output: access, value, is_plain: is_plain(formula) }
+}
+
+// Each loop makes at least two passes, so a nest of 63 couldn't be counted. Finding that out only
+// after planning it can take minutes, or all of the stack.
+pub fn check_loop_count(count: Size) {
+  if count >= 63 { fail Problem.too_much_work }
 }
 
 fn is_plain(formula: Formula) -> Bool {

@@ -3,11 +3,10 @@
 
 part proofs/factoring
 
-import ./expression { Index, Node, Signed, product, sum }
+import ./expression { Index, Node, Signed, check_loop_count, product, sum }
 import ./meaning { World, are_equivalent, meaning, node_count, product_at, sum_of, total_at }
 import ./order { loop_order }
 import ./point { Point, moved, travel, value_at }
-import ./problem { Problem }
 
 pub fn factored(node: Node, indices: [Index]) -> Node {
   // No term is lost or repeated, whatever the arrays hold and however large they are.
@@ -52,7 +51,9 @@ fn sum_cheapest_first(take summed: List<Size>, take factors: List<Node>, indices
     index = summed
         .filter(each => users.has(each))
         .min_by(each => cost(each, users[each], factors, indices)) else {
-      // No factor has the indices that are left, which happens if they were beside an empty sum.
+      // No factor has the indices that are left, since they canceled out or were beside an empty
+      // sum.
+      check_loop_count(summed.size)
       spec before = factors
       body = product(factors)
       proof sum_is_reordered(summed, summed, body, before)
@@ -110,10 +111,7 @@ fn sum_over(index: Size, take factors: List<Node>) -> Node {
   claim if succeeds { is_sum_of_product(result, [index], old factors) }
 
   body = product(factors)
-
-  // Each loop makes at least two passes, so these couldn't be counted. Finding that out only
-  // after planning them can take minutes.
-  if body.indices.size >= 63 { fail Problem.too_much_work }
+  check_loop_count(body.indices.size)
   proof sum_is_reordered([index], [index], body, old factors)
   if body.kind is :sum(summed, inner) { sum([index] + summed, inner) } else { sum([index], body) }
 }

@@ -88,10 +88,6 @@ pub fn parse(text: Str) -> Formula {
 
 fn parse_formula(edit input: scan.Scanner) -> Formula {
   output = parse_reference(edit input)
-  if not output.subscripts.all(subscript => subscript is :alone(_)) {
-    fail input.error("the output's subscripts have to be bare indices")
-  }
-
   update = parse_update(edit input)
   terms = parse_terms(edit input)
 

@@ -51,7 +51,7 @@ test refusal {
   ""          => "1:1: expected the name of an array"
   "y[i]"      => "1:5: expected =, += or -="
   "y[i] ="    => "1:7: expected an array, a number or ("
-  "y[0] = 1"  => "1:5: the output's subscripts have to be bare indices"
+  "y[0] = 1"  => "accepted"
   "y[i,] = 1" => "1:5: expected an index or a whole number"
   "y = a b"   => "1:7: expected +, - or *"
   "y = a / b" => "1:7: expected +, - or *"

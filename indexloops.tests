@@ -249,3 +249,11 @@ test split_body {
   "-(x + 1)", 1              => "v = x + 1; s = -v"
   "x + 1 + 2", 0             => "v = x + 1; s = v + 2"
 }
+
+test "a temporary for totals is laid out like the output" {
+  layout: Layout = each(:row_major, :column_major)
+  arrays = [Array { ..array("C", [50, 50]), layout }, array("w", [3])]
+  formula = "C[i+k,j] = C[i,j] * w[k] for i = 0..9, j = 0..19"
+  expect generate("f", formula, arrays, c()).temporary_elements == 12 * 20
+  expect nesting(formula, arrays).ends_with("j") == (layout == :row_major)
+}

@@ -11,7 +11,7 @@ import ./formula { Update }
 import ./memory { Memory, Storage }
 import ./nest { arrange, first_of }
 import ./order { loop_order, temporary_steps }
-import ./point { just }
+import ./point { Subscript, just, swept }
 import ./sharing { sharing }
 import ./splitting { split_deep_values }
 import ./stages { in_stages }
@@ -41,11 +41,21 @@ pub fn plan(
   }
 
   value = in_stages(factored(assignment.value, assignment.indices), node => planner.stage(node))
+  sizes = assignment.sizes()
   match sharing(assignment) {
+    :apart if not output.names_each_once(sizes) => planner.total(output, update, value)
     :apart => planner.assign(output, update, value)
 
     // The output can't hold a partial sum, since its old value may still be needed.
     :same_element => planner.assign_each(output, update, value)
+
+    // An element is copied once for each combination that names it, so the copies mustn't add.
+    :overlapping if not output.names_each_once(sizes) => {
+      totals = planner.stand_in(output, sizes)
+      if update != :set { planner.assign(totals, :set, Node(:element(output))) }
+      planner.total(totals, update, value)
+      planner.assign(output, :set, Node(:element(totals)))
+    }
 
     // Every input has been read by the time that the output is first written.
     :overlapping => {
@@ -62,7 +72,7 @@ pub fn plan(
   var code = Code {
     ..empty_code(memory, output.view),
     output_subscripts: output.subscripts,
-    sizes: assignment.sizes(),
+    sizes,
     temporaries,
     integers,
     numbers,
@@ -102,6 +112,12 @@ fn Planner.assign(edit self, target: Access, update: Update, node: Node) {
   } else {
     @assign_each(target, update, node)
   }
+}
+
+// Gives each element the total of the combinations that name it, however many they are.
+fn Planner.total(edit self, target: Access, update: Update, node: Node) {
+  if update == :set { @assign(target, :set, zero()) }
+  @assign(target, if update == :set { :add } else { update }, node)
 }
 
 // Writes each element once, after all the reads that its value takes.
@@ -251,13 +267,35 @@ fn Planner.name_offset(edit self, offset: Offset, level: Size) -> Size {
 
 // Declares an array over these loops, of which the last varies fastest.
 fn Planner.temporary(edit self, name: Str, loops: [Size]) -> Access {
-  storage = @parameter_count + @temporaries.size
-  view = View(storage, 0, packed(loops.map(index => @indices[index].size))) catch _ {
+  Access(@declare(name, loops.map(index => @indices[index].size)), loops.map(index => just(index)))
+}
+
+// Declares an array for the smallest block of the output that holds all that its subscripts name.
+// The axes go in the order of the output's strides, so that the same loop order suits both.
+fn Planner.stand_in(edit self, output: Access, sizes: [Int]) -> Access {
+  axes = List
+    .filled_by(output.subscripts.size, at => at)
+    .filter(at => not output.subscripts[at].steps.is_empty())
+    .sorted_by(at => -output.view.axes[at].stride.abs())
+
+  var dimensions = List<Int>(), subscripts = List<Subscript>()
+  for at in axes {
+    subscript = output.subscripts[at]
+    reached = swept(0, subscript.constant, subscript.steps, sizes)
+    dimensions.push(reached.end - reached.first)
+    subscripts.push(Subscript { ..subscript, constant: subscript.constant - reached.first })
+  }
+
+  Access(@declare("result", dimensions), subscripts)
+}
+
+fn Planner.declare(edit self, name: Str, dimensions: [Int]) -> View {
+  view = View(@parameter_count + @temporaries.size, 0, packed(dimensions)) catch _ {
     panic("a temporary fits in the room, or is no larger than the output")
   }
 
   @temporaries.push(Storage { name, size: view.end })
-  Access(view, loops.map(index => just(index)))
+  view
 }
 
 fn Planner.name(edit self, take value: Value) -> Value {

@@ -2,7 +2,7 @@
 
 import ./access { Access }
 import ./expression { Assignment, reads }
-import ./point { Point, address_at, are_in_range, names_an_element, subscripts_at }
+import ./point { Point, address_at, are_in_range, names_an_element, subscripts_at, value_at }
 import ./view { Subscripts, has_distinct_elements, no_overlap_is_missed }
 
 // With `same_element`, each element of the output is read only to work out its own new value.
@@ -26,7 +26,11 @@ pub fn sharing(assignment: Assignment) -> Sharing {
   near =
     assignment.value.accesses().filter(input => may_meet(input, output, sizes, assignment.is_plain))
   if near.is_empty() { return :apart }
-  if near.all(input => is_in_step(input, output)) { :same_element } else { :overlapping }
+  if output.names_each_once(sizes) and near.all(input => is_in_step(input, output)) {
+    :same_element
+  } else {
+    :overlapping
+  }
 }
 
 // A plain formula is judged by its whole arrays, so that it keeps the text that it has always had.
@@ -67,12 +71,14 @@ spec fn never_meets(input: Access, output: Access, sizes: [Int]) -> Bool {
   }
 }
 
-// An element of the output is only read at the points that are working out that same element.
+// An element of the output is only read by the one combination of indices that names it.
 spec fn meets_only_its_own(input: Access, output: Access, sizes: [Int]) -> Bool {
   every reading: Point {
     every writing: Point {
       if meets(input, reading, output, writing, sizes) and is_reached(output, reading, sizes) {
-        subscripts_at(output.subscripts, reading) == subscripts_at(output.subscripts, writing)
+        every step in output.steps {
+          value_at(reading, step.index) == value_at(writing, step.index)
+        }
       }
     }
   }

@@ -42,3 +42,37 @@ test "extreme sizes, strides and offsets are planned or refused, and never panic
   routine = generate("f", formula, arrays, c()) catch _ { return }
   expect routine.parameters.all(parameter => parameter.size == 0 or parameter.size > offset)
 }
+
+// A formula in which each # stands for a sum of this many parts, whose indices have two values.
+fn with_parts(formula: Str, part: Str, count: Size) -> Text {
+  parts = numbered(count, n => part.replace("i", "i{n}")).join("+")
+  "{formula.replace("#", parts)} for {numbered(count, n => "i{n} = 0..1").join(",")}"
+}
+
+test "one subscript can have 62 loops, and more are refused at once" {
+  formula = each("x[#] = 1", "x[#] = x[0]", "x[0] = x[#]")
+  part = each("i", "i-i")
+  arrays = [Array { name: "x", dimensions: [5000] }]
+  expect generate("f", with_parts(formula, part, 62), arrays, c()) succeeds
+  expect generate("f", with_parts(formula, part, each(63, 3000)), arrays, c()) fails :too_much_work
+}
+
+test "extreme numbers in subscripts and ranges are planned or refused, and never panic" {
+  set_time_limit(120s)
+  numbers = [Int.min_value(), -1, 0, 1, 1 << 62, Int.max_value()]
+  formula = each("x[#] = x[i]", "x[0] += x[#] * x[#]", "x[#] -= x[#]")
+  size = each(2, Int.max_value())
+  arrays = [Array { name: "x", dimensions: [size], layout: :strides([-1]), offset: size - 1 }]
+  for times in numbers {
+    for constant in numbers {
+      subscript = "{times}*i + {times}*k + {times}*i + {constant}".replace("+ -", "-")
+      for first in numbers {
+        for last in numbers {
+          text = "{formula.replace("#", subscript)} for i = {first}..{last}, k = 0..1"
+          routine = generate("f", text, arrays, c(), max_temporary: 0) catch _ { continue }
+          expect routine.temporary_elements <= size
+        }
+      }
+    }
+  }
+}

@@ -104,6 +104,41 @@ test "a grid is updated in place, in either layout" {
     == [1, 5, 9, 2, 24, 10, 3, 28, 11, 4, 8, 12]
 }
 
+test "polynomials are multiplied, even in place" {
+  given = [vector("a", [1, 2, 3]), vector("b", [4, 5]), vector("c", [9, 9, 9, 9, 9])]
+  found = outcome("c[i+k] = a[i] * b[k]", given)
+  expect found.output == [4, 13, 22, 15, 9] and found.routine.multiplications == 6
+  expect found.routine.temporary_elements == 0
+  expect outcome("c[i+k] -= a[i] * b[k]", given).output == [5, -4, -13, -6, 9]
+
+  in_place = outcome("a[i+k] = a[i] * b[k] for i = 0..2", [vector("a", [1, 2, 3, 9]), given[1]])
+  expect in_place.output == [4, 13, 22, 15] and in_place.routine.temporary_elements == 4
+}
+
+fn totals(formula: Str) -> (List<Int>, Int) {
+  found = outcome(formula, [vector("c", [1, 2, 3, 4, 5, 6, 7]), vector("b", [10, 100])])
+  (found.output, found.routine.temporary_elements)
+}
+
+// Each has the output, and the size of the temporary.
+test totals {
+  "c[2*i+2*k+1] = b[i] * b[k]"               => ([1, 100, 3, 2000, 5, 10000, 7], 0)
+  "c[i+k] = b[i] * b[k] + 1"                 => ([101, 2002, 10001, 4, 5, 6, 7], 0)
+  "c[i+k] = c[i+k+3] for i = 0..1, k = 0..1" => ([4, 10, 6, 4, 5, 6, 7], 0)
+  "c[i+k] = c[i+k] for i = 0..1, k = 0..1"   => ([1, 4, 3, 4, 5, 6, 7], 3)
+  "c[5-i-k] += c[3+i] * b[k] for i = 0..1"   => ([1, 2, 3, 504, 455, 46, 7], 3)
+  "c[2*i+2*k] -= c[i] * b[k] for i = 0..1"   => ([-9, 2, -117, 4, -195, 6, 7], 5)
+  "c[k-k+6] = b[k] + 1"                      => ([1, 2, 3, 4, 5, 6, 112], 0)
+  "c[i+0*k] = c[i] for k = 1..2, i = 5..6"   => ([1, 2, 3, 4, 5, 12, 14], 0)
+  "c[k-k] = 1 for k = 1..0"                  => ([1, 2, 3, 4, 5, 6, 7], 0)
+}
+
+test "one row is written from another with no temporary" {
+  found = outcome("A[0,j] = A[1,2-j]", [two_rows()])
+  expect found.output == [6, 5, 4, 4, 5, 6]
+  expect found.routine.temporary_elements == 0 and found.routine.parameters[0].size == 6
+}
+
 fn edge(formula: Str) -> Text {
   nothing = Filled { array: Array { name: "E", dimensions: [0, 3] }, contents: [] }
   refusal(formula, [scalar(), two_rows(), nothing, vector("x", [1, 2, 3, 4]), vector("y", [1, 2])])
@@ -116,6 +151,7 @@ test edge {
   "y[i] = x[9*i-8*i]"                         => "accepted"
   "y[i] = 2 * (1 + A[0,i+2])"                 => "subscript 2 of A reaches 3, outside its dimension of size 3"
   "y[i] = x[9223372036854775807*i+1]"         => "subscript 1 of x reaches a number that doesn't fit in 64 bits"
+  "y[i+1] = x[i] for i = 0..1"                => "subscript 1 of y reaches 2, outside its dimension of size 2"
   "s = A[0,j+1] for j = 0..2"                 => "subscript 2 of A reaches 3, outside its dimension of size 3"
   "s = x[i] for i = 0..9223372036854775807"   => "subscript 1 of x reaches 9223372036854775807, outside its dimension of size 4"
   "s = x[4611686018427387904*i] for i = 0..4" => "subscript 1 of x reaches a number that doesn't fit in 64 bits"
