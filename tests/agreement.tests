@@ -7,3 +7,11 @@ test "a routine's text does what its formula means, in bounds and as counted" (s
   var rng = random.new(seed)
   for _ in 0..20 { check(random_case(edit rng), edit rng) }
 }
+
+test "so does one with arithmetic and ranges, which is refused only if it leaves a dimension" (
+  seed: u64,
+) {
+  set_time_limit(120s)
+  var rng = random.new(seed)
+  for _ in 0..20 { check(random_case(edit rng, has_arithmetic: true), edit rng) }
+}

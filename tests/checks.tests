@@ -14,8 +14,25 @@ pub fn check(case: Case, edit rng: Rng) {
   }
 
   if rng.chance(0.3) { language.max_value_depth = rng.below(4) }
-  max_temporary: Int? = if rng.chance(0.3) { rng.below(9) } else { none }
-  routine = generate("f", case.formula(), case.uses.map(use => use.array), language, max_temporary)
+  max_temporary: Int? = match rng.below(10) {
+    0..=2 => rng.below(9)
+    3 | 4 => 0
+    else => none
+  }
+
+  arrays = Map.of(case.uses, use => (use.array.name, use.array)).values()
+  routine = generate(
+    "f",
+    case.formula(),
+    arrays,
+    language,
+    max_temporary,
+  ) catch :leaves_dimension(overrun) {
+    expect case.overruns().has(overrun)
+    return
+  }
+
+  expect case.overruns().is_empty()
 
   // Only the elements that the formula names can be read, and not the gaps between them.
   var before = Map<Text, List<Int?>>()
@@ -24,19 +41,21 @@ pub fn check(case: Case, edit rng: Rng) {
   }
 
   for use in case.uses {
-    for point in case.points(Map(), use.indices) {
-      before[use.storage()][use.address(point)] = Int.wrap(rng.next())
-    }
+    for address in case.addresses(use) { before[use.storage()][address] = Int.wrap(rng.next()) }
   }
 
   output = case.uses[0]
   var expected = copy before, writable = Set<(Text, Int)>(), plain_count = 0
-  for point in case.points(Map(), output.indices) {
+  var totals = Map<Int, Int>()
+  for point in case.points(Map(), output.indices()) {
     address = output.address(point)
-    value = case.value(case.terms, point, before)
-    expected["a0"][address] = updated(before["a0"][address], case.update, value)
-    writable.add(("a0", address))
+    totals[address] = (totals.get(address) else 0) +% case.value(case.terms, point, before)
     plain_count += case.plain_count(case.terms, point)
+  }
+
+  for address, total in totals {
+    expected["a0"][address] = updated(before["a0"][address], case.update, total)
+    writable.add(("a0", address))
   }
 
   machine = run(routine.source, before.values())
@@ -49,5 +68,15 @@ pub fn check(case: Case, edit rng: Rng) {
   expect routine.multiplications <= plain_count
   if language.max_value_depth is some(limit) {
     expect machine.value_depth <= max(limit, 1) + if language.add_assign is none { 1 } else { 0 }
+  }
+
+  // With no room for tables, the only temporary is the one for shared storage.
+  if max_temporary == 0 {
+    var room = 1
+    for size in output.array.dimensions { room *= size }
+    expect routine.temporary_elements <= room
+    if case.formula().contains(" for ") and case.reads_apart() {
+      expect routine.temporary_elements == 0
+    }
   }
 }

@@ -1,26 +1,32 @@
 // Random formulas, and what they mean when worked out an element at a time. This uses none of the
 // package's code.
 
-import indexloops { Array }
+import indexloops { Array, Overrun }
 import random { Rng }
 
-pub data Use { array: Array, indices: List<Text> }
+pub data Use { array: Array, subscripts: List<Subscript> }
+pub type Subscript = alone(Text) | parts(List<(Int, Text?)>)
 pub data Term { sign: Int, factors: List<Factor> }
 pub type Factor = number(Int) | use(Use) | group(List<Term>)
 
 pub data Case {
-  sizes: Map<Text, Int>,
+  values: Map<Text, List<Int>>,  // Those of each index.
+  ranged: Set<Text> = Set(),     // The indices that get a range, even if they're written alone.
+  has_arithmetic: Bool = false,
   uses: List<Use> = [],  // The first is the output.
   update: Text,
   terms: List<Term> = [],
 }
 
-pub fn random_case(edit rng: Rng) -> Case {
-  var case = Case { sizes: Map(), update: ["=", "=", "+=", "-="][rng.below(4)] }
+pub fn random_case(edit rng: Rng, has_arithmetic: Bool = false) -> Case {
+  var case = Case { values: Map(), has_arithmetic, update: ["=", "=", "+=", "-="][rng.below(4)] }
 
   // Two of these are names that the package would choose for itself.
   for index in ["i", "j", "sum", "at"] {
-    case.sizes[index] = if rng.chance(0.15) { rng.below(2) } else { rng.between(2, 4) }
+    size = if rng.chance(0.15) { rng.below(2) } else { rng.between(2, 4) }
+    if has_arithmetic and rng.chance(0.5) { case.ranged.add(index) }
+    first = if case.ranged.has(index) { rng.between(-2, 2) } else { 0 }
+    case.values[index] = List.filled_by(size, n => first + n)
   }
 
   _ = case.new_use(edit rng)
@@ -40,21 +46,66 @@ fn Case.new_factor(edit self, edit rng: Rng, depth: Int) -> Factor {
     0 => :number(rng.below(9))
     1 | 2 if depth > 0 => :group(@new_terms(edit rng, depth - 1))
     3 => :use(@uses[0])
+    4 if @has_arithmetic => :use(@shifted_output(edit rng))
     else => :use(@new_use(edit rng))
   }
 }
 
+fn Case.new_subscript(self, edit rng: Rng) -> Subscript {
+  index = @values.keys()[rng.below(4)]
+  if not @has_arithmetic or (rng.chance(0.3) and @values[index].all(n => n >= 0)) {
+    return :alone(index)
+  }
+
+  var parts = List<(Int, Text?)>()
+  for _ in 0..rng.below(4) {
+    parts.push(([1, 1, 1, -1, -1, 2, -2, 3, 0][rng.below(9)], @values.keys()[rng.below(4)]))
+  }
+
+  lowest = @reached(:parts(parts)).min() else 0
+  parts.insert(rng.below(parts.size + 1), (margin(edit rng) - lowest, none))
+  :parts(parts)
+}
+
+// How far a subscript stays from an edge. Now and then it just crosses it.
+fn margin(edit rng: Rng) -> Int {
+  if rng.chance(0.005) { -1 } else { rng.below(3) }
+}
+
+fn Case.reached(self, subscript: Subscript) -> List<Int> {
+  @points(Map(), subscript.indices()).map(point => subscript.at(point))
+}
+
+// The output's array, with any subscripts replaced for which another that fits is found.
+fn Case.shifted_output(edit self, edit rng: Rng) -> Use {
+  var use = @uses[0]
+  for at, size in @uses[0].array.dimensions {
+    subscript = @new_subscript(edit rng)
+    if subscript is :parts(_) and @reached(subscript).all(n => n < size) {
+      use.subscripts[at] = subscript
+    }
+  }
+
+  @uses.push(use)
+  use
+}
+
 fn Case.new_use(edit self, edit rng: Rng) -> Use {
-  indices = List.filled_by(rng.below(4), _ => @sizes.keys()[rng.below(4)])
-  var array = Array { name: "a{@uses.size}", dimensions: indices.map(index => @sizes[index]) }
+  subscripts = List.filled_by(rng.below(4), _ => @new_subscript(edit rng))
+  dimensions = subscripts.map(subscript => {
+    is_exact = subscript is :alone(index) and not @ranged.has(index)
+    max((@reached(subscript).max() else -1) + 1 + if is_exact { 0 } else { margin(edit rng) }, 0)
+  })
+
+  var array = Array { name: "a{@uses.size}", dimensions }
   match rng.below(3) {
     0 => {}
     1 => array.layout = :column_major
     else => {
       // Only an input's elements may coincide.
-      var strides = List.filled(indices.size, 0)
+      var strides = List.filled(dimensions.size, 0)
       var room = 1
-      var order = List.filled_by(indices.size, at => at)
+      var order = List.filled_by(dimensions.size, at => at)
       rng.shuffle(edit order)
       for at in order {
         stride = if @uses.is_empty() { room + rng.below(2) } else { rng.below(room + 2) }
@@ -69,13 +120,69 @@ fn Case.new_use(edit self, edit rng: Rng) -> Use {
 
   array.offset += rng.below(3)
   if rng.chance(0.06) { array.storage = "a0" }
-  @uses.push(Use { array, indices })
-  Use { array, indices }
+  @uses.push(Use { array, subscripts })
+  Use { array, subscripts }
 }
 
-pub fn Case.formula(self) -> Text { "{@uses[0].written()} {@update} {written(@terms)}" }
+pub fn Case.formula(self) -> Text {
+  ranges = Set.of(@uses.flat_map(use => use.indices()))
+    .filter(index => @ranged.has(index) or not @uses.any(use => use.subscripts.has(:alone(index))))
+    .map(index => "{index} = {@values[index].first() else 3}..{@values[index].last() else 1}")
 
-fn Use.written(self) -> Text { "{@array.name}[{@indices.join(",")}]" }
+  ending = if ranges.is_empty() { "" } else { " for {ranges.join(", ")}" }
+  "{@uses[0].written()} {@update} {written(@terms)}{ending}"
+}
+
+fn Use.written(self) -> Text {
+  "{@array.name}[{@subscripts.map(subscript => subscript.written()).join(",")}]"
+}
+
+fn Subscript.written(self) -> Text {
+  match self {
+    :alone(index) => index
+    :parts(parts) => {
+      texts = parts.map(((times, index)) => "{times}{index.map(name => "*{name}") else ""}")
+      texts.join("+").replace("+-", "-")
+    }
+  }
+}
+
+fn Subscript.indices(self) -> List<Text> {
+  match self {
+    :alone(index) => [index]
+    :parts(parts) => parts.filter_map(part => part.1)
+  }
+}
+
+fn Subscript.at(self, point: Point) -> Int {
+  match self {
+    :alone(index) => point[index]
+    :parts(parts) => parts.sum(((times, index)) => times * (index.map(name => point[name]) else 1))
+  }
+}
+
+pub fn Use.indices(self) -> List<Text> { @subscripts.flat_map(subscript => subscript.indices()) }
+
+// Lists each time that a subscript leaves its dimension.
+pub fn Case.overruns(self) -> List<Overrun> {
+  var found = List<Overrun>()
+  for use in @uses {
+    for point in @points(Map(), use.indices()) {
+      for at, size in use.array.dimensions {
+        value = use.subscripts[at].at(point)
+        if not (0 <= value < size) {
+          found.push(Overrun { array: use.array.name, position: at + 1, value, size })
+        }
+      }
+    }
+  }
+
+  found
+}
+
+pub fn Case.addresses(self, use: Use) -> List<Int> {
+  @points(Map(), use.indices()).map(point => use.address(point))
+}
 
 fn written(terms: [Term]) -> Text {
   terms
@@ -98,9 +205,9 @@ pub fn Case.points(self, start: Point, indices: [Text]) -> List<Point> {
   var points: List<Point> = [start]
   for index in Set.of(indices) {
     if start.has(index) { continue }
-    points = points.flat_map(point => List.filled_by(@sizes[index], n => {
+    points = points.flat_map(point => List.filled_by(@values[index].size, n => {
       var extended = copy point
-      extended[index] = n
+      extended[index] = @values[index][n]
       extended
     }))
   }
@@ -112,13 +219,12 @@ pub fn Use.storage(self) -> Text { @array.storage else @array.name }
 
 pub fn Use.address(self, point: Point) -> Int {
   sizes = @array.dimensions
+  values = @subscripts.map(subscript => subscript.at(point))
   var address = 0
   match @array.layout {
-    :row_major => for at, index in @indices { address = address * sizes[at] + point[index] }
-    :column_major => for at, index in reverse @indices {
-      address = address * sizes[at] + point[index]
-    }
-    :strides(strides) => for at, index in @indices { address += strides[at] * point[index] }
+    :row_major => for at, value in values { address = address * sizes[at] + value }
+    :column_major => for at, value in reverse values { address = address * sizes[at] + value }
+    :strides(strides) => for at, value in values { address += strides[at] * value }
   }
 
   @array.offset + address
@@ -158,7 +264,7 @@ pub fn Case.plain_count(self, terms: [Term], point: Point) -> Int {
 }
 
 fn Case.summed(self, term: Term) -> List<Text> {
-  @sizes.keys().filter(index => {
+  @values.keys().filter(index => {
     term.factors.any(factor => factor is :use(_) and mentions(factor, index))
       or term.factors.count(factor => mentions(factor, index)) > 1
   })
@@ -167,7 +273,25 @@ fn Case.summed(self, term: Term) -> List<Text> {
 fn mentions(factor: Factor, index: Str) -> Bool {
   match factor {
     :number(_) => false
-    :use(use) => use.indices.has(index)
+    :use(use) => use.indices().has(index)
     :group(terms) => terms.any(term => term.factors.any(inner => mentions(inner, index)))
   }
+}
+
+// Whether each read lies wholly before or after all that's written.
+pub fn Case.reads_apart(self) -> Bool {
+  stored = @addresses(@uses[0])
+  (first, last) = (stored.min() else 0, stored.max() else -1)
+  reads(@terms).all(use => {
+    addresses = @addresses(use)
+    use.storage() != "a0" or addresses.all(n => n < first) or addresses.all(n => n > last)
+  })
+}
+
+fn reads(terms: [Term]) -> List<Use> {
+  terms.flat_map(term => term.factors).flat_map(factor => match factor {
+    :number(_) => List<Use>()
+    :use(use) => [use]
+    :group(inner) => reads(inner)
+  })
 }

@@ -3,13 +3,15 @@
 import indexloops { Array }
 import random
 import ./checks { check }
-import ./model { Case, Factor, Term, Use }
+import ./model { Case, Factor, Subscript, Term, Use }
+
+fn alone(indices: [Text]) -> List<Subscript> { indices.map(index => Subscript.alone(index)) }
 
 fn in_storage(name: Str, indices: List<Text>, strides: List<Int>, offset: Int) -> Use {
   dimensions = indices.map(_ => 2)
   Use {
     array: Array { name, dimensions, layout: :strides(strides), storage: "a0", offset },
-    indices,
+    subscripts: alone(indices),
   }
 }
 
@@ -26,7 +28,7 @@ test "every small input beside the output gives the answer that separate storage
   )
 
   // Summing this over k is best done in the outermost loop, which adds into the output.
-  weights = Use { array: Array { name: "w", dimensions: [2, 2] }, indices: ["k", "i"] }
+  weights = Use { array: Array { name: "w", dimensions: [2, 2] }, subscripts: alone(["k", "i"]) }
   indices: List<Text> = each(["i", "j"], ["j", "i"], ["i", "i"], ["i", "k"])
   for a in -3..=2 {
     for b in -1..=2 {
@@ -39,10 +41,31 @@ test "every small input beside the output gives the answer that separate storage
         ]
 
         for terms in formulas {
-          sizes = Map<Text, Int>.of_pairs([("i", 2), ("j", 2), ("k", 2)])
+          values = Map<Text, List<Int>>.of_pairs([("i", [0, 1]), ("j", [0, 1]), ("k", [0, 1])])
           update = ["=", "=", "+=", "-="][rng.below(4)]
-          check(Case { sizes, uses: [output, input, weights], update, terms }, edit rng)
+          check(Case { values, uses: [output, input, weights], update, terms }, edit rng)
         }
+      }
+    }
+  }
+}
+
+test "every small shift in place gives the answer that separate storage would" {
+  set_time_limit(120s)
+  var rng = random.new(1)
+  values = Map<Text, List<Int>>.of_pairs([("i", [-1, 0, 1]), ("k", [0, 1])])
+  array = Array { name: "a0", dimensions: [17] }
+  weights = Use { array: Array { name: "w", dimensions: [2] }, subscripts: alone(["k"]) }
+  (a, b) = each((1, 0), (-2, 0), (0, 0), (0, 1), (1, 1), (2, -1), (2, 2), (1, 3), (2, 3))
+  output = Use { array, subscripts: [:parts([(a, "i"), (b, "k"), (8, none)])] }
+  for c in -2..=2 {
+    for d in -1..=3 {
+      for shift in 3..=11 {
+        input = Use { array, subscripts: [:parts([(c, "i"), (d, "k"), (shift, none)])] }
+        var terms: List<Term> = [term([:use(input), :use(weights)])]
+        if rng.chance(0.5) { terms.push(term([:use(output)])) }
+        update = ["=", "=", "+=", "-="][rng.below(4)]
+        check(Case { values, uses: [output, input, weights], update, terms }, edit rng)
       }
     }
   }
