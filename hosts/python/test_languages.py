@@ -1,5 +1,6 @@
 """Runs generated routines in C, Python, JavaScript and awk, against answers written by hand."""
 
+import collections
 import itertools
 import json
 import pathlib
@@ -38,6 +39,20 @@ FORMULAS = [
     ("y[i] = 7", dict(y=((),)), None),
 ]
 
+# These have arithmetic in their subscripts, and list each contribution with the element that gets it.
+# The formulas use =, so an element that gets any is left with their total.
+TOTALS = [
+    ("U[i,j] = U_old[i-1,j] + U_old[i+1,j] - 2*U_old[i,j+1] for i = 1..2, j = 0..3",
+     dict(U=(M, P), U_old=(M, P)),
+     lambda U, V: [((i, j), V[i - 1, j] + V[i + 1, j] - 2 * V[i, j + 1]) for i in (1, 2) for j in M]),
+    ("y[2-i] = x[i+k+1] * w[1-k] for i = 0..2, k = -1..1", dict(y=(M,), x=(P,), w=(N,)),
+     lambda y, x, w: [((2 - i,), x[i + k + 1,] * w[1 - k,]) for i in N for k in (-1, 0, 1)]),
+    ("C[i+k,3] = a[i] * b[k]", dict(C=(range(7), P), a=(N,), b=(M,)),
+     lambda C, a, b: [((i + k, 3), a[i,] * b[k,]) for i in N for k in M]),
+    ("x[i+2*k] = x[i+1] * w[k] for i = 1..2090", dict(x=(WIDE,), w=(N,)),
+     lambda x, w: [((i + 2 * k,), x[i + 1,] * w[k,]) for i in range(1, 2091) for k in N]),
+]
+
 # This language is described here, as a caller would. Its arrays count from one.
 AWK = loops.javascript()._replace(
     for_loop="for ($index = 0; $index <= $last; $index++) {\n  $body\n}",
@@ -73,7 +88,11 @@ def place(name, ranges, rng):
     return array, {at: offset + sum(i * s for i, s in zip(at, strides)) for at in points}
 
 
-def make_case(formula, shapes, element, rng):
+def each_element(element):
+    return lambda output, *inputs: [(at, element(output, *inputs, *at)) for at in output]
+
+
+def make_case(formula, shapes, contributions, rng):
     placed = [place(name, ranges, rng) for name, ranges in shapes.items()]
     before = {}
     for array, addresses in placed:
@@ -84,13 +103,17 @@ def make_case(formula, shapes, element, rng):
     values = [{at: before[a.storage][to] for at, to in addresses.items()} for a, addresses in placed]
     after = {storage: list(buffer) for storage, buffer in before.items()}
     output, addresses = placed[0]
-    for at, address in addresses.items():
-        after[output.storage][address] = element(*values, *at)
+    totals = collections.Counter()
+    for at, value in contributions(*values):
+        totals[addresses[at]] += value
+    for address, total in totals.items():
+        after[output.storage][address] = total
     return Case(formula, [array for array, _ in placed], before, after)
 
 
 RNG = random.Random(1)
-CASES = [make_case(*row, RNG) for row in FORMULAS for _ in range(8)]
+ROWS = [(formula, shapes, each_element(element)) for formula, shapes, element in FORMULAS] + TOTALS
+CASES = [make_case(*row, RNG) for row in ROWS for _ in range(8)]
 
 
 def run(command, text):

@@ -72,6 +72,13 @@ class Large(unittest.TestCase):
     def test_javascript(self):
         self.check(loops.javascript(), in_javascript)
 
+    def test_a_stencil_of_3000_points_in_place(self):
+        formula = f"u[i] = {' + '.join(f'u[i+{n}]' for n in range(3000))} for i = 0..9"
+        scope, u = {}, list(range(3009))
+        exec(loops.generate("f", formula, [loops.Array("u", [3009])], loops.python()).source, scope)
+        scope["f"](u)
+        self.assertEqual(u, [sum(range(i, i + 3000)) for i in range(10)] + list(range(10, 3009)))
+
     def test_the_most_loops_that_python_allows(self):
         indices = ",".join(f"i{n}" for n in range(20))
         x = loops.Array("x", [2] * 20, loops.Layout.strides([0] * 20))
