@@ -7,7 +7,7 @@ import ./view { View, distance }
 
 pub type Access {
   pub readonly view: View,
-  pub readonly subscripts: List<Subscript>,
+  pub readonly subscripts: Frozen<List<Subscript>>,  // Shared, since the planner copies them often.
   pub readonly start: Int,
   pub readonly steps: List<Step>,
 }
@@ -19,7 +19,7 @@ pub type Access {
 // The steps are in the order of the axes.
 pub fn Access.new(take view: View, take subscripts: List<Subscript>) -> Access {
   require subscripts.size == view.axes.size
-  claim result.view == old view and result.subscripts == old subscripts
+  claim result.view == old view and result.subscripts.value == old subscripts
 
   // An index that's repeated, as on a diagonal, moves along all of its axes at once.
   var start = view.start, strides = Map<Size, Int>()
@@ -33,7 +33,12 @@ pub fn Access.new(take view: View, take subscripts: List<Subscript>) -> Access {
     add_steps(edit strides, subscripts[at].steps, axis.stride)
   }
 
-  Access { view, subscripts, start, steps: strides.map((index, stride) => Step { index, stride }) }
+  Access {
+    view,
+    subscripts: Frozen.of(subscripts),
+    start,
+    steps: strides.map((index, stride) => Step { index, stride }),
+  }
 }
 
 fn add_steps(edit strides: Map<Size, Int>, steps: [Step], scale: Int) {

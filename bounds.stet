@@ -137,7 +137,7 @@ fn is_declared(code: Code, view: View) -> Bool {
 
 fn may_write(code: Code, element: Element) -> Bool {
   element.view.storage >= code.parameters.size
-    or (element.view == code.output and element.subscripts == code.output_subscripts)
+    or (element.view == code.output and element.subscripts.value == code.output_subscripts)
 }
 
 // Returns the offset that an element should have, or none if a subscript doesn't fit.
@@ -369,7 +369,7 @@ spec fn value_is_safe(code: Code, value: Value, point: Point) -> Bool {
 spec fn is_writable(code: Code, place: Place) -> Bool {
   :element(element) = place else return true
   element.view.storage >= code.parameters.size
-    or (element.view == code.output and element.subscripts == code.output_subscripts)
+    or (element.view == code.output and element.subscripts.value == code.output_subscripts)
 }
 
 // The offset is that of the very element that the subscripts name. That's in one of the caller's

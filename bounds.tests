@@ -27,7 +27,7 @@ fn reads(rows: Int, columns: Int, start: Int, row_stride: Int, stride: Int) -> L
   parts = [Part { variable: 2, stride: 1 }, Part { variable: 1, stride }]
   element = Element {
     view: padded(),
-    subscripts: [just(0), just(1)],
+    subscripts: Frozen.of([just(0), just(1)]),
     offset: Offset { constant: 0, parts },
   }
 
@@ -67,7 +67,7 @@ test "a loop can't reuse the index of one that it's inside" {
 // Whether the scalar at this place may be read, and whether it may be written.
 fn rights(storage: Size, start: Int) -> (Bool, Bool) {
   offset = Offset { constant: start, parts: [] }
-  place = Place.element(Element { view: scalar(storage, start), subscripts: [], offset })
+  place = Place.element(Element { view: scalar(storage, start), subscripts: Frozen.of([]), offset })
   (
     stays_in_bounds(with_body([:declare_constant(0, :load(place))])),
     stays_in_bounds(with_body([:store(place, :set, :number("1"))])),
@@ -90,7 +90,7 @@ fn shifted(row: Int, constant: Int, a: Int, b: Int, use: fn(Place) -> Statement)
   parts = steps.map(step => Part { variable: step.index, stride: step.stride })
   place = Place.element(Element {
     view: padded(),
-    subscripts: [Subscript { constant: row }, Subscript { constant, steps }],
+    subscripts: Frozen.of([Subscript { constant: row }, Subscript { constant, steps }]),
     offset: Offset { constant: 10 + 6 * row + constant, parts },
   })
 

@@ -62,7 +62,7 @@ pub data SignedValue { is_negated: Bool, value: Value }
 
 // The offset is from the start of the view's storage. The subscripts say which element that's meant
 // to be, so that it can be checked.
-pub data Element { view: View, subscripts: List<Subscript>, offset: Offset }
+pub data Element { view: View, subscripts: Frozen<List<Subscript>>, offset: Offset }
 
 // The constant, plus each part's variable times its stride.
 pub data Offset { constant: Int, parts: List<Part> }

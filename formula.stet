@@ -42,7 +42,15 @@ pub fn WrittenSubscript.parts(self) -> List<Multiple> {
 
 // Lists each index wherever it's written, even if it cancels out.
 pub fn Reference.indices(self) -> List<Text> {
-  @subscripts.flat_map(subscript => subscript.parts().filter_map(part => part.index))
+  var found = List<Text>()
+  for subscript in @subscripts {
+    match subscript {
+      :alone(index) => found.push(index)
+      :arithmetic(parts) => found.append(parts.filter_map(part => part.index))
+    }
+  }
+
+  found
 }
 
 pub spec fn Formula.mentions(self, reference: Reference) -> Bool {

@@ -28,7 +28,7 @@ pub fn plan(
     is_safe(result)
       and is_for(result, memory)
       and result.output == assignment.output.view
-      and result.output_subscripts == assignment.output.subscripts
+      and result.output_subscripts == assignment.output.subscripts.value
       and result.sizes == assignment.sizes()
   }
 

@@ -5,7 +5,11 @@ import ./view { View, packed }
 
 fn element(storage: Size, constant: Int, stride: Int) -> Place {
   offset = Offset { constant, parts: [Part { variable: 0, stride }] }
-  :element(Element { view: View(storage, 0, packed([9])), subscripts: [just(0)], offset })
+  :element(Element {
+    view: View(storage, 0, packed([9])),
+    subscripts: Frozen.of([just(0)]),
+    offset,
+  })
 }
 
 // Subtracts (2 - x[8 - 2 * in]) * 0.5 from y[3 * in].
