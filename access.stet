@@ -1,9 +1,10 @@
 // An array with a subscript for each of its axes.
 
 import ./point {
-  Point, Step, Subscript, add_stride, address_at, subscripts_at, swept, travel, weighted,
+  Point, Step, Subscript, add_stride, address_at, are_in_range, is_sweep, subscripts_at,
+  sweep_has_the_point, swept, travel, values_at, weighted,
 }
-import ./view { View, distance }
+import ./view { Subscripts, View, distance, has_distinct_elements, is_element }
 
 pub type Access {
   pub readonly view: View,
@@ -65,9 +66,65 @@ pub fn Access.sorted(take self) -> Access {
 pub fn Access.indices(self) -> List<Size> { @steps.map(step => step.index) }
 
 // Just the elements that the subscripts name.
-pub fn Access.footprint(self, sizes: [Int]) -> View { swept(@view.storage, @start, @steps, sizes) }
+pub fn Access.footprint(self, sizes: [Int]) -> View {
+  claim @has_footprint(result, sizes)
+
+  swept(@view.storage, @start, @steps, sizes)
+}
 
 // Whether no two combinations of the indices name one element. It may miss a few where that's so.
 pub fn Access.names_each_once(self, sizes: [Int]) -> Bool {
-  @footprint(sizes).keeps_elements_apart()
+  claim if result { @is_one_to_one(sizes) }
+
+  footprint = @footprint(sizes)
+  if not footprint.keeps_elements_apart() { return false }
+  proof distinct_elements_are_named_once(self, footprint, sizes)
+  true
+}
+
+pub spec fn Access.has_footprint(self, footprint: View, sizes: [Int]) -> Bool {
+  footprint.storage == @view.storage
+    and footprint.start == @start
+    and is_sweep(footprint.axes, @steps, sizes)
+}
+
+pub spec fn Access.is_one_to_one(self, sizes: [Int]) -> Bool {
+  every a: Point {
+    every b: Point {
+      if are_in_range(@steps, sizes, a)
+          and are_in_range(@steps, sizes, b)
+          and address_at(@view, @subscripts, a) == address_at(@view, @subscripts, b) {
+        values_at(@steps, a) == values_at(@steps, b)
+      }
+    }
+  }
+}
+
+proof fn distinct_elements_are_named_once(access: Access, footprint: View, sizes: [Int]) {
+  require access.has_footprint(footprint, sizes), has_distinct_elements(footprint)
+  claim access.is_one_to_one(sizes)
+
+  spec steps = access.steps
+  prove every a: Point {
+    every b: Point {
+      if are_in_range(steps, sizes, a)
+          and are_in_range(steps, sizes, b)
+          and travel(steps, a) == travel(steps, b) {
+        values_at(steps, a) == values_at(steps, b)
+      }
+    }
+  } by {
+    sweep_has_the_point(footprint.axes, steps, sizes, a)
+    sweep_has_the_point(footprint.axes, steps, sizes, b)
+    same_address_is_same_element(
+      footprint,
+      Subscripts { list: values_at(steps, a) },
+      Subscripts { list: values_at(steps, b) },
+    )
+  }
+}
+
+proof fn same_address_is_same_element(view: View, a: Subscripts, b: Subscripts) {
+  require has_distinct_elements(view), is_element(view.axes, a.list), is_element(view.axes, b.list)
+  claim distance(view.axes, a.list) != distance(view.axes, b.list) or a.list == b.list
 }

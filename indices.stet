@@ -1,6 +1,6 @@
 // Finds the values that each index runs over.
 
-import ./formula { Formula, Range, Reference, Term, appears_in, is_or_holds }
+import ./formula { Formula, Range, Reference, Term, WrittenSubscript, appears_in, is_or_holds }
 import ./problem { IndexUse, Problem }
 import ./view { View }
 
@@ -61,6 +61,11 @@ fn index_sizes(formula: Formula, views: Map<Text, View>, given: Ranges) -> Map<T
     }
 
     for at, subscript in reference.subscripts {
+      invariant every earlier in mentioned[..done] { is_listed(earlier, views, given, uses) }
+      invariant every n in 0..at {
+        has_use(reference.subscripts[n], view.axes[n].size, given, uses)
+      }
+
       if subscript is :alone(index) and not given.has(index) {
         uses.push(IndexUse { index, array: reference.array, size: view.axes[at].size })
       }
@@ -71,6 +76,8 @@ fn index_sizes(formula: Formula, views: Map<Text, View>, given: Ranges) -> Map<T
 }
 
 pub fn all_references(formula: Formula) -> List<Reference> {
+  claim every reference: Reference { result.has(reference) == formula.mentions(reference) }
+
   [formula.output] + references(formula.terms)
 }
 
@@ -172,8 +179,11 @@ spec fn is_listed(
 ) -> Bool {
   view = views.get(reference.array) else return false
   view.axes.size == reference.subscripts.size and every at, subscript in reference.subscripts {
-    if subscript is :alone(index) and not given.has(index) {
-      any use in uses { use.index == index and use.size == view.axes[at].size }
-    }
+    has_use(subscript, view.axes[at].size, given, uses)
   }
+}
+
+spec fn has_use(subscript: WrittenSubscript, size: Int, given: Ranges, uses: [IndexUse]) -> Bool {
+  :alone(index) = subscript else return true
+  given.has(index) or any use in uses { use.index == index and use.size == size }
 }

@@ -21,6 +21,8 @@ pub fn just(index: Size) -> Subscript { Subscript { steps: [Step { index, stride
 
 // The values that a start and some steps reach, as an array with an axis for each step.
 pub fn swept(storage: Size, start: Int, steps: [Step], sizes: [Int]) -> View {
+  claim result.storage == storage and result.start == start and is_sweep(result.axes, steps, sizes)
+
   axes = steps.map(step => Axis { size: sizes[step.index], stride: step.stride })
   View(storage, start, axes) catch _ { panic("subscripts stay inside their dimensions") }
 }
@@ -59,4 +61,26 @@ pub fn add_stride(edit strides: Map<Size, Int>, variable: Size, stride: Int) {
 
 pub spec fn weighted(strides: Map<Size, Int>, point: Point) -> Int {
   strides.entry_list().sum(entry => entry.value * value_at(point, entry.key))
+}
+
+pub spec fn is_sweep(axes: [Axis], steps: [Step], sizes: [Int]) -> Bool {
+  axes.size == steps.size and every at, step in steps {
+    axes[at].stride == step.stride and sizes.get(step.index) == axes[at].size
+  }
+}
+
+pub spec fn values_at(steps: [Step], point: Point) -> [Int] {
+  steps.map(step => value_at(point, step.index))
+}
+
+// The indices' values are the subscripts of an element of the swept array, at the same address.
+pub proof fn sweep_has_the_point(axes: [Axis], steps: [Step], sizes: [Int], point: Point) {
+  require is_sweep(axes, steps, sizes), are_in_range(steps, sizes, point)
+  claim is_element(axes, values_at(steps, point))
+  claim distance(axes, values_at(steps, point)) == travel(steps, point)
+
+  if steps.size > 0 {
+    last = steps.size - 1
+    sweep_has_the_point(axes[..last], steps[..last], sizes, point)
+  }
 }

@@ -2,8 +2,10 @@
 
 import ./access { Access }
 import ./expression { Assignment, reads }
-import ./point { Point, address_at, are_in_range, names_an_element, subscripts_at, value_at }
-import ./view { Subscripts, has_distinct_elements, no_overlap_is_missed }
+import ./point {
+  Point, address_at, are_in_range, names_an_element, subscripts_at, sweep_has_the_point, values_at,
+}
+import ./view { View, no_overlap_is_missed }
 
 // With `same_element`, each element of the output is read only to work out its own new value.
 pub type Sharing = apart | same_element | overlapping
@@ -43,10 +45,18 @@ fn may_meet(input: Access, output: Access, sizes: [Int], is_plain: Bool) -> Bool
     return false
   }
 
-  is_plain or input.footprint(sizes).may_overlap(output.footprint(sizes))
+  if is_plain { return true }
+  (read_part, written_part) = (input.footprint(sizes), output.footprint(sizes))
+  if read_part.may_overlap(written_part) { return true }
+  proof apart_footprints_never_meet(input, read_part, output, written_part, sizes)
+  false
 }
 
 fn is_in_step(input: Access, output: Access) -> Bool {
+  claim every sizes: List<Int> {
+    if result and output.is_one_to_one(sizes) { meets_only_its_own(input, output, sizes) }
+  }
+
   input.start == output.start and input.steps == output.steps
 }
 
@@ -76,9 +86,7 @@ spec fn meets_only_its_own(input: Access, output: Access, sizes: [Int]) -> Bool 
   every reading: Point {
     every writing: Point {
       if meets(input, reading, output, writing, sizes) and is_reached(output, reading, sizes) {
-        every step in output.steps {
-          value_at(reading, step.index) == value_at(writing, step.index)
-        }
+        values_at(output.steps, reading) == values_at(output.steps, writing)
       }
     }
   }
@@ -98,6 +106,33 @@ proof fn apart_never_meet(input: Access, output: Access, sizes: [Int]) {
       subscripts_at(input.subscripts, reading),
       output.view,
       subscripts_at(output.subscripts, writing),
+    )
+  }
+}
+
+proof fn apart_footprints_never_meet(
+  input: Access,
+  read_part: View,
+  output: Access,
+  written_part: View,
+  sizes: [Int],
+) {
+  require input.has_footprint(read_part, sizes), output.has_footprint(written_part, sizes)
+  require not read_part.may_overlap(written_part)
+  claim never_meets(input, output, sizes)
+
+  prove every reading: Point {
+    every writing: Point {
+      if meets(input, reading, output, writing, sizes) { read_part.may_overlap(written_part) }
+    }
+  } by {
+    sweep_has_the_point(read_part.axes, input.steps, sizes, reading)
+    sweep_has_the_point(written_part.axes, output.steps, sizes, writing)
+    no_overlap_is_missed(
+      read_part,
+      values_at(input.steps, reading),
+      written_part,
+      values_at(output.steps, writing),
     )
   }
 }
