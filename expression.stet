@@ -1,7 +1,7 @@
 // A formula with its sums made explicit, and its arrays reduced to strides.
 
 import ./access { Access }
-import ./edges { check_edges, gather }
+import ./edges { check_edges, crosses_an_edge, gather, keeps_its_edges }
 import ./formula { Factor, Formula, Range, Reference, Term, WrittenSubscript }
 import ./indices { Ranges, all_references, has_no_conflict, index_ranges, references }
 import ./point { Step, Subscript }
@@ -103,7 +103,12 @@ pub spec fn reads(node: Node) -> [Access] {
 
 // Returns none if an index of the output has no values, since there's then nothing to do.
 pub fn resolve(formula: Formula, views: Map<Text, View>) -> Assignment? {
-  claim if succeeds { has_no_conflict(formula, views) }
+  claim if succeeds {
+    has_no_conflict(formula, views) and keeps_its_edges(formula, views)
+  }
+
+  // A formula is only refused for leaving a dimension if that subscript reaches that value.
+  claim if fails Problem.leaves_dimension(found) { crosses_an_edge(formula, views, found) }
   claim if succeeds and result is some(found) {
     views.get(formula.output.array) == found.output.view
   }
@@ -207,7 +212,7 @@ fn Scope.access(self, reference: Reference) -> Access {
 // A loop counts from 0, so its index's first value goes into the constant. The subscript stays
 // inside its dimension, which keeps the numbers small for any index that has a second value.
 fn Scope.subscript(self, written: WrittenSubscript) -> Subscript {
-  gathered = gather(written.parts())
+  gathered = gather(written)
   var steps = List<Step>()
   for name, times in gathered.multiples {
     index = @numbers[name]

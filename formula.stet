@@ -42,8 +42,16 @@ pub fn WrittenSubscript.parts(self) -> List<Multiple> {
 
 // Lists each index wherever it's written, even if it cancels out.
 pub fn Reference.indices(self) -> List<Text> {
+  claim every index: Text {
+    result.has(index) == any subscript in @subscripts { has_index(subscript, index) }
+  }
+
   var found = List<Text>()
-  for subscript in @subscripts {
+  for at, subscript in @subscripts {
+    invariant every index: Text {
+      found.has(index) == any earlier in @subscripts[..at] { has_index(earlier, index) }
+    }
+
     match subscript {
       :alone(index) => found.push(index)
       :arithmetic(parts) => found.append(parts.filter_map(part => part.index))
@@ -51,6 +59,13 @@ pub fn Reference.indices(self) -> List<Text> {
   }
 
   found
+}
+
+pub spec fn has_index(subscript: WrittenSubscript, index: Text) -> Bool {
+  match subscript {
+    :alone(name) => name == index
+    :arithmetic(parts) => any part in parts { part.index == index }
+  }
 }
 
 pub spec fn Formula.mentions(self, reference: Reference) -> Bool {

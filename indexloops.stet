@@ -12,6 +12,7 @@ pub module
 
 import ./bounds { is_safe }
 import ./code { empty_code, is_for }
+import ./edges { keeps_its_edges }
 import ./expression { resolve }
 import ./formula { parse }
 import ./indices { has_no_conflict }
@@ -56,13 +57,15 @@ export fn generate(
     }
   }
 
-  // A formula that takes two different sizes for an index with no range gets no code.
+  // A formula that takes two different sizes for an index with no range gets no code. Nor does one
+  // with a subscript that would leave its dimension.
   claim if succeeds {
     last parse(text) returned written
       and text == formula
       and last memory.lay_out(declared) returned found
       and declared == arrays
       and has_no_conflict(written, found.views)
+      and keeps_its_edges(written, found.views)
   }
 
   // Only loops that stay inside the declared arrays, and change none but the output, are written

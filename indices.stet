@@ -9,16 +9,19 @@ pub type Ranges = Map<Text, Range>
 // Returns the indices in the order of their first use. A formula that passes has only declared
 // arrays, each with the right number of subscripts.
 pub fn index_ranges(formula: Formula, views: Map<Text, View>) -> Ranges {
-  claim if succeeds { has_no_conflict(formula, views) }
+  claim if succeeds {
+    has_no_conflict(formula, views) and are_ranges_of(formula, views, result)
+  }
 
   given = given_ranges(formula)
   sizes = index_sizes(formula, views, given)
   var ranges = Ranges()
-  for index in all_references(formula).flat_map(each => each.indices()) {
-    ranges[index] = given.get(index) else {
-      size = sizes.get(index) else fail Problem.index_has_no_size(index)
-      Range { first: 0, last: size - 1 }
-    }
+  mentioned = all_references(formula)
+  for done, reference in mentioned {
+    invariant are_taken_from(ranges, given, sizes)
+    invariant every earlier in mentioned[..done] { is_covered(earlier, ranges) }
+
+    add_ranges(edit ranges, reference, given, sizes)
   }
 
   for index, _ in given {
@@ -28,7 +31,24 @@ pub fn index_ranges(formula: Formula, views: Map<Text, View>) -> Ranges {
   ranges
 }
 
+fn add_ranges(edit ranges: Ranges, reference: Reference, given: Ranges, sizes: Map<Text, Int>) {
+  claim if are_taken_from(old ranges, given, sizes) { are_taken_from(ranges, given, sizes) }
+  claim every index, _ in old ranges { ranges.has(index) }
+  claim if succeeds { is_covered(reference, ranges) }
+
+  for index in reference.indices() {
+    ranges[index] = given.get(index) else {
+      size = sizes.get(index) else fail Problem.index_has_no_size(index)
+      Range { first: 0, last: size - 1 }
+    }
+  }
+}
+
 fn given_ranges(formula: Formula) -> Ranges {
+  claim if succeeds {
+    every given in formula.ranges { result.get(given.index) == given.range }
+  }
+
   claim if succeeds {
     every index: Text { result.has(index) == formula.has_range(index) }
   }
@@ -132,6 +152,23 @@ fn agree_on_sizes(uses: [IndexUse]) -> Map<Text, Int> {
   sizes
 }
 
+// An index has the range that it's given, or else covers each dimension where it's written alone.
+pub spec fn are_ranges_of(formula: Formula, views: Map<Text, View>, ranges: Ranges) -> Bool {
+  every given in formula.ranges { ranges.get(given.index) == given.range }
+    and every reference: Reference {
+      if formula.mentions(reference) {
+        every at, subscript in reference.subscripts {
+          if subscript is :alone(index) and not formula.has_range(index) {
+            ranges.get(index) is some(range)
+              and range.first == 0
+              and dimension(reference, at, views) is some(size)
+              and range.last == size - 1
+          }
+        }
+      }
+    }
+}
+
 // No index without a range is written alone in two dimensions of different sizes, anywhere in the
 // formula.
 pub spec fn has_no_conflict(formula: Formula, views: Map<Text, View>) -> Bool {
@@ -186,4 +223,20 @@ spec fn is_listed(
 spec fn has_use(subscript: WrittenSubscript, size: Int, given: Ranges, uses: [IndexUse]) -> Bool {
   :alone(index) = subscript else return true
   given.has(index) or any use in uses { use.index == index and use.size == size }
+}
+
+spec fn are_taken_from(ranges: Ranges, given: Ranges, sizes: Map<Text, Int>) -> Bool {
+  every index, range in ranges {
+    if given.has(index) {
+      given.get(index) == range
+    } else {
+      sizes.get(index) is some(size) and range.first == 0 and range.last == size - 1
+    }
+  }
+}
+
+spec fn is_covered(reference: Reference, ranges: Ranges) -> Bool {
+  every subscript in reference.subscripts {
+    if subscript is :alone(index) { ranges.has(index) }
+  }
 }
