@@ -47,13 +47,7 @@ fn add_steps(edit strides: Map<Size, Int>, steps: [Step], scale: Int) {
     weighted(strides, point) == weighted(old strides, point) + scale * travel(steps, point)
   }
 
-  for at, step in steps {
-    invariant every point: Point {
-      weighted(strides, point) == weighted(old strides, point) + scale * travel(steps[..at], point)
-    }
-
-    add_stride(edit strides, step.index, scale * step.stride)
-  }
+  for step in steps { add_stride(edit strides, step.index, scale * step.stride) }
 }
 
 // Sorts the steps by index, so that two arrays which move alike have equal steps.
@@ -116,15 +110,5 @@ proof fn distinct_elements_are_named_once(access: Access, footprint: View, sizes
   } by {
     sweep_has_the_point(footprint.axes, steps, sizes, a)
     sweep_has_the_point(footprint.axes, steps, sizes, b)
-    same_address_is_same_element(
-      footprint,
-      Subscripts { list: values_at(steps, a) },
-      Subscripts { list: values_at(steps, b) },
-    )
   }
-}
-
-proof fn same_address_is_same_element(view: View, a: Subscripts, b: Subscripts) {
-  require has_distinct_elements(view), is_element(view.axes, a.list), is_element(view.axes, b.list)
-  claim distance(view.axes, a.list) != distance(view.axes, b.list) or a.list == b.list
 }

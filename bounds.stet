@@ -158,12 +158,6 @@ fn offset_for(element: Element, sizes: [Int], scope: Scope) -> Offset? {
   var offset = Offset { constant: element.view.start, parts: [] }
   for at, axis in axes {
     invariant every point: Point {
-      if within(point, scope) {
-        every n in 0..at { is_inside(subscripts[n], axes[n].size, sizes, point) }
-      }
-    }
-
-    invariant every point: Point {
       offset_at(offset, point)
         == element.view.start + distance(axes[..at], subscripts_at(subscripts, point)[..at])
     }

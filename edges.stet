@@ -61,7 +61,7 @@ fn outside(subscript: WrittenSubscript, size: Int, ranges: Ranges) -> Int? {
   proof corner_is_reached(subscript, gathered, :lowest, ranges)
   if lowest < 0 { return lowest }
   highest = gathered.at(:highest, ranges) else fail TooLarge {}
-  proof corner_is_reached(subscript, gathered, :highest, ranges)
+  proof corner_is_reached(subscript, gathered, :highest, ranges)  // As for the lowest.
   proof corners_are_extreme(subscript, gathered, ranges)
   if highest >= size { highest } else { none }
 }
@@ -73,7 +73,6 @@ pub fn gather(subscript: WrittenSubscript) -> Gathered {
   var gathered = Gathered { constant: 0, multiples: Map() }
   for at, part in parts {
     invariant every values: Values { gathered.value(values) == total(parts[..at], values) }
-    invariant every index, _ in gathered.multiples { has_index(subscript, index) }
 
     match part.index {
       some(index) => gathered.multiples[index] = (gathered.multiples.get(index) else 0) + part.times

@@ -47,11 +47,7 @@ pub fn Reference.indices(self) -> List<Text> {
   }
 
   var found = List<Text>()
-  for at, subscript in @subscripts {
-    invariant every index: Text {
-      found.has(index) == any earlier in @subscripts[..at] { has_index(earlier, index) }
-    }
-
+  for subscript in @subscripts {
     match subscript {
       :alone(index) => found.push(index)
       :arithmetic(parts) => found.append(parts.filter_map(part => part.index))

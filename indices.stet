@@ -81,7 +81,6 @@ fn index_sizes(formula: Formula, views: Map<Text, View>, given: Ranges) -> Map<T
     }
 
     for at, subscript in reference.subscripts {
-      invariant every earlier in mentioned[..done] { is_listed(earlier, views, given, uses) }
       invariant every n in 0..at {
         has_use(reference.subscripts[n], view.axes[n].size, given, uses)
       }

@@ -41,7 +41,7 @@ fn may_meet(input: Access, output: Access, sizes: [Int], is_plain: Bool) -> Bool
   claim result or never_meets(input, output, sizes)
 
   if not input.view.may_overlap(output.view) {
-    proof apart_never_meet(input, output, sizes)
+    proof apart_never_meet(input, output, sizes)  // Each stays in its own array's stretch.
     return false
   }
 

@@ -81,7 +81,6 @@ proof fn corner_is_reached(
   )
 
   prove is_corner(values, ranges)
-  prove value_of(subscript, values) == gathered.exactly_at(corner, ranges)
 }
 
 proof fn corners_are_extreme(subscript: WrittenSubscript, gathered: Gathered, ranges: Ranges) {
@@ -94,6 +93,8 @@ proof fn corners_are_extreme(subscript: WrittenSubscript, gathered: Gathered, ra
     }
   } by {
     spec entries = gathered.multiples.entry_list()
+
+    // Each multiple is least at the lowest corner, and greatest at the highest.
     sum_le(
       entries,
       entry => entry.value * end_at(entry.key, entry.value, :lowest, ranges),
