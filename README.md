@@ -56,6 +56,41 @@ multiplied out, so use them to choose a grouping. The choices are heuristics, an
 Choosing takes time that grows with the square of the number of indices that one term sums: about a
 twentieth of a second for 1,000, and five seconds for 10,000.
 
+## Subscripts and ranges
+A subscript may add and subtract whole numbers, indices and whole multiples of indices, as in
+`x[2*i+k-1]`. Subscripts count from 0 in every language. A formula may end with ranges, as in
+`for i = 1..8, k = -1..1`, which include both ends. An index with no range takes its size from the
+dimensions where it's written alone (`i`, but not `i+0`), and those have to agree.
+
+This stencil is `v[i] = u[i-1] - 2*u[i] + u[i+1] for i = 1..98`, on arrays of 100. Every loop counts
+from 0, so the start of a range moves into the offsets. `v[0]` and `v[99]` keep their values, as does
+any element that nothing names.
+```c
+for (ptrdiff_t i = 0; i < 98; i++) {
+  v[i + 1] = u[i] - 2.0 * u[i + 1] + u[i + 2];
+}
+```
+This convolution is `y[i] = x[2*i+k] * w[k]`, where `y` and `w` have 3 elements, and `x` has 7.
+```c
+for (ptrdiff_t i = 0; i < 3; i++) {
+  double sum = 0.0;
+  const ptrdiff_t at = 2 * i;
+  for (ptrdiff_t k = 0; k < 3; k++) {
+    sum += x[at + k] * w[k];
+  }
+  y[i] = sum;
+}
+```
+Nothing is clamped, wrapped or skipped at an edge. If `x` has only 6 elements, that formula is refused
+with `Problem.leaves_dimension`: "subscript 1 of x reaches 6, outside its dimension of size 6".
+
+The right side is worked out once for each combination of the output's indices. Where several name one
+element, it gets their total, so `c[i+k] = a[i] * b[k]` multiplies polynomials. With `=`, that takes an
+extra pass over the combinations, to clear the elements. In place, it takes two.
+
+**Careful: `c[i+k] = a[i] * b[k] + d[i+k]` adds `d` once for each combination,** and not once for each
+element. To add it once, follow the product with a second routine, `c[n] += d[n]`.
+
 ## Arrays
 | Field | Meaning |
 |-|-|
@@ -66,6 +101,8 @@ twentieth of a second for 1,000, and five seconds for 10,000.
 
 **If two arrays may share memory, give them the same `storage`.** The routine takes one buffer for each
 storage, in the order in which the arrays first name them, and assumes that those buffers are separate.
+Every read then sees the values from before the call. A temporary that ensures this is never larger than
+the output array, and none is made if the stretches that are read and written are separate.
 
 ## What you get
 `generate(name, formula, arrays, language)` returns a `Routine`, or fails with a `Problem` that says
@@ -83,6 +120,9 @@ A last argument, `max_temporary`, limits the elements in each temporary that onl
 it's 65,536, or the span of the formula's largest array if that's more. Work that doesn't fit is
 repeated. In C, temporaries past the first 16 KB are allocated, and the routine aborts if that fails.
 
+**Careful: a tight `max_temporary` can make a matrix chain's work grow exponentially.** Applying ten
+3 by 3 matrices to a vector takes 90 multiplications, but 265,716 with a limit of 2.
+
 ## Languages
 `c()`, `python()` and `javascript()` compute with 64-bit floats. A `Language` is a record of templates,
 such as `for_loop: "for $index = 0, $last do\n  $body\nend"`, and language.stet lists them all. Write
@@ -97,34 +137,42 @@ Node's default stack. A separate sum takes two or more.
 
 ## What's proved, and what isn't
 The proofs are about the planned loops. Two steps lie outside all of them, and are only tested: reading
-the formula, including which indices each term sums, and spelling the loops out as text. So is the fact
-that a valid formula gets a routine at all.
+the formula, and spelling the loops out as text. Reading includes deciding which indices each term sums,
+and shifting each range to start at 0. That a valid formula gets a routine at all is only tested too.
 
 **Accesses stay within the declared dimensions.**
 - *Proved:* each element is placed where its row-major, column-major or strided layout says, and a
   buffer of the reported size holds every element of every array in it.
+- *Proved:* a formula gets no routine if a subscript, as written, leaves its dimension for any values of
+  that use's indices. When the check of subscripts refuses one as `leaves_dimension`, that subscript of
+  that array does reach the value that's given, which is outside.
+- *Only tested:* that `subscript_too_large` is only given for numbers that are too large.
 - *Checked on every call:* each subscript stays within its own dimension, and each offset is that of
   the very element that the subscripts name, so none runs into a gap or the next row. The array is one
-  that you declared, or a temporary whose size holds the element. Only the output and temporaries are
-  written. The check is proved sound, and a plan that failed it would cause a panic.
+  that you declared, or a temporary whose size holds the element. Only temporaries and the output are
+  written, and the output only by its own subscripts, with each index in its range. The check is
+  proved sound, and a plan that failed it would cause a panic.
 
 **Conflicting sizes are refused.**
-- *Proved:* a formula that uses one index for two different sizes, anywhere, gets no routine. Given the
-  list of the sizes that each index is used for, it's refused for this only if two of them differ.
+- *Proved:* a formula gets no routine if an index with no range is written alone in dimensions of two
+  different sizes, anywhere. Given the list of those sizes, it's refused for this only if two differ.
 
 **Each term contributes exactly once.**
 - *Proved:* moving sums past their factors, and regrouping a product, keep the value in exact
   arithmetic, for any sizes and contents. When a sum's loops are shared out between an accumulator and
   the output, each is kept once, and the stores to an element add up to one store of their total. No two
-  elements of an accepted output have the same address.
+  elements of an accepted output have the same address. An output is only judged to need no totals if no
+  two combinations of its loops' indices name one element.
 - *Only tested:* that the planner emits those loops as decided, lifts and tabulates work correctly, and
   keeps a long value the same when it splits it, or a long chain of sums when it cuts it into stages.
+  So is the totalling of combinations that name one element, including by an index that cancels out.
 
 **Shared storage gives the answer that separate storage would.**
-- *Proved:* a temporary is judged unnecessary only if no element that's read is in the output, or if
-  each such element is read only to work out its own new value.
+- *Proved:* a temporary is judged unnecessary only if no element that's read is written, or if each such
+  element is read only by the one combination of indices that writes it.
 - *Only tested:* that the planner acts on that judgment, that the loops then do an element's reads
-  before its write, and that with a temporary they do every read first.
+  before its write, and that with a temporary they do every read first. So are that temporary's size,
+  and that separate stretches get none.
 
 **The counts are exact.**
 - *Proved:* both counts equal the multiplications in one run of the loops that are written out.
@@ -138,9 +186,11 @@ that a valid formula gets a routine at all.
   reserved, and that the built-in languages reserve enough.
 
 ### The tests
-The text of random formulas with random layouts, and of thousands of near misses in shared storage, is
-run by a strict interpreter and compared with a plain model (tests/). The choice of loop order is
-tested on examples. test/hosts.sh needs cc, Node, Python and awk. It runs fixed formulas in all four,
+The text of random formulas with random layouts, subscripts and ranges, and of thousands of near misses
+in shared storage, is run by a strict interpreter and compared with a plain model (tests/). The choice
+of loop order is tested on examples.
+
+test/hosts.sh needs cc, Node, Python and awk. It runs fixed formulas in all four,
 with sanitizers in C. In the three built-in languages, it also tries each name in their standard
 headers or globals, and each function that GCC builds in. It compiles and runs formulas of up to 20,000
 terms, and in Node those with nearly the most variables that it allows. Chains of up to 4,000 matrices

@@ -257,3 +257,18 @@ test "a temporary for totals is laid out like the output" {
   expect generate("f", formula, arrays, c()).temporary_elements == 12 * 20
   expect nesting(formula, arrays).ends_with("j") == (layout == :row_major)
 }
+
+test "a stencil's loop counts from 0, and its offsets take up the shift" {
+  expect body("v[i] = u[i-1] - 2*u[i] + u[i+1] for i = 1..98", [
+    array("v", [100]),
+    array("u", [100]),
+  ]) == """
+    for i in range(98):
+        v[i + 1] = u[i] - 2.0 * u[i + 1] + u[i + 2]
+    """
+}
+
+test "work is lifted out of a loop whose index cancels out" {
+  expect count("s = x[i-i] * y[j] * y[j] for i = 1..50") == 10 + 1
+  expect count("y[i+k-k] = 2 * x[i] * A[i,k]") == 10 + 10
+}
