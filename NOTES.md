@@ -1,11 +1,11 @@
 # Notes
 
 ## Open questions about the spec
-- **May an old formula lose a temporary that it doesn't need?** None is to be made where the stretches
-  actually read and written are separate, but a formula with only bare indices and no ranges is to keep
-  its text. Those clash for a diagonal such as `A[i,i]` whose strides have opposite signs, if another
-  array lies in a corner that it doesn't reach. Here the text is kept, with its temporary. Giving any
-  index a range gets rid of it.
+- **What if another array in the output's storage reads across rows?** A batch is to be updated with a
+  temporary of one row, but that would break rule 4 if a row reads, under another name, what an earlier
+  row wrote. Rule 4 wins. The first batch dimension along which that may happen, and those after it, are
+  treated as part of the row, so the temporary is larger. It's judged by stretches, and rows are never
+  taken in reverse to avoid it.
 
 ## Rules that must always hold
 1. A routine never reads or writes outside the dimensions that I declared. No subscript leaves its own
@@ -44,6 +44,14 @@
 - Shared storage gets no temporary where the stretches actually read and written are separate, or where
   each element of the output is written once and reads only its own old value, as in `y[i] = 2 * y[i]`.
   Elements that interleave count as overlapping. The temporary is never larger than the output array.
+- An update in place goes a row at a time, with a temporary of at most one row, if it has batch
+  dimensions (README.md) and reading the output array, by its own name, is a reason for the temporary.
+  So `P[n,i] = M[i,j] * Q[n,j]` doesn't, even if `Q` is another name for `P`.
+- Batch dimensions go by what's written. `n+0` isn't `n`, and every use of the output array counts, even
+  one that reads a separate stretch or is in an empty sum. An index with one value can be a batch index.
+- In a batch, work that depends on every batch index is done in its own row, and is never tabulated for
+  the whole batch. Work that's the same for every row is repeated only if it doesn't fit in
+  `max_temporary`.
 - A name is an ASCII letter followed by letters, digits and underscores. A buffer or an index whose
   name is reserved or taken gets a suffix, such as `lambda_2`. A reserved routine name is refused,
   and in C so is a function of the standard library, or a common extension such as `gamma`.
