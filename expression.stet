@@ -3,7 +3,7 @@
 import ./access { Access }
 import ./edges { check_edges, crosses_an_edge, gather, keeps_its_edges }
 import ./formula { Factor, Formula, Range, Reference, Term, WrittenSubscript }
-import ./indices { Ranges, all_references, has_no_conflict, index_ranges, references }
+import ./indices { Ranges, has_no_conflict, index_ranges, references }
 import ./point { Step, Subscript }
 import ./problem { Problem }
 import ./view { View, has_distinct_elements }
@@ -30,7 +30,6 @@ pub type Assignment {
   pub readonly indices: List<Index>,
   pub readonly output: Access,
   pub readonly value: Node,
-  pub readonly is_plain: Bool,  // Whether it has no ranges, and each subscript is a bare index.
 }
   claim has_distinct_elements(@output.view)
 
@@ -134,18 +133,13 @@ pub fn resolve(formula: Formula, views: Map<Text, View>) -> Assignment? {
     .map(name => numbers[name])
     .filter(index => indices[index].size > 1 and not access.steps.any(step => step.index == index))
   value = sum(canceled, scope.terms(formula.terms, output_indices))
-  Assignment { indices, output: access, value, is_plain: is_plain(formula) }
+  Assignment { indices, output: access, value }
 }
 
 // Each loop makes at least two passes, so a nest of 63 couldn't be counted. Finding that out only
 // after planning it can take minutes, or all of the stack.
 pub fn check_loop_count(count: Size) {
   if count >= 63 { fail Problem.too_much_work }
-}
-
-fn is_plain(formula: Formula) -> Bool {
-  formula.ranges.is_empty()
-    and all_references(formula).all(use => use.subscripts.all(subscript => subscript is :alone(_)))
 }
 
 fn size_of(range: Range) -> Int {

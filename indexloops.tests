@@ -202,13 +202,13 @@ test temporary_elements {
   "y[i] = y[i] * y[0]"                   => 9
 }
 
-test "a formula of bare indices keeps its temporary, even beside a diagonal that it doesn't reach" {
+test "an array in a corner that a diagonal doesn't reach needs no temporary" {
   arrays = [
     Array { ..array("y", [2]), storage: "A" },
     Array { ..array("A", [2, 2]), layout: :strides([4, -2]), offset: 2 },
   ]
 
-  expect generate("f", "y[i] = A[i,i]", arrays, c()).temporary_elements == 2
+  expect generate("f", "y[i] = A[i,i]", arrays, c()).temporary_elements == 0
   expect generate("f", "y[i] = A[i,i] for i = 0..1", arrays, c()).temporary_elements == 0
 }
 

@@ -25,8 +25,7 @@ pub fn sharing(assignment: Assignment) -> Sharing {
 
   output = assignment.output
   sizes = assignment.sizes()
-  near =
-    assignment.value.accesses().filter(input => may_meet(input, output, sizes, assignment.is_plain))
+  near = assignment.value.accesses().filter(input => may_meet(input, output, sizes))
   if near.is_empty() { return :apart }
   if output.names_each_once(sizes) and near.all(input => is_in_step(input, output)) {
     :same_element
@@ -35,9 +34,7 @@ pub fn sharing(assignment: Assignment) -> Sharing {
   }
 }
 
-// A plain formula is judged by its whole arrays, so that it keeps the text that it has always had.
-// That only makes a difference to a diagonal whose strides have opposite signs.
-fn may_meet(input: Access, output: Access, sizes: [Int], is_plain: Bool) -> Bool {
+fn may_meet(input: Access, output: Access, sizes: [Int]) -> Bool {
   claim result or never_meets(input, output, sizes)
 
   if not input.view.may_overlap(output.view) {
@@ -45,7 +42,6 @@ fn may_meet(input: Access, output: Access, sizes: [Int], is_plain: Bool) -> Bool
     return false
   }
 
-  if is_plain { return true }
   (read_part, written_part) = (input.footprint(sizes), output.footprint(sizes))
   if read_part.may_overlap(written_part) { return true }
   proof apart_footprints_never_meet(input, read_part, output, written_part, sizes)

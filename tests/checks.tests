@@ -75,8 +75,6 @@ pub fn check(case: Case, edit rng: Rng) {
     var room = 1
     for size in output.array.dimensions { room *= size }
     expect routine.temporary_elements <= room
-    if case.formula().contains(" for ") and case.reads_apart() {
-      expect routine.temporary_elements == 0
-    }
+    if case.reads_apart() { expect routine.temporary_elements == 0 }
   }
 }

@@ -139,6 +139,13 @@ test "one row is written from another with no temporary" {
   expect found.routine.temporary_elements == 0 and found.routine.parameters[0].size == 6
 }
 
+test "a trace is written to a corner of its matrix with no temporary" {
+  matrix = Array { name: "A", dimensions: [2, 2], layout: :strides([2, -1]), offset: 1 }
+  corner = Filled { array: Array { name: "s", storage: "A" }, contents: [] }
+  found = outcome("s = A[i,i]", [Filled { array: matrix, contents: [1, 2, 3, 4] }, corner])
+  expect found.output == [5, 2, 3, 4] and found.routine.temporary_elements == 0
+}
+
 fn edge(formula: Str) -> Text {
   nothing = Filled { array: Array { name: "E", dimensions: [0, 3] }, contents: [] }
   refusal(formula, [scalar(), two_rows(), nothing, vector("x", [1, 2, 3, 4]), vector("y", [1, 2])])
