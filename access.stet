@@ -11,6 +11,7 @@ pub type Access {
   pub readonly subscripts: Frozen<List<Subscript>>,  // Shared, since the planner copies them often.
   pub readonly start: Int,
   pub readonly steps: List<Step>,
+  pub readonly names_output: Bool,  // Whether the formula calls the array by the output's name.
 }
   // The element that the subscripts name is at `start`, plus each step's index times its stride.
   claim every point: Point {
@@ -18,7 +19,11 @@ pub type Access {
   }
 
 // The steps are in the order of the axes.
-pub fn Access.new(take view: View, take subscripts: List<Subscript>) -> Access {
+pub fn Access.new(
+  take view: View,
+  take subscripts: List<Subscript>,
+  names_output: Bool = false,
+) -> Access {
   require subscripts.size == view.axes.size
   claim result.view == old view and result.subscripts.value == old subscripts
 
@@ -39,6 +44,7 @@ pub fn Access.new(take view: View, take subscripts: List<Subscript>) -> Access {
     subscripts: Frozen.of(subscripts),
     start,
     steps: strides.map((index, stride) => Step { index, stride }),
+    names_output,
   }
 }
 

@@ -1,6 +1,7 @@
 // A formula with its sums made explicit, and its arrays reduced to strides.
 
 import ./access { Access }
+import ./batch { batch_indices }
 import ./edges { check_edges, crosses_an_edge, gather, keeps_its_edges }
 import ./formula { Factor, Formula, Range, Reference, Term, WrittenSubscript }
 import ./indices { Ranges, has_no_conflict, index_ranges, references }
@@ -30,6 +31,7 @@ pub type Assignment {
   pub readonly indices: List<Index>,
   pub readonly output: Access,
   pub readonly value: Node,
+  pub readonly batch: List<Size>,  // The indices of the output's batch dimensions, outermost first.
 }
   claim has_distinct_elements(@output.view)
 
@@ -117,7 +119,7 @@ pub fn resolve(formula: Formula, views: Map<Text, View>) -> Assignment? {
   indices = ranges.map((name, range) => Index { name, size: size_of(range) })
   var numbers = Map<Text, Size>()
   for number, index in indices { numbers[index.name] = number }
-  scope = Scope { views, ranges, indices, numbers }
+  scope = Scope { views, ranges, indices, numbers, output: formula.output.array }
 
   // Two elements at one address would each get the other's terms.
   output = views[formula.output.array]
@@ -133,7 +135,10 @@ pub fn resolve(formula: Formula, views: Map<Text, View>) -> Assignment? {
     .map(name => numbers[name])
     .filter(index => indices[index].size > 1 and not access.steps.any(step => step.index == index))
   value = sum(canceled, scope.terms(formula.terms, output_indices))
-  Assignment { indices, output: access, value }
+  batch = batch_indices(formula, output)
+    .map(name => numbers[name])
+    .filter(index => indices[index].size > 1)
+  Assignment { indices, output: access, value, batch }
 }
 
 // Each loop makes at least two passes, so a nest of 63 couldn't be counted. Finding that out only
@@ -152,6 +157,7 @@ type Scope {
   ranges: read Ranges,
   indices: [Index],
   numbers: Map<Text, Size>,
+  output: Str,  // The output array's name.
 }
 
 // `bound` has the indices of the output and of the enclosing sums.
@@ -200,7 +206,8 @@ fn summed_in(term: Term, bound: Set<Text>) -> Set<Text> {
 }
 
 fn Scope.access(self, reference: Reference) -> Access {
-  Access(@views[reference.array], reference.subscripts.map(written => @subscript(written))).sorted()
+  subscripts = reference.subscripts.map(written => @subscript(written))
+  Access(@views[reference.array], subscripts, names_output: reference.array == @output).sorted()
 }
 
 // A loop counts from 0, so its index's first value goes into the constant. The subscript stays

@@ -253,7 +253,7 @@ test split_body {
 test "a temporary for totals is laid out like the output" {
   layout: Layout = each(:row_major, :column_major)
   arrays = [Array { ..array("C", [50, 50]), layout }, array("w", [3])]
-  formula = "C[i+k,j] = C[i,j] * w[k] for i = 0..9, j = 0..19"
+  formula = "C[i+k,j] = C[i,j+1] * w[k] for i = 0..9, j = 0..19"
   expect generate("f", formula, arrays, c()).temporary_elements == 12 * 20
   expect nesting(formula, arrays).ends_with("j") == (layout == :row_major)
 }

@@ -12,10 +12,10 @@ import ./memory { Memory, Storage }
 import ./nest { arrange, first_of }
 import ./order { loop_order, temporary_steps }
 import ./point { Subscript, just, swept }
-import ./sharing { sharing }
+import ./sharing { row_loops, sharing }
 import ./splitting { split_deep_values }
 import ./stages { in_stages }
-import ./view { View, packed }
+import ./view { Axis, View, packed }
 
 pub fn plan(
   assignment: Assignment,
@@ -49,22 +49,11 @@ pub fn plan(
     // The output can't hold a partial sum, since its old value may still be needed.
     :same_element => planner.assign_each(output, update, value)
 
-    // An element is copied once for each combination that names it, so the copies mustn't add.
-    :overlapping if not output.names_each_once(sizes) => {
-      totals = planner.stand_in(output, sizes)
-      if update != :set { planner.assign(totals, :set, Node(:element(output))) }
-      planner.total(totals, update, value)
-      planner.assign(output, :set, Node(:element(totals)))
-    }
-
-    // Every input has been read by the time that the output is first written.
     :overlapping => {
-      result_copy = planner.temporary(
-        "result",
-        loop_order(output.indices(), output.steps, zero(), assignment.indices),
-      )
-      planner.assign(result_copy, :set, value)
-      planner.assign(output, update, Node(:element(result_copy)))
+      planner.batch = row_loops(assignment)
+      planner.open_loops(planner.batch)
+      planner.assign_indirectly(output, update, value, sizes)
+      planner.close_loops(planner.batch.size)
     }
   }
 
@@ -102,6 +91,7 @@ type Planner {
   numbers: List<Text> = [],
   body: List<Statement> = [],
   open: List<Loop> = [],
+  batch: List<Size> = [],  // The outermost loops, if the output is updated a row at a time.
 }
 
 fn Planner.assign(edit self, target: Access, update: Update, node: Node) {
@@ -118,6 +108,23 @@ fn Planner.assign(edit self, target: Access, update: Update, node: Node) {
 fn Planner.total(edit self, target: Access, update: Update, node: Node) {
   if update == :set { @assign(target, :set, zero()) }
   @assign(target, if update == :set { :add } else { update }, node)
+}
+
+// Goes by way of a temporary, so that in each pass of the open loops, every input has been read by
+// the time that the output is first written.
+fn Planner.assign_indirectly(edit self, output: Access, update: Update, node: Node, sizes: [Int]) {
+  if output.names_each_once(sizes) {
+    result_copy =
+      @temporary("result", loop_order(@unopened(output), output.steps, zero(), @indices))
+    @assign(result_copy, :set, node)
+    @assign(output, update, Node(:element(result_copy)))
+  } else {
+    // An element is copied once for each combination that names it, so the copies mustn't add.
+    totals = @stand_in(output, sizes)
+    if update != :set { @assign(totals, :set, Node(:element(output))) }
+    @total(totals, update, node)
+    @assign(output, :set, Node(:element(totals)))
+  }
 }
 
 // Writes each element once, after all the reads that its value takes.
@@ -267,35 +274,36 @@ fn Planner.name_offset(edit self, offset: Offset, level: Size) -> Size {
 
 // Declares an array over these loops, of which the last varies fastest.
 fn Planner.temporary(edit self, name: Str, loops: [Size]) -> Access {
-  Access(@declare(name, loops.map(index => @indices[index].size)), loops.map(index => just(index)))
+  @declare(name, loops.map(index => @indices[index].size), loops.map(index => just(index)))
 }
 
-// Declares an array for the smallest block of the output that holds all that its subscripts name.
-// The axes go in the order of the output's strides, so that the same loop order suits both.
+// Declares an array for the smallest block of the output that holds all that its subscripts name in
+// one row. Its axes go in the order of the output's strides, so that one loop order suits both.
 fn Planner.stand_in(edit self, output: Access, sizes: [Int]) -> Access {
-  axes = List
-    .filled_by(output.subscripts.size, at => at)
-    .filter(at => not output.subscripts[at].steps.is_empty())
-    .sorted_by(at => -output.view.axes[at].stride.abs())
-
   var dimensions = List<Int>(), subscripts = List<Subscript>()
-  for at in axes {
+  for at in output.view.widest_first() {
     subscript = output.subscripts[at]
-    reached = swept(0, subscript.constant, subscript.steps, sizes)
+    steps = subscript.steps.filter(step => not @batch.has(step.index))
+    if steps.is_empty() { continue }
+    reached = swept(0, subscript.constant, steps, sizes)
     dimensions.push(reached.end - reached.first)
-    subscripts.push(Subscript { ..subscript, constant: subscript.constant - reached.first })
+    subscripts.push(Subscript { constant: subscript.constant - reached.first, steps })
   }
 
-  Access(@declare("result", dimensions), subscripts)
+  @declare("result", dimensions, subscripts)
 }
 
-fn Planner.declare(edit self, name: Str, dimensions: [Int]) -> View {
-  view = View(@parameter_count + @temporaries.size, 0, packed(dimensions)) catch _ {
+// Each row reuses the array, so it gets an axis with a stride of 0 for each open batch loop.
+// Without that, a read of it would seem to be the same for every row, and be lifted out of them.
+fn Planner.declare(edit self, name: Str, dimensions: [Int], subscripts: [Subscript]) -> Access {
+  rows = @open.map(outer => outer.index).filter(index => @batch.has(index))
+  reused = rows.map(index => Axis { size: @indices[index].size, stride: 0 })
+  view = View(@parameter_count + @temporaries.size, 0, reused + packed(dimensions)) catch _ {
     panic("a temporary fits in the room, or is no larger than the output")
   }
 
   @temporaries.push(Storage { name, size: view.end })
-  view
+  Access(view, rows.map(index => just(index)) + subscripts)
 }
 
 fn Planner.name(edit self, take value: Value) -> Value {

@@ -34,6 +34,17 @@ pub fn sharing(assignment: Assignment) -> Sharing {
   }
 }
 
+// Returns the loops that can go around an overlapping update, outermost first, so that its
+// temporary only has to hold one row.
+pub fn row_loops(assignment: Assignment) -> List<Size> {
+  output = assignment.output
+  sizes = assignment.sizes()
+  near = assignment.value.accesses().filter(input => may_meet(input, output, sizes))
+
+  // Another array in the output's storage might read what an earlier row wrote.
+  if near.all(input => input.names_output) { assignment.batch } else { [] }
+}
+
 fn may_meet(input: Access, output: Access, sizes: [Int]) -> Bool {
   claim result or never_meets(input, output, sizes)
 

@@ -64,6 +64,11 @@ pub fn packed(sizes: [Int]) -> List<Axis> fails Misfit {
   axes.reversed()
 }
 
+// The positions of the axes, from the largest stride to the smallest, ignoring signs.
+pub fn View.widest_first(self) -> List<Size> {
+  List.filled_by(@axes.size, at => Size(at)).sorted_by(at => -i128(@axes[at].stride).abs())
+}
+
 // Whether two views lie in the same stretch of one storage. If they don't, they share no element.
 pub fn View.may_overlap(self, other: View) -> Bool {
   @storage == other.storage and max(@first, other.first) < min(@end, other.end)

@@ -4,9 +4,9 @@ import indexloops { Array, Layout, Overrun, Routine, generate }
 import ./machine { infix, run }
 
 // An array with a storage of its own, and all that's in that storage.
-data Filled { array: Array, contents: List<Int> }
+pub data Filled { array: Array, contents: List<Int> }
 
-fn vector(name: Str, contents: List<Int>) -> Filled {
+pub fn vector(name: Str, contents: List<Int>) -> Filled {
   Filled { array: Array { name, dimensions: [contents.size] }, contents }
 }
 
@@ -16,10 +16,10 @@ fn two_rows() -> Filled {
   Filled { array: Array { name: "A", dimensions: [2, 3] }, contents: [1, 2, 3, 4, 5, 6] }
 }
 
-data Outcome { output: List<Int>, routine: Routine }
+pub data Outcome { output: List<Int>, routine: Routine }
 
 // Runs the routine, in a language that counts from 0 and in one that counts from 1.
-fn outcome(formula: Str, given: [Filled]) -> Outcome {
+pub fn outcome(formula: Str, given: [Filled]) -> Outcome {
   buffers = given.map(filled => filled.contents.map(n => some(n)))
   outcomes = [false, true].map(counts_from_one => {
     routine =
