@@ -40,22 +40,23 @@ pub fn plan(
     integers: assignment.indices.map(index => index.name),
   }
 
-  value = in_stages(factored(assignment.value, assignment.indices), node => planner.stage(node))
+  regrouped = factored(assignment.value, assignment.indices)
+  shared = sharing(assignment)
+  if shared == :overlapping { planner.batch = row_loops(assignment) }
+  planner.open_loops(planner.batch)
+
+  value = in_stages(regrouped, node => planner.stage(node))
   sizes = assignment.sizes()
-  match sharing(assignment) {
+  match shared {
     :apart if not output.names_each_once(sizes) => planner.total(output, update, value)
     :apart => planner.assign(output, update, value)
 
     // The output can't hold a partial sum, since its old value may still be needed.
     :same_element => planner.assign_each(output, update, value)
-
-    :overlapping => {
-      planner.batch = row_loops(assignment)
-      planner.open_loops(planner.batch)
-      planner.assign_indirectly(output, update, value, sizes)
-      planner.close_loops(planner.batch.size)
-    }
+    :overlapping => planner.assign_indirectly(output, update, value, sizes)
   }
+
+  planner.close_loops(planner.batch.size)
 
   Planner { temporaries, integers, numbers, body, .. } = take planner
   var code = Code {
@@ -175,7 +176,20 @@ fn Planner.tabulate(edit self, node: Node) -> Access? {
   depth = try @open.find_where(outer => not may_stay.has(outer.index))
   spread = needed[depth..]
   if spread.is_empty() or not @fits(spread) { return none }
+  @fill_table(node, spread, depth)
+}
 
+// Computes all of a node's values before anything else, or before the rest of the row that they
+// belong to, and returns a node that looks them up. Returns none if that would take too much room.
+fn Planner.stage(edit self, node: Node) -> Node? {
+  depth = @batch.find_where(index => not node.indices.has(index)) else @batch.size
+  spread = node.indices.filter(index => not @batch[..depth].has(index))
+  if not @fits(spread) { return none }
+  Node(:element(@fill_table(node, loop_order(spread, [], node, @indices), depth)))
+}
+
+// Computes a node for every value of these indices, inside just the first `depth` open loops.
+fn Planner.fill_table(edit self, node: Node, spread: [Size], depth: Size) -> Access {
   inner_loops = @open.split_off(depth)
   temporary = @temporary("partial", spread)
   @assign(temporary, :set, node)
@@ -183,20 +197,13 @@ fn Planner.tabulate(edit self, node: Node) -> Access? {
   temporary
 }
 
-// Computes all of a node's values before anything else, and returns a node that looks them up.
-// Returns none if that would take too much room.
-fn Planner.stage(edit self, node: Node) -> Node? {
-  if not @fits(node.indices) { return none }
-  temporary = @temporary("partial", loop_order(node.indices, [], node, @indices))
-  @assign(temporary, :set, node)
-  Node(:element(temporary))
-}
-
-// Of the loops that a node needs, returns those that are best kept outside its own.
+// Of the loops that a node needs, returns those that are best kept outside its own. A batch loop
+// always is, since a table for the whole batch would cost the memory that going by rows saves.
 fn Planner.loops_outside(self, node: Node, needed: [Size]) -> List<Size> {
   :sum(summed, body) = node.kind else return needed
-  order = loop_order(needed + summed, temporary_steps(needed, @indices), body, @indices)
-  order[..first_of(summed, order)]
+  in_row = needed.filter(index => not @batch.has(index))
+  order = loop_order(in_row + summed, temporary_steps(in_row, @indices), body, @indices)
+  needed.filter(index => @batch.has(index)) + order[..first_of(summed, order)]
 }
 
 fn Planner.fits(self, indices: [Size]) -> Bool {

@@ -57,6 +57,31 @@ test "work that's the same for every row is done once, if there's room for it" {
   expect cost(generate("f", formula, arrays, c(), max_temporary: 0)) == (80_000, 4)
 }
 
+test "a sum that would rather be the outer loop is still worked out in its own row" {
+  wide = Array { ..array("M", [4, 4]), layout: :strides([4096, 1]) }
+  arrays = [array("P", [1000, 4]), wide, array("t", [4])]
+  expect cost(generate("f", "P[n,i] = P[n,j] * M[j,i] + t[i]", arrays, c())) == (16_000, 4 + 4)
+}
+
+// Applies a matrix 70 times, which takes two stages. `row` is any subscript that it has for rows.
+fn chain(row: Str) -> Text {
+  var value = "P[n,i70]"
+  for at in reverse 0..70 { value = "M[{row}i{at},i{at + 1}] * {value}" }
+  "P[n,i0] = {value}"
+}
+
+test "a long chain's stages are worked out in each row, or once if they're the same for all" {
+  own = outcome(chain("n,"), [
+    points(),
+    filled("M", [3, 2, 2], [1, 1, 0, 1, 1, 0, 2, 1, 0, 1, 1, 0]),
+  ])
+  expect own.output == [141, 2, 3, 424, 5, 6] and cost(own.routine) == (3 * 70 * 4, 70 * 2)
+
+  common = outcome(chain(""), [points(), filled("M", [2, 2], [1, 1, 0, 1])])
+  expect common.output == [141, 2, 283, 4, 425, 6]
+  expect common.routine.multiplications == 69 * 8 + 3 * 4
+}
+
 test "a stencil along each row holds only that row" {
   formula = "U[r,j] = U[r,j-1] + U[r,j+1] for j = 1..2"
   found = outcome(formula, [filled("U", [2, 4], [1, 2, 3, 4, 5, 6, 7, 8])])
