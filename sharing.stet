@@ -5,6 +5,7 @@ import ./expression { Assignment, reads }
 import ./point {
   Point, address_at, are_in_range, names_an_element, subscripts_at, sweep_has_the_point, values_at,
 }
+import ./rows { safe_loop_count }
 import ./view { View, no_overlap_is_missed }
 
 // With `same_element`, each element of the output is read only to work out its own new value.
@@ -34,15 +35,27 @@ pub fn sharing(assignment: Assignment) -> Sharing {
   }
 }
 
-// Returns the loops that can go around an overlapping update, outermost first, so that its
-// temporary only has to hold one row.
+// Returns the loops that go around an overlapping update, outermost first, so that its temporary
+// only has to hold one row.
 pub fn row_loops(assignment: Assignment) -> List<Size> {
+  if assignment.batch.is_empty() { return [] }
   output = assignment.output
   sizes = assignment.sizes()
   near = assignment.value.accesses().filter(input => may_meet(input, output, sizes))
 
-  // Another array in the output's storage might read what an earlier row wrote.
-  if near.all(input => input.names_output) { assignment.batch } else { [] }
+  // A temporary that's only there for the sake of other arrays stays whole.
+  is_once = output.names_each_once(sizes)
+  if near.all(input => not input.names_output or (is_once and is_in_step(input, output))) {
+    return []
+  }
+
+  // The output array never reads another row, but another array in its storage may.
+  var count = assignment.batch.size
+  for input in near {
+    count = safe_loop_count(input, output, assignment.batch[..count], sizes)
+  }
+
+  assignment.batch[..count]
 }
 
 fn may_meet(input: Access, output: Access, sizes: [Int]) -> Bool {

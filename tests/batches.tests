@@ -119,6 +119,41 @@ test "a batch index can also shift the row's totals" {
   expect found.output == [0, -10, -17, 4, 5, 1, -49, -52] and found.routine.temporary_elements == 3
 }
 
+// Q lies in P's storage, where each of P's rows is followed by a gap of two elements.
+fn beside(formula: Str, strides: List<Int>, offset: Int) -> (List<Int>, Int) {
+  spaced = Array { ..array("P", [3, 2]), layout: :strides([4, 1]) }
+  other = Array { ..array("Q", [3, 2]), layout: :strides(strides), storage: "P", offset }
+  found = outcome(formula, [
+    Filled { array: spaced, contents: List.filled_by(14, n => n) },
+    Filled { array: other, contents: [] },
+  ])
+
+  ([0, 1, 4, 5, 8, 9].map(at => found.output[at]), found.routine.temporary_elements)
+}
+
+// Each has P's elements, and the size of the temporary.
+test beside {
+  // Q is the gaps, P itself, the next row, and the last row.
+  "P[n,i] = P[n,1-i] + Q[n,i]", [4, 1], 2  => ([3, 3, 11, 11, 19, 19], 2)
+  "P[n,i] = P[n,1-i] * Q[n,i]", [4, 1], 0  => ([0, 0, 20, 20, 72, 72], 2)
+  "P[n,i] = P[n,1-i] + Q[n,i]", [4, 1], 4  => ([5, 5, 13, 13, 21, 21], 2)
+  "P[n,i] = P[n,1-i] + Q[n,i]", [0, 1], 8  => ([9, 9, 13, 13, 17, 17], 2)
+
+  // Q is the first row, and the rows in reverse, which would have been overwritten.
+  "P[n,i] = P[n,1-i] + Q[n,i]", [0, 1], 0  => ([1, 1, 5, 5, 9, 9], 6)
+  "P[n,i] = P[n,1-i] + Q[n,i]", [-4, 1], 8 => ([9, 9, 9, 9, 9, 9], 6)
+
+  // Reading P isn't what takes a temporary here.
+  "P[n,i] = Q[n,1-i]", [4, 1], 0           => ([1, 0, 5, 4, 9, 8], 6)
+  "P[n,i] = P[n,i] + Q[n,1-i]", [4, 1], 0  => ([1, 1, 9, 9, 17, 17], 6)
+}
+
+test "an array that reads across pixels, but not across lines, leaves a temporary of one line" {
+  first_pixels = Array { ..array("F", [48, 3]), layout: :strides([64 * 3, 1]), storage: "I" }
+  arrays = [array("I", [48, 64, 3]), first_pixels]
+  expect generate("f", "I[y,x,c] = I[y,x,2-c] - F[y,c]", arrays, c()).temporary_elements == 64 * 3
+}
+
 fn held(formula: Str, dimensions: List<Int>, layout: Layout) -> Int {
   arrays = [Array { name: "T", dimensions, layout, offset: 500 }, array("E", [0])]
   generate("f", formula, arrays, c(), max_temporary: 0).temporary_elements
