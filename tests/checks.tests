@@ -2,7 +2,7 @@
 
 import indexloops { generate }
 import random { Rng }
-import ./machine { infix, lisp, run, updated }
+import ./machine { Machine, infix, lisp, run, updated }
 import ./model { Case }
 
 pub fn check(case: Case, edit rng: Rng) {
@@ -70,6 +70,8 @@ pub fn check(case: Case, edit rng: Rng) {
     expect machine.value_depth <= max(limit, 1) + if language.add_assign is none { 1 } else { 0 }
   }
 
+  if not case.has_neighbor() { check_rows(case, machine) }
+
   // With no room for tables, the only temporary is the one for shared storage.
   if max_temporary == 0 {
     var room = 1
@@ -77,4 +79,21 @@ pub fn check(case: Case, edit rng: Rng) {
     expect routine.temporary_elements <= room
     if case.reads_apart() { expect routine.temporary_elements == 0 }
   }
+}
+
+// A temporary for shared storage holds at most one row, and no row is returned to once it's left.
+fn check_rows(case: Case, machine: Machine) {
+  temporary = machine.buffers.get("result") else return
+  batch = case.batch_dimensions()
+  var row_size = 1
+  for at, size in case.uses[0].array.dimensions {
+    if not batch.has(at) { row_size *= size }
+  }
+
+  expect temporary.size <= row_size
+
+  rows = case.rows()
+  var visited = machine.visits.filter(visit => visit.0 == "a0").map(visit => rows[visit.1])
+  visited.dedup()
+  expect visited.size == Set.of(visited).size
 }

@@ -86,6 +86,7 @@ pub data Machine {
   variables: Map<Text, Int> = Map(),
   accumulators: Set<Text> = Set(),
   writes: Set<(Text, Int)> = Set(),
+  visits: List<(Text, Int)> = [],  // Each read or write of an element, in order.
   multiplications: Int = 0,
   offset_multiplications: Int = 0,
   value_depth: Int = 0,  // How deeply the operators of any value were nested.
@@ -147,6 +148,7 @@ fn Machine.store(edit self, target: Form, update: Str, value: Int) {
     address = @value(target.items[1])
     @buffers[name][address] = updated(@buffers[name][address], update, value)
     @writes.add((name, address))
+    @visits.push((name, address))
   }
 }
 
@@ -160,6 +162,7 @@ fn Machine.value(edit self, form: Form) -> Int {
   if form.items.is_empty() { return form.word.to_int() else @variables[form.word] }
   right = @value(form.items[1])
   if form.word == "get" {
+    @visits.push((form.items[0].word, right))
     return @buffers[form.items[0].word][right] else panic("a forbidden element is read")
   }
 

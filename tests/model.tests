@@ -13,7 +13,8 @@ pub data Case {
   values: Map<Text, List<Int>>,  // Those of each index.
   ranged: Set<Text> = Set(),     // The indices that get a range, even if they're written alone.
   has_arithmetic: Bool = false,
-  uses: List<Use> = [],  // The first is the output.
+  is_batch: Bool = false,  // Whether it's meant to read its output within rows.
+  uses: List<Use> = [],    // The first is the output.
   update: Text,
   terms: List<Term> = [],
 }
@@ -34,6 +35,17 @@ pub fn random_case(edit rng: Rng, has_arithmetic: Bool = false) -> Case {
   case
 }
 
+// A case whose output has several dimensions, and is often read with the widest ones left alone.
+pub fn random_batch(edit rng: Rng) -> Case {
+  loop {
+    var case = random_case(edit rng, has_arithmetic: rng.chance(0.5))
+    (case.uses, case.terms, case.is_batch) = ([case.uses[0]], [], true)
+    if case.uses[0].subscripts.size < 2 or case.batch_dimensions().is_empty() { continue }
+    case.terms = case.new_terms(edit rng, 2)
+    return case
+  }
+}
+
 fn Case.new_terms(edit self, edit rng: Rng, depth: Int) -> List<Term> {
   List.filled_by(if rng.chance(0.5) { 1 } else { rng.between(2, 3) }, _ => {
     factors = List.filled_by(rng.between(1, depth + 2), _ => @new_factor(edit rng, depth))
@@ -46,6 +58,7 @@ fn Case.new_factor(edit self, edit rng: Rng, depth: Int) -> Factor {
     0 => :number(rng.below(9))
     1 | 2 if depth > 0 => :group(@new_terms(edit rng, depth - 1))
     3 => :use(@uses[0])
+    4..=7 if @is_batch => :use(@output_within_rows(edit rng))
     4 if @has_arithmetic => :use(@shifted_output(edit rng))
     else => :use(@new_use(edit rng))
   }
@@ -82,6 +95,23 @@ fn Case.shifted_output(edit self, edit rng: Rng) -> Use {
   for at, size in @uses[0].array.dimensions {
     subscript = @new_subscript(edit rng)
     if subscript is :parts(_) and @reached(subscript).all(n => n < size) {
+      use.subscripts[at] = subscript
+    }
+  }
+
+  @uses.push(use)
+  use
+}
+
+// The same, but the subscripts of one or more of the widest dimensions are kept.
+fn Case.output_within_rows(edit self, edit rng: Rng) -> Use {
+  var use = @uses[0]
+  widest = use.widest_first()
+  for at in widest.last_items(rng.below(widest.size)) {
+    (subscript, size) = (@new_subscript(edit rng), use.array.dimensions[at])
+    is_exact = subscript is :alone(index) and not @ranged.has(index)
+    reached = @reached(subscript)
+    if reached.all(n => n < size) and (not is_exact or reached.size == size) {
       use.subscripts[at] = subscript
     }
   }
@@ -286,6 +316,46 @@ pub fn Case.reads_apart(self) -> Bool {
     addresses = @addresses(use)
     use.storage() != "a0" or addresses.all(n => n < first) or addresses.all(n => n > last)
   })
+}
+
+// The positions of the dimensions, from the largest stride to the smallest, without any of size 1.
+fn Use.widest_first(self) -> List<Int> {
+  positions = List.filled_by(@subscripts.size, at => at).filter(at => @array.dimensions[at] != 1)
+  match @array.layout {
+    :row_major => positions
+    :column_major => positions.reversed()
+    :strides(strides) => positions.sorted_by(at => -strides[at].abs())
+  }
+}
+
+pub fn Case.batch_dimensions(self) -> List<Int> {
+  output = @uses[0]
+  own = reads(@terms).filter(use => use.array.name == output.array.name)
+  widest = output.widest_first()
+  count = widest.find_where(at => {
+    output.subscripts[at] is :parts(_)
+      or own.any(use => use.subscripts[at] != output.subscripts[at])
+  })
+
+  widest[..count else widest.size]
+}
+
+// Whether an array other than the output is read in the output's storage.
+pub fn Case.has_neighbor(self) -> Bool {
+  reads(@terms).any(use => use.storage() == "a0" and use.array.name != "a0")
+}
+
+// Gives the row that each of the output array's addresses is in, as its batch subscripts.
+pub fn Case.rows(self) -> Map<Int, List<Int>> {
+  var rows = Map<Int, List<Int>>()
+  batch = @batch_dimensions()
+  for use in @uses.filter(each => each.array.name == "a0") {
+    for point in @points(Map(), use.indices()) {
+      rows[use.address(point)] = batch.map(at => use.subscripts[at].at(point))
+    }
+  }
+
+  rows
 }
 
 fn reads(terms: [Term]) -> List<Use> {

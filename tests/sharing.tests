@@ -70,3 +70,25 @@ test "every small shift in place gives the answer that separate storage would" {
     }
   }
 }
+
+test "every small input among a batch's rows gives the answer that separate storage would" {
+  set_time_limit(120s)
+  var rng = random.new(1)
+  values =
+    Map<Text, List<Int>>.of_pairs([("y", [0, 1, 2]), ("x", [0, 1]), ("i", [0, 1]), ("j", [0, 1])])
+  layout: List<Int> = each([4, 2, 1], [-6, 3, 1], [5, -2, -1])
+  array = Array { name: "a0", dimensions: [3, 2, 2], layout: :strides(layout), offset: 30 }
+  output = Use { array, subscripts: alone(["y", "x", "i"]) }
+  own = Use { array, subscripts: alone(["y", "x", "j"]) }
+  y_stride = each(layout[0], layout[0] - 1, layout[0] + 1, 0, -layout[0])
+  for x_stride in [layout[1], 0, -layout[1]] {
+    for offset in 17..=43 {
+      strides: List<Int> = [y_stride, x_stride, rng.between(-1, 1)]
+      neighbor = Array { ..array, name: "b", layout: :strides(strides), storage: "a0", offset }
+      input = Use { array: neighbor, subscripts: own.subscripts }
+      terms: List<Term> = [term([:use(own), :use(input)])]
+      update = ["=", "=", "+=", "-="][rng.below(4)]
+      check(Case { values, uses: [output, own, input], update, terms }, edit rng)
+    }
+  }
+}
