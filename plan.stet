@@ -182,10 +182,16 @@ fn Planner.tabulate(edit self, node: Node) -> Access? {
 // Computes all of a node's values before anything else, or before the rest of the row that they
 // belong to, and returns a node that looks them up. Returns none if that would take too much room.
 fn Planner.stage(edit self, node: Node) -> Node? {
-  depth = @batch.find_where(index => not node.indices.has(index)) else @batch.size
-  spread = node.indices.filter(index => not @batch[..depth].has(index))
+  (depth, spread) = @table_for(node.indices)
   if not @fits(spread) { return none }
   Node(:element(@fill_table(node, loop_order(spread, [], node, @indices), depth)))
+}
+
+// A table for these indices can stay inside the open loops, up to the first that isn't one of them.
+// Returns how many loops that is, and the indices that are left for the table to spread over.
+fn Planner.table_for(self, indices: [Size]) -> (Size, List<Size>) {
+  depth = @open.find_where(outer => not indices.has(outer.index)) else @open.size
+  (depth, indices.filter(index => not @open[..depth].any(outer => outer.index == index)))
 }
 
 // Computes a node for every value of these indices, inside just the first `depth` open loops.
@@ -231,12 +237,45 @@ fn Planner.compute(edit self, node: Node) -> Value {
 
 // Sets the factors that change most often apart from the others, whose product can then be lifted.
 fn Planner.multiply(edit self, factors: [Node]) -> Value {
-  fastest = factors.max_by(factor => (@depth(factor.indices), factor.indices.size))
-    else panic("a product has factors")
-  match set_apart(factors, fastest.indices) {
+  fastest = if @batch.is_empty() { @deepest(factors) } else { @best_left_out(factors) }
+  match set_apart(factors, fastest else panic("a product has factors")) {
     some((slower, faster)) => :product([@value(slower), @value(faster)])
     none => :product(factors.map(factor => @value(factor)))
   }
+}
+
+// The indices of the factor that needs the most loops.
+fn Planner.deepest(self, factors: [Node]) -> List<Size>? {
+  factors.max_by(factor => (@depth(factor.indices), factor.indices.size))?.indices
+}
+
+// The indices of the factors without which the rest are multiplied least often. A batch loop is
+// outermost whatever that costs, so going by depth would leave `2 * a[i] * s[n]` unlifted.
+fn Planner.best_left_out(self, factors: [Node]) -> List<Size>? {
+  groups = Set.of(factors.map(factor => factor.indices)).keys()
+  var users = Map<Size, Int>()
+  for group in groups {
+    for index in group { users.increment(index) }
+  }
+
+  groups.max_by(group => {
+    rest = users.keys().filter(index => users[index] > 1 or not group.has(index))
+    varies_by_row = @batch.any(index => group.has(index))
+    (-@runs(rest), varies_by_row, @depth(group), group.size)
+  })
+}
+
+// How often a product with these indices is computed, once it's lifted or tabulated. That only
+// ranks products, so it may saturate.
+fn Planner.runs(self, indices: [Size]) -> Int {
+  (_, spread) = @table_for(indices)
+  around = @open[..@depth(indices)].map(outer => outer.index)
+  var count = 1
+  for index in if @fits(spread) { indices } else { around } {
+    count = count.saturating_mul(@indices[index].size)
+  }
+
+  count
 }
 
 fn Planner.accumulate(edit self, order: [Size], body: Node) -> Value {

@@ -57,6 +57,22 @@ test "work that's the same for every row is done once, if there's room for it" {
   expect cost(generate("f", formula, arrays, c(), max_temporary: 0)) == (80_000, 4)
 }
 
+fn multiplications(value: Str, max_temporary: Int?) -> Int {
+  arrays = [array("P", [1000, 4]), array("M", [4, 4]), array("a", [4]), array("s", [1000])]
+  generate("f", "P[n,i] = {value}", arrays, c(), max_temporary).multiplications
+}
+
+// Factors that are the same for every row are multiplied once, if their table fits.
+test multiplications {
+  "2 * a[i] * P[n,j]", none       => 4004
+  "P[n,j] * a[i] * 2", 4          => 4004
+  "2 * a[i] * P[n,j]", 3          => 5000
+  "M[i,j] * a[j] * P[n,j]", none  => 16_016
+  "M[i,j] * a[j] * P[n,j]", 15    => 20_000
+  "P[n,3-i] * s[n] * a[i] * 2", 4 => 8004
+  "P[n,3-i] * s[n] * s[n]", none  => 5000
+}
+
 test "a sum that would rather be the outer loop is still worked out in its own row" {
   wide = Array { ..array("M", [4, 4]), layout: :strides([4096, 1]) }
   arrays = [array("P", [1000, 4]), wide, array("t", [4])]
