@@ -35,6 +35,12 @@ FORMULAS = [
     ("free[for] = lambda[for,in] * NULL[in] * range[in]",
      {"free": (N,), "lambda": (N, M), "NULL": (M,), "range": (M,)},
      lambda y, A, x, z, i: sum(A[i, j] * x[j,] * z[j,] for j in M)),
+    # These go a row at a time in the layouts where n has the largest stride.
+    ("X[n,i] -= (A[i,k] * B[k,j]) * X[n,j] + t[i]", dict(X=(P, N), A=(N, M), B=(M, N), t=(N,)),
+     lambda X, A, B, t, n, i: X[n, i] - sum(A[i, k] * B[k, j] * X[n, j] for k in M for j in N) - t[i,]),
+    ("X[n,m,i] = 2 * t[i] * X[n,m,j]", dict(X=(P, M, N), t=(N,)),
+     lambda X, t, n, m, i: 2 * t[i,] * sum(X[n, m, j] for j in N)),
+    ("X[n,i] += X[n,2099-i]", dict(X=(range(2), WIDE)), lambda X, n, i: X[n, i] + X[n, 2099 - i]),
     ("y[i] = 7 + A[i,j]", dict(y=(N,), A=(N, ())), lambda y, A, i: 7),
     ("y[i] = 7", dict(y=((),)), None),
 ]
@@ -49,6 +55,8 @@ TOTALS = [
      lambda y, x, w: [((2 - i,), x[i + k + 1,] * w[1 - k,]) for i in N for k in (-1, 0, 1)]),
     ("C[i+k,3] = a[i] * b[k]", dict(C=(range(7), P), a=(N,), b=(M,)),
      lambda C, a, b: [((i + k, 3), a[i,] * b[k,]) for i in N for k in M]),
+    ("C[n,i+k] = C[n,i] * b[k] for i = 0..2", dict(C=(M, P), b=(N,)),
+     lambda C, b: [((n, i + k), C[n, i] * b[k,]) for n in M for i in N for k in N]),
     ("x[i+2*k] = x[i+1] * w[k] for i = 1..2090", dict(x=(WIDE,), w=(N,)),
      lambda x, w: [((i + 2 * k,), x[i + 1,] * w[k,]) for i in range(1, 2091) for k in N]),
 ]
