@@ -5,7 +5,7 @@ import ./expression { Assignment, reads }
 import ./point {
   Point, address_at, are_in_range, names_an_element, subscripts_at, sweep_has_the_point, values_at,
 }
-import ./rows { safe_loop_count }
+import ./rows { misses_earlier_passes, safe_loop_count }
 import ./view { View, no_overlap_is_missed }
 
 // With `same_element`, each element of the output is read only to work out its own new value.
@@ -38,6 +38,13 @@ pub fn sharing(assignment: Assignment) -> Sharing {
 // Returns the loops that go around an overlapping update, outermost first, so that its temporary
 // only has to hold one row.
 pub fn row_loops(assignment: Assignment) -> List<Size> {
+  // No row reads what an earlier row wrote, by any name.
+  claim every input in reads(assignment.value) {
+    every at, index in result {
+      misses_earlier_passes(input, assignment.output, result[..at], index, assignment.sizes())
+    }
+  }
+
   if assignment.batch.is_empty() { return [] }
   output = assignment.output
   sizes = assignment.sizes()
@@ -51,7 +58,13 @@ pub fn row_loops(assignment: Assignment) -> List<Size> {
 
   // The output array never reads another row, but another array in its storage may.
   var count = assignment.batch.size
-  for input in near {
+  for done, input in near {
+    invariant count <= assignment.batch.size and every earlier in near[..done] {
+      every at in 0..count {
+        misses_earlier_passes(earlier, output, assignment.batch[..at], assignment.batch[at], sizes)
+      }
+    }
+
     count = safe_loop_count(input, output, assignment.batch[..count], sizes)
   }
 
@@ -87,7 +100,13 @@ spec fn is_reached(access: Access, point: Point, sizes: [Int]) -> Bool {
 }
 
 // What the input reads at one point of the loops is what the output writes at another.
-spec fn meets(input: Access, reading: Point, output: Access, writing: Point, sizes: [Int]) -> Bool {
+pub spec fn meets(
+  input: Access,
+  reading: Point,
+  output: Access,
+  writing: Point,
+  sizes: [Int],
+) -> Bool {
   is_reached(input, reading, sizes)
     and is_reached(output, writing, sizes)
     and input.view.storage == output.view.storage
