@@ -104,6 +104,44 @@ storage, in the order in which the arrays first name them, and assumes that thos
 Every read then sees the values from before the call. A temporary that ensures this is never larger than
 the output array, and none is made if the stretches that are read and written are separate.
 
+## Updating a batch in place
+An update in place only needs a temporary of one row if it has *batch dimensions*. Go through the output
+array's dimensions from the largest stride to the smallest, ignoring signs and any of size 1. Each is a
+batch dimension if its subscript is one index written alone, and is that same index wherever the right
+side uses the output array. Stop at the first that isn't. A row is the part of the output with one value
+for each batch index, and the routine finishes one row before it starts the next.
+
+This is `P[n,i] = M[i,j] * P[n,j]`, on 100,000 points of 4 coordinates.
+```c
+double result[4];
+for (ptrdiff_t n = 0; n < 100000; n++) {
+  const ptrdiff_t at_2 = 4 * n;
+  for (ptrdiff_t i = 0; i < 4; i++) {
+    double sum = 0.0;
+    const ptrdiff_t at = 4 * i;
+    for (ptrdiff_t j = 0; j < 4; j++) {
+      sum += M[at + j] * P[at_2 + j];
+    }
+    result[i] = sum;
+  }
+  for (ptrdiff_t i = 0; i < 4; i++) {
+    P[at_2 + i] = result[i];
+  }
+}
+```
+| Formula, on row-major arrays | Its temporary holds |
+|-|-|
+| `I[y,x,c] = K[c,d] * I[y,x,d] + t[c]` | One pixel. |
+| `U[r,j] = U[r,j-1] + U[r,j+1] for j = 1..2` | What's written in one row. |
+| `U[i,j] = U[i-1,j] + U[i+1,j] for i = 1..2` | All that's written, since it reads across rows. |
+| `P[i,n] = M[i,j] * P[j,n]` | All of `P`. Store `P` column-major, and it's one column. |
+
+Work that's the same for every row is still done once, if it fits in `max_temporary`. So
+`P[n,i] = (A[i,k] * B[k,j]) * P[n,j]` also has a table for the product of `A` and `B`.
+
+Read the output by its own name to get this. Other arrays may lie in its storage, but if one of them might
+read what an earlier row wrote, the temporary covers that dimension and those after it too.
+
 ## What you get
 `generate(name, formula, arrays, language)` returns a `Routine`, or fails with a `Problem` that says
 what's wrong.
@@ -170,9 +208,12 @@ and shifting each range to start at 0. That a valid formula gets a routine at al
 **Shared storage gives the answer that separate storage would.**
 - *Proved:* a temporary is judged unnecessary only if no element that's read is written, or if each such
   element is read only by the one combination of indices that writes it.
-- *Only tested:* that the planner acts on that judgment, that the loops then do an element's reads
-  before its write, and that with a temporary they do every read first. So are that temporary's size,
-  and that separate stretches get none.
+- *Proved:* an update is only judged able to go a row at a time if no row reads, by any array's name, an
+  element that an earlier row wrote.
+- *Only tested:* that the planner acts on those judgments, that the loops then do an element's reads
+  before its write, and that with a temporary they do every read first, or in a batch, all of a row's. So
+  are finding the batch dimensions, that a batch does go a row at a time, the temporary's size, and that
+  separate stretches get none.
 
 **The counts are exact.**
 - *Proved:* both counts equal the multiplications in one run of the loops that are written out.
@@ -187,8 +228,9 @@ and shifting each range to start at 0. That a valid formula gets a routine at al
 
 ### The tests
 The text of random formulas with random layouts, subscripts and ranges, and of thousands of near misses
-in shared storage, is run by a strict interpreter and compared with a plain model (tests/). The choice
-of loop order is tested on examples.
+in shared storage, is run by a strict interpreter and compared with a plain model (tests/). For a batch,
+that includes the order in which rows are visited. The choice of loop order, and what's lifted out of a
+batch, are tested on examples.
 
 test/hosts.sh needs cc, Node, Python and awk. It runs fixed formulas in all four,
 with sanitizers in C. In the three built-in languages, it also tries each name in their standard
