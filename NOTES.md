@@ -50,8 +50,8 @@
 - Batch dimensions go by what's written. `n+0` isn't `n`, and every use of the output array counts, even
   one that reads a separate stretch or is in an empty sum. An index with one value can be a batch index.
 - In a batch, work that depends on every batch index is done in its own row, and is never tabulated for
-  the whole batch. Work that's the same for every row is repeated only if it doesn't fit in
-  `max_temporary`.
+  the whole batch. Factors are grouped to save multiplications across rows, so
+  `P[n,i] = M[i,j] * w[j] * P[n,j]` has a table for `M[i,j] * w[j]`, if that fits in `max_temporary`.
 - A name is an ASCII letter followed by letters, digits and underscores. A buffer or an index whose
   name is reserved or taken gets a suffix, such as `lambda_2`. A reserved routine name is refused,
   and in C so is a function of the standard library, or a common extension such as `gamma`.

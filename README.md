@@ -136,7 +136,7 @@ for (ptrdiff_t n = 0; n < 100000; n++) {
 | `U[i,j] = U[i-1,j] + U[i+1,j] for i = 1..2` | All that's written, since it reads across rows. |
 | `P[i,n] = M[i,j] * P[j,n]` | All of `P`. Store `P` column-major, and it's one column. |
 
-Work that's the same for every row is still done once, if it fits in `max_temporary`. So
+Work that's the same for every row is still lifted out, if it fits in `max_temporary`. So
 `P[n,i] = (A[i,k] * B[k,j]) * P[n,j]` also has a table for the product of `A` and `B`.
 
 Read the output by its own name to get this. Other arrays may lie in its storage, but if one of them might
