@@ -174,57 +174,59 @@ deeper value is split over several statements. `javascript()` allows 120,000 var
 Node's default stack. A separate sum takes two or more.
 
 ## What's proved, and what isn't
-The proofs are about the planned loops. Two steps lie outside all of them, and are only tested: reading
-the formula, and spelling the loops out as text. Reading includes deciding which indices each term sums,
-and shifting each range to start at 0. That a valid formula gets a routine at all is only tested too.
+The package reads your formula, plans its loops, and writes them out as text. These gaps apply to every
+rule below:
+- **Reading and writing are only tested.** Reading includes deciding which indices each term sums, and
+  shifting each range to start at 0.
+- **That a routine computes the right answer is only tested.** Several of the planner's decisions are
+  proved safe, but not that the loops follow them.
+- **Nothing is proved about a routine's speed or its use of memory,** or that a valid formula gets one.
 
 **Accesses stay within the declared dimensions.**
 - *Proved:* each element is placed where its row-major, column-major or strided layout says, and a
   buffer of the reported size holds every element of every array in it.
-- *Proved:* a formula gets no routine if a subscript, as written, leaves its dimension for any values of
-  that use's indices. When the check of subscripts refuses one as `leaves_dimension`, that subscript of
-  that array does reach the value that's given, which is outside.
+- *Proved:* a formula gets no routine if a subscript leaves its dimension. A `leaves_dimension` refusal
+  gives a value outside the dimension that the subscript really reaches.
+- *Checked on every call of `generate`:* each subscript in the loops stays within its own dimension, of
+  an array that you declared or of a temporary. Each offset is that of the element that the subscripts
+  name, so none runs into a gap or the next row. Only temporaries and the output's named elements are
+  written. The check is proved to miss nothing, and loops that failed it would cause a panic.
 - *Only tested:* that `subscript_too_large` is only given for numbers that are too large.
-- *Checked on every call:* each subscript stays within its own dimension, and each offset is that of
-  the very element that the subscripts name, so none runs into a gap or the next row. The array is one
-  that you declared, or a temporary whose size holds the element. Only temporaries and the output are
-  written, and the output only by its own subscripts, with each index in its range. The check is
-  proved sound, and a plan that failed it would cause a panic.
 
 **Conflicting sizes are refused.**
 - *Proved:* a formula gets no routine if an index with no range is written alone in dimensions of two
-  different sizes, anywhere. Given the list of those sizes, it's refused for this only if two differ.
+  different sizes, anywhere.
+- *Only tested:* that no other formula is refused for this. Comparing the sizes is proved, but not that
+  only the right ones are compared.
 
 **Each term contributes exactly once.**
 - *Proved:* moving sums past their factors, and regrouping a product, keep the value in exact
-  arithmetic, for any sizes and contents. When a sum's loops are shared out between an accumulator and
-  the output, each is kept once, and the stores to an element add up to one store of their total. No two
-  elements of an accepted output have the same address. An output is only judged to need no totals if no
-  two combinations of its loops' indices name one element.
-- *Only tested:* that the planner emits those loops as decided, lifts and tabulates work correctly, and
-  keeps a long value the same when it splits it, or a long chain of sums when it cuts it into stages.
-  So is the totalling of combinations that name one element, including by an index that cancels out.
+  arithmetic. Floats may round differently, or overflow.
+- *Proved:* the way that's chosen to add up a sum, in a variable or in the output itself, keeps each of
+  its loops once and leaves the right total.
+- *Proved:* no two elements of an accepted output have the same address, and the planner never misses
+  that several passes of its loops name one element.
+- *Only tested:* totalling those passes, lifting work out of loops or into tables, and splitting a long
+  value or a long chain of sums.
 
-**Shared storage gives the answer that separate storage would.**
-- *Proved:* a temporary is judged unnecessary only if no element that's read is written, or if each such
-  element is read only by the one combination of indices that writes it.
-- *Proved:* an update is only judged able to go a row at a time if no row reads, by any array's name, an
+**Arrays with the same `storage` give the answer that separate storage would.**
+- *Proved:* the planner only decides against a temporary if each element that's both read and written is
+  read just to work out its own new value.
+- *Proved:* it only decides to go a row at a time if the right side never reads, by any array's name, an
   element that an earlier row wrote.
-- *Only tested:* that the planner acts on those judgments, that the loops then do an element's reads
-  before its write, and that with a temporary they do every read first, or in a batch, all of a row's. So
-  are finding the batch dimensions, that a batch does go a row at a time, the temporary's size, and that
-  separate stretches get none.
+- *Only tested:* that the loops read each old value before they overwrite it, and that no two rows write
+  the same element. So are finding the batch dimensions, and keeping the temporary small or leaving it out.
 
 **The counts are exact.**
-- *Proved:* both counts equal the multiplications in one run of the loops that are written out.
-- *Only tested:* that the text has one operator for each of those, and that a template which repeats
-  or drops an operand is refused.
+- *Proved:* `multiplications` and `offset_multiplications` are those of one run of the planned loops.
+- *Only tested:* `temporary_elements`, that the text has one operator for each multiplication, and that a
+  template which repeats or drops an operand is refused.
 
 **Names don't clash.**
-- *Proved:* the names that are handed out to the routine, its buffers and its variables have only
-  letters, digits and underscores, differ from each other, and aren't among the `reserved_words`.
-- *Only tested:* that each is written in the right place, that the routine's own name is refused if it's
-  reserved, and that the built-in languages reserve enough.
+- *Proved:* the names that are given to the routine, its buffers and its variables have only letters,
+  digits and underscores, differ from each other, and aren't among the `reserved_words`.
+- *Only tested:* that the routine's own name is refused if it's reserved, and that the built-in languages
+  reserve enough.
 
 ### The tests
 The text of random formulas with random layouts, subscripts and ranges, and of thousands of near misses
