@@ -60,3 +60,73 @@ README.md or NOTES.md allows each of these, but they could hurt a user.
   the layouts or the limit changed. The last found the bug.
 - Odd numbers, spaces and ranges, 99 and 100 parentheses, and batches with 4,000 matrices or 20,000 terms,
   each of which was planned within a second. README.md's first example, from a new project.
+
+## 2027-01-09, second review, at 7e1f148
+Two bugs: one of speed, and a stack overflow on a very long product. I found no wrong answer or wrong
+count. The code hasn't changed since the review above, so its findings are still open.
+
+### Bug 1: the trace of three matrices walks down columns, and takes 18 times as long as it needs to
+**Input.** This formula in `c()`, with no `max_temporary`. `A`, `B` and `C` are separate, row-major and
+2,048 by 2,048.
+
+    s = A[i,j] * B[j,k] * C[k,i]
+
+**Right answer.** A routine that takes seconds. SPEC.md says that loops are ordered to favor neighboring
+memory. With one temporary row of 2,048 elements, the loop that does nearly all of the work can run along
+rows, and the package writes just that for the last formula in the table. README.md calls its choices
+heuristics, but I count this one: the formula is a common one, and the advice to use parentheses doesn't help.
+
+**What it did.** Its innermost loop is `sum_2 += B[at_2 + k] * C[i + 2048 * k]`, which reads a new row of
+`C` on every pass. Unlike the first review's bug, the count doesn't show it: every line below has the same
+multiplications. Times are for one call, with `cc -O2`, at each size.
+
+| Formula | 2,000 | 2,048 | 4,096 |
+|-|-|-|-|
+| The input | 19 s | 64 s | 612 s |
+| `s = (A[i,j] * B[j,k]) * C[k,i]` | 21 s | 62 s | |
+| `T[i,k] = A[i,j] * B[j,k]`, and then `s = T[i,k] * C[k,i]` | 3.1 s | 3.5 s | |
+| `d[i] = (A[i,j] * B[j,k]) * C[k,i]`, whose elements add up to `s` | | 4.9 s | 66 s |
+
+At 1,024, all six orders of the factors are as slow as the input. Two more at 2,048:
+- `d[i] = A[i,j] * B[j,k] * C[k,i]`, with no parentheses, takes 73 s.
+- `C[i,j] = A[i,k] * B[k,j]`, with `C` row-major and the others column-major, takes 62 s. Written as
+  `(1 * A[i,k]) * (1 * B[k,j])`, it takes 5 s, within the default limit.
+
+### Bug 2: a product with over a thousand different sets of indices overflows the stack
+**Input.** A joint table of 20 two-valued indices, with a factor for each of their 1,140 triples. `P` has 20
+dimensions of 2, `J` is 2 by 2 by 2, and the language is `c()`. Call `generate` from the build for
+WebAssembly in Node, or from the build for Python on a thread with a stack of 1 MiB.
+
+    P[a0,a1,…,a19] = J[a0,a1,a2] * J[a0,a1,a3] * … * J[a17,a18,a19]
+
+**Right answer.** A routine of 322,961,392 multiplications, which Python's main thread gets in 0.4 s, or
+else a `Problem`. README.md says that `generate` returns one or the other, and plans far longer chains on
+a stack of 1 MiB. The formula is within every limit in NOTES.md.
+
+**What it did.** WebAssembly threw `Aborted`, with "stopped: Depth". Python raised `TooDeepStop`, with "Depth
+at expression.stet:75", which isn't a `Problem`. Both manage 19 indices (969 factors). The build for
+JavaScript manages 24 indices, and stops at 26. Python's main thread stops on all 10,626 sets of four out of
+24 indices, after 26 s. A Stet program managed the triples of 40 indices, which was the most that I tried.
+
+### For the owner to decide
+README.md allows both of these, but they could hurt a user.
+1. **Temporaries are never reused, so memory grows with the number of terms.** Take
+   `C[i,j] = A[0,k,i] * B[0,k,j] + … + A[99,k,i] * B[99,k,j]`, with `C` 2,048 by 2,048, and `A` and `B` 100
+   by 16 by 2,048. Its arrays take 86 MB, but each call allocates 100 tables as large as `C`, or 3.4 GB.
+   No limit covers the total. A `max_temporary` of 4,096 removes them all, but then it takes 103 s, not 9 s.
+2. **Work that repeats under a shifted subscript isn't lifted, even in parentheses.** The separable blur
+   `O[y,x] = (I[y+r,x+s] * b[s]) * a[r]`, with `O` 4,000 by 4,000 and 101 weights each way, takes 165 billion
+   multiplications and 91 s. As two routines, it takes 3.3 billion and 2 s. README.md doesn't say to split it.
+
+### What I tried
+- About 400,000 random formulas in languages that I described, against a model of my own in exact
+  arithmetic. The languages counted from one, lacked `+=` or `-=`, had calls for operators, ignored case,
+  allocated, or had a `max_value_depth` from -1 to 3. The formulas nested four pairs of parentheses, shared
+  storage, and had names like the routine's own. Values, both counts and `temporary_elements` all agreed.
+  No offset left its buffer or went negative, and no temporary was read before it was written.
+- Running times in C for about 70 combinations of a common formula and its layouts. That found bug 1.
+- 86 large formulas of real shapes: grids, Markov chains, tensor trains, Horner's rule, Taylor series and
+  joint tables. Each went through the builds for Python, JavaScript and WebAssembly, which gave the same
+  text wherever they finished. That found bug 2. The builds for C, Rust and Go succeed, but I didn't call them.
+- 36 odd formulas, with comments, other operators, control characters and text that isn't ASCII. Each was
+  refused or read rightly.
