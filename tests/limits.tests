@@ -1,4 +1,4 @@
-import indexloops { Array, Layout, c, generate, python }
+import indexloops { Array, Language, Layout, Routine, c, generate, javascript, python }
 
 fn numbered(count: Size, text: fn(Int) -> Text) -> List<Text> {
   List.filled_by(count, n => text(n))
@@ -75,4 +75,25 @@ test "extreme numbers in subscripts and ranges are planned or refused, and never
       }
     }
   }
+}
+
+// The sum of a vector with this size and stride.
+fn strided_sum(size: Int, stride: Int, language: Language) -> Routine {
+  x = Array { name: "x", dimensions: [size], layout: :strides([stride]) }
+  generate("f", "s = x[i]", [Array { name: "s" }, x], language)
+}
+
+test "JavaScript only gets offsets and loops that it can count exactly" {
+  expect strided_sum(2, 9_007_199_254_740_991, javascript()) succeeds
+  expect strided_sum(9_007_199_254_740_991, 0, javascript()) succeeds
+
+  (size, stride) = each(
+    (2, 9_007_199_254_740_992),
+    (2, 9_007_199_254_740_993),
+    (9_007_199_254_740_992, 0),
+    (9_007_199_254_740_994, 0),
+  )
+
+  expect strided_sum(size, stride, javascript()) fails _
+  expect strided_sum(size, stride, each(c(), python())) succeeds
 }
