@@ -20,11 +20,10 @@ pub fn check(case: Case, edit rng: Rng) {
     else => none
   }
 
-  arrays = Map.of(case.uses, use => (use.array.name, use.array)).values()
   routine = generate(
     "f",
     case.formula(),
-    arrays,
+    case.arrays(),
     language,
     max_temporary,
   ) catch :leaves_dimension(overrun) {

@@ -57,11 +57,17 @@ fn operators(multiply: Str) -> Operators {
 }
 
 // A word, or a list of forms whose first is in `word`.
-type Form { word: Text, items: List<Form> }
+pub data Form { word: Text, items: List<Form> }
 
 fn Form.depth(self) -> Int {
   if @items.is_empty() or @word == "get" { return 0 }
   1 + max(@items[0].depth(), @items[1].depth())
+}
+
+pub fn read_routine(source: Str) -> Form {
+  var tokens = Deque<Text>()
+  for word in source.replace("(", " ( ").replace(")", " ) ").words() { tokens.push_back(word) }
+  read_form(edit tokens)
 }
 
 fn read_form(edit tokens: Deque<Text>) -> Form {
@@ -94,9 +100,7 @@ pub data Machine {
 
 // Panics if the routine reads what it shouldn't, leaves a buffer, or misuses a name.
 pub fn run(source: Str, buffers: [List<Int?>]) -> Machine {
-  var tokens = Deque<Text>()
-  for word in source.replace("(", " ( ").replace(")", " ) ").words() { tokens.push_back(word) }
-  routine = read_form(edit tokens)
+  routine = read_routine(source)
   names = [routine.items[0].word] + routine.items[0].items.map(item => item.word)
 
   var machine = Machine { buffers: Map() }

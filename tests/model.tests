@@ -154,6 +154,10 @@ fn Case.new_use(edit self, edit rng: Rng) -> Use {
   Use { array, subscripts }
 }
 
+pub fn Case.arrays(self) -> List<Array> {
+  Map.of(@uses, use => (use.array.name, use.array)).values()
+}
+
 pub fn Case.formula(self) -> Text {
   ranges = Set.of(@uses.flat_map(use => use.indices()))
     .filter(index => @ranged.has(index) or not @uses.any(use => use.subscripts.has(:alone(index))))
