@@ -169,9 +169,13 @@ as in `Language { ..c(), counts_from_one: true }`. A template's placeholders are
 text means is up to you.
 
 If your language's compiler has limits, give them as `max_loop_depth`, `max_parameters`,
-`max_variables` and `max_value_depth`. A routine that passes any of the first three is refused, and a
-deeper value is split over several statements. `javascript()` allows 120,000 variables, which nearly fill
-Node's default stack. A separate sum takes two or more.
+`max_variables`, `max_integer` and `max_value_depth`. A routine that passes any of the first four is
+refused, and a deeper value is split over several statements. `javascript()` allows 120,000 variables,
+which nearly fill Node's default stack. A separate sum takes two or more.
+
+**In JavaScript, a routine is refused if an offset, any value on the way to one, or the size of a loop
+would pass 9,007,199,254,740,991,** ignoring signs, since a larger integer may be rounded. That's its
+`max_integer`, and the refusal is `Problem.integer_too_large`. Only the elements that are used count.
 
 ## What's proved, and what isn't
 The package reads your formula, plans its loops, and writes them out as text. These gaps apply to every
@@ -191,7 +195,8 @@ rule below:
   an array that you declared or of a temporary. Each offset is that of the element that the subscripts
   name, so none runs into a gap or the next row. Only temporaries and the output's named elements are
   written. The check is proved to miss nothing, and loops that failed it would cause a panic.
-- *Only tested:* that `subscript_too_large` is only given for numbers that are too large.
+- *Only tested:* that `subscript_too_large` is only given for numbers that are too large, and that a
+  routine is refused just when it passes `max_integer`.
 
 **Conflicting sizes are refused.**
 - *Proved:* a formula gets no routine if an index with no range is written alone in dimensions of two

@@ -49,6 +49,10 @@ pub data Language {
 
   // Names that a variable may have but the routine may not, such as those of a standard library.
   reserved_routine_names: List<Text> = [],
+
+  // The largest integer that the language holds exactly, if that's less than 64 bits can. It limits
+  // each offset, each value on the way to one, and the size of each loop.
+  max_integer: Int? = none,
 }
 
 // Infix operators have to group from the left, with `multiply` binding tighter than `add`.
@@ -67,6 +71,11 @@ pub data Allocation {
   allocate: Text,         // $name [$size]
   release: Text,          // $name [$size]
   prepare: Text? = none,  // Plain text, which comes once before the first allocation.
+}
+
+// Where an array's first element is.
+pub fn Language.origin(self) -> Int {
+  if @counts_from_one { 1 } else { 0 }
 }
 
 pub fn Language.reserves_routine_name(self, name: Str) -> Bool {

@@ -71,8 +71,9 @@ pub fn python() -> Language {
 pub fn javascript() -> Language {
   Language {
     routine: "function $name($parameters) \{\n  $body\n}",
-    max_parameters: 65_534,  // V8 can't compile more.
-    max_variables: 120_000,  // Node's default stack holds about 125,000, so a call would throw.
+    max_parameters: 65_534,      // V8 can't compile more.
+    max_variables: 120_000,      // Node's default stack holds about 125,000, so a call would throw.
+    max_integer: (1 << 53) - 1,  // A larger one may be rounded.
     for_loop: "for (let $index = 0; $index < $size; $index++) \{\n  $body\n}",
     declare_offset: "const $name = $value;",
     declare_constant: "const $name = $value;",

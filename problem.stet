@@ -26,6 +26,7 @@ pub type Problem =
   | subscript_too_large(Text, Int)  // The array, and which of its subscripts, counting from 1.
   | duplicate_range(Text)
   | unused_range(Text)
+  | integer_too_large(Int)
 
 // An index, and the size of a dimension that the formula uses it for.
 pub data IndexUse { index: Text, array: Text, size: Int }
@@ -53,6 +54,8 @@ Problem is Shown {
         "the routine takes more buffers than the max_parameters of {limit}"
       :too_many_variables(limit) =>
         "the routine has more variables than the max_variables of {limit}"
+      :integer_too_large(limit) =>
+        "an offset or the size of a loop passes the max_integer of {limit}"
       :sums_too_deep(limit) =>
         "sums nest more than {limit} deep, and their results don't fit in max_temporary"
       :too_much_work => "the routine does too much work to count in 64 bits"

@@ -3,6 +3,7 @@
 
 import ./code { Code, Loop, Offset, Part, Place, SignedValue, Statement, Value }
 import ./formula { Update, is_name }
+import ./integers { largest_integer }
 import ./language { Language }
 import ./memory { Storage }
 import ./names { hand_out }
@@ -43,6 +44,10 @@ pub fn render(code: Code, language: Language, name: Str) -> Routine {
 
   if language.max_variables is some(limit) and code.variable_count() > limit {
     fail Problem.too_many_variables(limit)
+  }
+
+  if language.max_integer is some(limit) and largest_integer(code, language.origin()) > limit {
+    fail Problem.integer_too_large(limit)
   }
 
   // The caller's names go first, so that the made-up ones give way.
@@ -208,7 +213,7 @@ fn Writer.place(edit self, place: Place) -> Text {
   match place {
     :variable(variable) => @numbers[variable]
     :element(element) => {
-      constant = element.offset.constant + if @language.counts_from_one { 1 } else { 0 }
+      constant = element.offset.constant + @language.origin()
       offset = @offset(Offset { ..element.offset, constant })
       fill(@language.element, [("array", @storages[element.view.storage]), ("offset", offset)])
     }

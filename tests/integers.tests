@@ -67,6 +67,19 @@ test "JavaScript is refused just those routines that work out an integer past 2^
   if largest_integer(unlimited.source) <= limit {
     expect generate("f", case.formula(), arrays, language) succeeds
   } else {
-    expect generate("f", case.formula(), arrays, language) fails _
+    expect generate("f", case.formula(), arrays, language) fails :integer_too_large(_)
   }
+}
+
+test "a described language's limit is just as exact" (seed: u64) {
+  var rng = random.new(seed)
+  case = random_case(edit rng, has_arithmetic: rng.chance(0.5))
+  (formula, arrays, language) = (case.formula(), case.arrays(), lisp(true, rng.chance(0.3)))
+  unlimited = generate("f", formula, arrays, language) catch :leaves_dimension(_) { return }
+  largest = largest_integer(unlimited.source)
+  expect generate("f", formula, arrays, Language { ..language, max_integer: largest }) == unlimited
+  expect generate("f", formula, arrays, Language {
+    ..language,
+    max_integer: largest - 1,
+  }) fails :integer_too_large(_)
 }

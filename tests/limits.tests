@@ -94,6 +94,6 @@ test "JavaScript only gets offsets and loops that it can count exactly" {
     (9_007_199_254_740_994, 0),
   )
 
-  expect strided_sum(size, stride, javascript()) fails _
+  expect strided_sum(size, stride, javascript()) fails :integer_too_large(9_007_199_254_740_991)
   expect strided_sum(size, stride, each(c(), python())) succeeds
 }
