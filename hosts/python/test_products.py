@@ -1,7 +1,9 @@
 """Plans very long products on a stack as small as a task's."""
 
 import concurrent.futures
+import contextlib
 import itertools
+import random
 import threading
 import unittest
 
@@ -32,6 +34,27 @@ def joint(indices, size):
     return " * ".join(element("J", each) for each in itertools.combinations(indices, size))
 
 
+def random_product(rng):
+    """Returns a formula that's long in several ways at once, and the ranks of its arrays."""
+    outputs = names(rng.choice([1, 2, 6, 20]))
+    length, pairs = rng.choice([0, 60, 256, 256, 300]), rng.choice([0, 99])
+    beside = rng.sample(["2", "x[#]", "A[#,@]", "A[a0,#]", *(f"A[{a},#]" for a in outputs)], 3)
+
+    # A chain of sums, with other factors beside each matrix, and parentheses spread along it.
+    value = f"{joint(outputs, min(3, len(outputs)))} * " * rng.randrange(2) + f"A[a0,i{length}]"
+    for n in reversed(range(max(length, pairs))):
+        if n < pairs:
+            value = f"{rng.choice(['', 'x[a0] * 2 * '])}(1 - {value})"
+        if n < length:
+            link = " * ".join(["A[@,#]", *beside[:rng.choice([0, 3, 3, 3])]])
+            value = f"{link.replace('@', f'i{n}').replace('#', f'i{n + 1}')} * {value}"
+
+    output = element("P", outputs + ["i0"])
+    if rng.randrange(2):  # This makes it a batch.
+        value += " * " + element("P", outputs + ["1-i0"])
+    return f"{output} = {value}", dict(P=len(outputs) + 1, J=min(3, len(outputs)), A=2, x=1)
+
+
 class Products(unittest.TestCase):
     def test_a_factor_for_each_triple_of_20_indices(self):
         routine = generate(f"{element('P', names(20))} = {joint(names(20), 3)}", dict(P=20, J=3))
@@ -40,3 +63,12 @@ class Products(unittest.TestCase):
     def test_a_factor_for_each_four_of_24_indices(self):
         routine = generate(f"{element('P', names(24))} = {joint(names(24), 4)}", dict(P=24, J=4))
         self.assertLess(routine.multiplications, 10_625 * 2**24)
+
+    def test_any_long_product_gets_a_routine_or_a_refusal(self):
+        rng, routines = random.Random(1), 0
+        for number in range(40):
+            formula, ranks = random_product(rng)
+            with self.subTest(number), contextlib.suppress(loops.Problem):
+                generate(formula, ranks, rng.choice([None, 0, 2, 2, 4]))
+                routines += 1
+        self.assertGreater(routines, 10)
