@@ -18,6 +18,7 @@
    whatever the shifts.
 5. The count of multiplications is exactly what one call of the routine performs.
 6. No name of mine can clash with a name in the routine, or put other code into it.
+7. A long product gets a routine or a refusal, and never a crash, on a stack of 1 MiB.
 
 ## Other rules
 - Multiplications of values and those in offsets are counted apart, and both counts are returned.
@@ -66,5 +67,7 @@
 - A chain of sums that each need the one before, as in a product of matrices, is worked out in stages
   of 64, whose results have to fit in `max_temporary`. It's refused if more than 256 sums are still
   nested after that.
+- A product may have any number of factors. One that lies inside the lifted parts of 256 others isn't
+  regrouped, so it may take more multiplications.
 - A value is split over several statements if it nests more than 63 operators in C, or 100 in Python
   or JavaScript. That doesn't change its rounding.

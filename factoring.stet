@@ -116,27 +116,37 @@ fn sum_over(index: Size, take factors: List<Node>) -> Node {
   if body.kind is :sum(summed, inner) { sum([index] + summed, inner) } else { sum([index], body) }
 }
 
-// Returns the product of the other factors, and that of those with just these indices. Returns none
-// if that wouldn't regroup anything.
-pub fn set_apart(factors: [Node], indices: [Size]) -> (Node, Node)? {
-  claim if result is some((others, chosen)) {
-    every world: World {
-      every point: Point {
-        meaning(others, point, world) * meaning(chosen, point, world)
-          == product_at(factors, point, world)
-      }
+// Returns the product of the other factors, followed by that of the factors with each of these sets
+// of indices.
+pub fn set_apart(factors: [Node], groups: [List<Size>]) -> List<Node> {
+  claim every world: World {
+    every point: Point {
+      product_at(result, point, world) == product_at(factors, point, world)
     }
   }
 
-  if factors.size == 2 { return none }
-  others = factors.filter(factor => factor.indices != indices)
-  if others.is_empty() { return none }
-  chosen = factors.filter(factor => factor.indices == indices)
-  proof permutation_partition(
-    factors,
-    factor => factor.indices != indices,
-    factor => factor.indices == indices,
-  )
-  proof product_is_split(factors, others, chosen)
-  (product(others), product(chosen))
+  var places = Map<List<Size>, Size>()
+  for at, group in groups { places[group] = at + 1 }
+  sorted = factors.sorted_by(factor => places.get(factor.indices) else 0)
+
+  var parts = List<Node>(), start: Size = 0
+  for at, factor in sorted {
+    invariant start <= at and (at < sorted.size or start == at)
+    invariant every world: World {
+      every point: Point {
+        product_at(parts, point, world) == product_at(sorted[..start], point, world)
+      }
+    }
+
+    if sorted.get(at + 1) is some(next) and places.get(next.indices) == places.get(factor.indices) {
+      continue
+    }
+
+    proof product_is_split(sorted[..at + 1], sorted[..start], sorted[start..at + 1])
+    parts.push(product(sorted[start..at + 1]))
+    start = at + 1
+  }
+
+  proof product_is_split(factors, sorted, [])
+  parts
 }

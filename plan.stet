@@ -1,5 +1,6 @@
 // Turns an assignment into loops.
 
+import hint
 import ./access { Access }
 import ./bounds { is_safe, stays_in_bounds }
 import ./code {
@@ -16,6 +17,10 @@ import ./sharing { row_loops, sharing }
 import ./splitting { split_deep_values }
 import ./stages { in_stages }
 import ./view { Axis, View, packed }
+
+// Lifting a product's slower factors takes stack, so a product that's inside this many lifts isn't
+// regrouped. That only costs multiplications.
+const max_lifts = 256
 
 pub fn plan(
   assignment: Assignment,
@@ -93,6 +98,7 @@ type Planner {
   body: List<Statement> = [],
   open: List<Loop> = [],
   batch: List<Size> = [],  // The outermost loops, if the output is updated a row at a time.
+  lifts: Int = 0,          // How many products are having their slower factors planned.
 }
 
 fn Planner.assign(edit self, target: Access, update: Update, node: Node) {
@@ -237,32 +243,53 @@ fn Planner.compute(edit self, node: Node) -> Value {
 
 // Sets the factors that change most often apart from the others, whose product can then be lifted.
 fn Planner.multiply(edit self, factors: [Node]) -> Value {
-  fastest = if @batch.is_empty() { @deepest(factors) } else { @best_left_out(factors) }
-  match set_apart(factors, fastest else panic("a product has factors")) {
-    some((slower, faster)) => :product([@value(slower), @value(faster)])
-    none => :product(factors.map(factor => @value(factor)))
-  }
+  groups = if @lifts < max_lifts { @fastest(factors) } else { [] }
+  if groups.is_empty() { return :product(factors.map(factor => @value(factor))) }
+
+  parts = set_apart(factors, groups)
+  @lifts += 1
+  var values: List<Value> = [@value(parts[0])]
+  @lifts -= 1
+  for part in parts[1..] { values.push(@value(part)) }
+  :product(values)
 }
 
-// The indices of the factor that needs the most loops.
-fn Planner.deepest(self, factors: [Node]) -> List<Size>? {
-  factors.max_by(factor => (@depth(factor.indices), factor.indices.size))?.indices
-}
+// Returns the sets of indices whose factors are best multiplied last, in that order. It takes all
+// that it can before the rest might be lifted, so that a product is only regrouped a few times for
+// each of its indices, however many factors it has.
+fn Planner.fastest(self, factors: [Node]) -> List<List<Size>> {
+  hint.no_inline()
+  var groups = Set.of(factors.map(factor => factor.indices)).keys()
+  if factors.size == 2 or groups.size == 1 { return [] }
 
-// The indices of the factors without which the rest are multiplied least often. A batch loop is
-// outermost whatever that costs, so going by depth would leave `2 * a[i] * s[n]` unlifted.
-fn Planner.best_left_out(self, factors: [Node]) -> List<Size>? {
-  groups = Set.of(factors.map(factor => factor.indices)).keys()
   var users = Map<Size, Int>()
   for group in groups {
     for index in group { users.increment(index) }
   }
 
-  groups.max_by(group => {
-    rest = users.keys().filter(index => users[index] > 1 or not group.has(index))
-    varies_by_row = @batch.any(index => group.has(index))
-    (-@runs(rest), varies_by_row, @depth(group), group.size)
-  })
+  groups.sort_by(group => (not @batch.any(index => group.has(index)), -@depth(group), -group.size))
+  if not @batch.is_empty() {
+    groups.insert(0, groups.remove(@best_left_out(groups, users)))
+  }
+
+  var count = 0
+  loop {
+    taken = groups[count]
+    count += 1
+    for index in taken { users[index] -= 1 }
+    if groups.size - count <= 2 or taken.any(index => users[index] < 2) {
+      return groups[..count].reversed()
+    }
+  }
+}
+
+// Finds the first group without which the rest are multiplied least often. A batch loop is
+// outermost whatever that costs, so going by depth would leave `2 * a[i] * s[n]` unlifted.
+fn Planner.best_left_out(self, groups: [List<Size>], users: Map<Size, Int>) -> Size {
+  indices = users.keys()
+  groups.find_min_by(
+    group => @runs(indices.filter(index => users[index] > 1 or not group.has(index)))
+  ) else panic("a product has factors")
 }
 
 // How often a product with these indices is computed, once it's lifted or tabulated. That only
