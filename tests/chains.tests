@@ -1,6 +1,9 @@
 // Chains of matrix products, none of which should be worked out twice.
 
 import indexloops { Array, Routine, c, generate }
+import random { Rng }
+import ./checks { check_within }
+import ./model { Case, Factor, Term, blank_case }
 
 fn matrix(name: Str, rows: Int, columns: Int, is_column_major: Bool) -> Array {
   Array {
@@ -42,4 +45,69 @@ test "a layer with a bias is worked out once for each row" {
 
   expect generate("f", "Y[n,i] = V[i,h] * (W[h,j] * X[n,j] + b[h])", arrays, c()).multiplications
     == 327_680_000
+}
+
+// The part of a chain that leads from one index to another. A product has two halves, and a matrix
+// has none.
+data Link { first: Int, last: Int, halves: List<Link> }
+
+fn random_link(first: Int, last: Int, edit rng: Rng) -> Link {
+  if last == first + 1 { return Link { first, last, halves: [] } }
+  middle = rng.between(first + 1, last - 1)
+  Link {
+    first,
+    last,
+    halves: [random_link(first, middle, edit rng), random_link(middle, last, edit rng)],
+  }
+}
+
+fn Link.middle(self) -> Int { @halves[0].last }
+
+fn Link.term(self, edit case: Case, edit rng: Rng) -> Term {
+  factors = @halves.map(half => if half.halves.is_empty() {
+    case.new_array([half.first, half.last], edit rng)
+  } else {
+    Factor.group([half.term(edit case, edit rng)])
+  })
+
+  Term { sign: 1, factors }
+}
+
+// The multiplications that it takes to work out each product once.
+fn Link.least_work(self, sizes: [Int]) -> Int {
+  if @halves.is_empty() { return 0 }
+  sizes[@first] * sizes[@middle()] * sizes[@last] + @halves.sum(half => half.least_work(sizes))
+}
+
+// Whether any outermost loop lets each product be worked out once. Rows and columns always fit.
+fn Link.needs_no_repeats(self, sizes: [Int], limit: Int) -> Bool {
+  [@first, @middle(), @last].any(outer => @goes_along(outer, sizes, limit))
+}
+
+// Each half has to be held whole, or else be worked out a row or a column at a time in that loop.
+fn Link.goes_along(self, outer: Int, sizes: [Int], limit: Int) -> Bool {
+  @halves.all(half => {
+    half.halves.is_empty()
+      or (sizes[half.first] * sizes[half.last] <= limit and half.needs_no_repeats(sizes, limit))
+      or ((half.first == outer or half.last == outer) and half.goes_along(outer, sizes, limit))
+  })
+}
+
+test "no product of a chain is worked out twice if some order of loops avoids it" (seed: u64) {
+  set_time_limit(120s)
+  var rng = random.new(seed)
+  for _ in 0..10 {
+    sizes = List.filled_by(rng.between(4, 8), _ => rng.between(2, 3))
+    limit = rng.between(3, 7)
+    chain = random_link(0, sizes.size - 1, edit rng)
+    var case = blank_case(sizes)
+    _ = case.new_array([chain.first, chain.last], edit rng)
+    case.terms = [chain.term(edit case, edit rng)]
+
+    check_within(limit, case, edit rng)
+    if chain.needs_no_repeats(sizes, limit) {
+      expect generate("f", case.formula(), case.arrays(), c(), limit).multiplications
+        == chain.least_work(sizes)
+    }
+  }
 }

@@ -6,6 +6,16 @@ import ./machine { Machine, infix, lisp, run, updated }
 import ./model { Case }
 
 pub fn check(case: Case, edit rng: Rng) {
+  max_temporary: Int? = match rng.below(10) {
+    0..=2 => rng.below(9)
+    3 | 4 => 0
+    else => none
+  }
+
+  check_within(max_temporary, case, edit rng)
+}
+
+pub fn check_within(max_temporary: Int?, case: Case, edit rng: Rng) {
   (has_updates, counts_from_one) = (rng.chance(0.7), rng.chance(0.3))
   var language = if rng.chance(0.5) {
     lisp(has_updates, counts_from_one)
@@ -14,12 +24,6 @@ pub fn check(case: Case, edit rng: Rng) {
   }
 
   if rng.chance(0.3) { language.max_value_depth = rng.below(4) }
-  max_temporary: Int? = match rng.below(10) {
-    0..=2 => rng.below(9)
-    3 | 4 => 0
-    else => none
-  }
-
   routine = generate(
     "f",
     case.formula(),
@@ -62,6 +66,12 @@ pub fn check(case: Case, edit rng: Rng) {
   expect machine.writes.all(write => writable.has(write) or not before.has(write.0))
   expect routine.temporary_elements
     == machine.buffers.values()[before.size..].sum(buffer => buffer.size)
+  if max_temporary is some(limit) {
+    expect machine.buffers.all((name, buffer) => {
+      before.has(name) or name == "result" or buffer.size <= limit
+    })
+  }
+
   expect machine.multiplications == routine.multiplications
   expect machine.offset_multiplications == routine.offset_multiplications
   expect routine.multiplications <= plain_count

@@ -369,3 +369,23 @@ fn reads(terms: [Term]) -> List<Use> {
     :group(inner) => reads(inner)
   })
 }
+
+// A case for a test to fill in, whose indices i0, i1 and so on have these sizes.
+pub fn blank_case(sizes: [Int]) -> Case {
+  var case = Case { values: Map(), update: "=" }
+  for at, size in sizes { case.values["i{at}"] = List.filled_by(size, n => n) }
+  case
+}
+
+// Adds an array with these indices, which is as likely to be column-major as row-major.
+pub fn Case.new_array(edit self, indices: [Int], edit rng: Rng) -> Factor {
+  array = Array {
+    name: "a{@uses.size}",
+    dimensions: indices.map(index => @values["i{index}"].size),
+    layout: if rng.chance(0.5) { :column_major } else { :row_major },
+  }
+
+  use = Use { array, subscripts: indices.map(index => Subscript.alone("i{index}")) }
+  @uses.push(use)
+  :use(use)
+}
