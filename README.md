@@ -158,6 +158,11 @@ A last argument, `max_temporary`, limits the elements in each temporary that onl
 it's 65,536, or the span of the formula's largest array if that's more. Work that doesn't fit is
 repeated. In C, temporaries past the first 16 KB are allocated, and the routine aborts if that fails.
 
+A product that's too large for a temporary is worked out a row or a column at a time, whatever the
+layouts. So `Y[i,n] = V[i,g] * (U[g,h] * (W[h,j] * X[j,n]))` goes a column at a time if it has to, and
+repeats nothing. That takes one index that all of the large products have. If your parentheses leave
+none, as in `((A * (B * C)) * D) * E`, work is repeated.
+
 **Careful: a tight `max_temporary` can make a matrix chain's work grow exponentially.** Applying ten
 3 by 3 matrices to a vector takes 90 multiplications, but 265,716 with a limit of 2.
 

@@ -129,7 +129,11 @@ test "work is repeated if its table would pass the limit, but shared storage is 
   formula = "y[i] = A[i,j] * A[j,k] * x[k]"
   expect generate("f", formula, arrays, c(), max_temporary: 9).multiplications == 81 + 81
   limited = generate("f", formula, arrays, c(), max_temporary: 8)
-  expect limited.temporary_elements == 0 and limited.multiplications == 729 + 81
+  expect limited.temporary_elements == 0 and limited.multiplications == 81 + 81
+
+  // That uses up the inner product an element at a time, which can't be done for two of them.
+  longer = generate("f", "y[i] = A[i,j] * A[j,k] * A[k,l] * x[l]", arrays, c(), max_temporary: 8)
+  expect longer.temporary_elements == 0 and longer.multiplications == 9 * (729 + 81) + 81
   expect generate("f", "y[i] = A[i,j] * y[j]", arrays, c(), max_temporary: 0).temporary_elements
     == 9
 }

@@ -12,7 +12,8 @@ import ./formula { Update }
 import ./memory { Memory, Storage }
 import ./nest { arrange, first_of }
 import ./order { loop_order, temporary_steps }
-import ./point { Subscript, just, swept }
+import ./point { Step, Subscript, just, swept }
+import ./room { Room }
 import ./sharing { row_loops, sharing }
 import ./splitting { split_deep_values }
 import ./stages { in_stages }
@@ -40,7 +41,10 @@ pub fn plan(
   output = assignment.output
   var planner = Planner {
     indices: assignment.indices,
-    room: room else default_room(assignment.value.accesses() + [output]),
+    room: Room {
+      indices: assignment.indices,
+      elements: room else default_room(assignment.value.accesses() + [output]),
+    },
     parameter_count: memory.storages.size,
     integers: assignment.indices.map(index => index.name),
   }
@@ -90,7 +94,7 @@ fn default_room(accesses: [Access]) -> Int {
 // when it's closed. An index's loop variable has the same number as the index.
 type Planner {
   indices: [Index],
-  room: Int,  // The most elements in a temporary that only saves time.
+  room: Room,
   parameter_count: Size,
   temporaries: List<Storage> = [],
   integers: List<Text>,
@@ -136,7 +140,7 @@ fn Planner.assign_indirectly(edit self, output: Access, update: Update, node: No
 
 // Writes each element once, after all the reads that its value takes.
 fn Planner.assign_each(edit self, target: Access, update: Update, node: Node) {
-  order = loop_order(@unopened(target), target.steps, node, @indices)
+  order = @order(@unopened(target), target.steps, node)
   @open_loops(order)
   @emit(:store(@element(target), update, @value(node)))
   @close_loops(order.size)
@@ -144,7 +148,7 @@ fn Planner.assign_each(edit self, target: Access, update: Update, node: Node) {
 
 fn Planner.assign_sum(edit self, target: Access, update: Update, summed: [Size], body: Node) {
   // The target's indices are listed first, so that a tie favors an accumulator.
-  order = loop_order(@unopened(target) + summed, target.steps, body, @indices)
+  order = @order(@unopened(target) + summed, target.steps, body)
   nest = arrange(order, summed, update)
 
   @open_loops(nest.outer)
@@ -158,6 +162,13 @@ fn Planner.assign_sum(edit self, target: Access, update: Update, summed: [Size],
 
   @emit(:store(@element(target), nest.update, value))
   @close_loops(nest.outer.size + nest.adding.size)
+}
+
+// Orders a nest inside the open loops. Not repeating a sum matters more than small steps do.
+fn Planner.order(self, loops: [Size], written: [Step], body: Node) -> List<Size> {
+  hint.no_inline()
+  nearest = loop_order(loops, written, body, @indices)
+  @room.without_repeats(@opened(), nearest, body) else nearest
 }
 
 // Returns a node's value for use in the innermost open loop. If it doesn't change in that loop,
@@ -177,19 +188,38 @@ fn Planner.value(edit self, node: Node) -> Value {
 // holds it. Returns none if that wouldn't help, or would take too much room.
 fn Planner.tabulate(edit self, node: Node) -> Access? {
   if node.kind is :number(_) | :element(_) { return none }
-  needed = @open.map(outer => outer.index).filter(index => node.indices.has(index))
+  needed = @opened().filter(index => node.indices.has(index))
+  depth = try @table_depth(node, needed)
+  if depth == needed.size { return none }
+  @fill_table(node, needed[depth..], depth)
+}
+
+// How many of the open loops go around a node's table. If that's all that are `needed`, it has no
+// table. Returns none if the node has to be repeated, for lack of room.
+fn Planner.table_depth(self, node: Node, needed: [Size]) -> Size? {
+  hint.no_inline()
+  open = @opened()
+  (deepest, _) = @table_for(node.indices)
   may_stay = @loops_outside(node, needed)
-  depth = try @open.find_where(outer => not may_stay.has(outer.index))
-  spread = needed[depth..]
-  if spread.is_empty() or not @fits(spread) { return none }
-  @fill_table(node, spread, depth)
+  best = open.find_where(index => not may_stay.has(index)) else open.size
+
+  // Failing that, the smallest table that fits is taken, and if possible one that lets the sums
+  // inside the node fit too.
+  in_batch = min(deepest, open.find_where(index => not @batch.has(index)) else open.size)
+  depths = ([best] + List.filled_by(deepest + 1 - in_batch, n => Size(deepest - n))).filter(
+    depth => depth == needed.size or @room.fits(needed[depth..])
+  )
+  :sum(summed, body) = node.kind else return depths.first()
+  depths.first_where(depth => {
+    @room.without_repeats(open[..depth], needed[depth..] + summed, body) is not none
+  }) else depths.first()
 }
 
 // Computes all of a node's values before anything else, or before the rest of the row that they
 // belong to, and returns a node that looks them up. Returns none if that would take too much room.
 fn Planner.stage(edit self, node: Node) -> Node? {
   (depth, spread) = @table_for(node.indices)
-  if not @fits(spread) { return none }
+  if not @room.fits(spread) { return none }
   Node(:element(@fill_table(node, loop_order(spread, [], node, @indices), depth)))
 }
 
@@ -218,15 +248,6 @@ fn Planner.loops_outside(self, node: Node, needed: [Size]) -> List<Size> {
   needed.filter(index => @batch.has(index)) + order[..first_of(summed, order)]
 }
 
-fn Planner.fits(self, indices: [Size]) -> Bool {
-  var size = 1
-  for index in indices {
-    size = size.checked_mul(@indices[index].size) else return false
-  }
-
-  size <= @room
-}
-
 // Emits whatever has to come before the node's value can be used in the innermost open loop.
 fn Planner.compute(edit self, node: Node) -> Value {
   match node.kind {
@@ -237,7 +258,7 @@ fn Planner.compute(edit self, node: Node) -> Value {
       is_negated: term.is_negated,
       value: @value(term.node),
     }))
-    :sum(summed, body) => @accumulate(loop_order(summed, [], body, @indices), body)
+    :sum(summed, body) => @accumulate(@order(summed, [], body), body)
   }
 }
 
@@ -298,7 +319,7 @@ fn Planner.runs(self, indices: [Size]) -> Int {
   (_, spread) = @table_for(indices)
   around = @open[..@depth(indices)].map(outer => outer.index)
   var count = 1
-  for index in if @fits(spread) { indices } else { around } {
+  for index in if @room.fits(spread) { indices } else { around } {
     count = count.saturating_mul(@indices[index].size)
   }
 
@@ -369,7 +390,7 @@ fn Planner.stand_in(edit self, output: Access, sizes: [Int]) -> Access {
 // Each row reuses the array, so it gets an axis with a stride of 0 for each open batch loop.
 // Without that, a read of it would seem to be the same for every row, and be lifted out of them.
 fn Planner.declare(edit self, name: Str, dimensions: [Int], subscripts: [Subscript]) -> Access {
-  rows = @open.map(outer => outer.index).filter(index => @batch.has(index))
+  rows = @opened().filter(index => @batch.has(index))
   reused = rows.map(index => Axis { size: @indices[index].size, stride: 0 })
   view = View(@parameter_count + @temporaries.size, 0, reused + packed(dimensions)) catch _ {
     panic("a temporary fits in the room, or is no larger than the output")
@@ -399,6 +420,8 @@ fn Planner.emit(edit self, take statement: Statement) {
 fn Planner.depth(self, indices: [Size]) -> Size {
   (@open.find_last_where(outer => indices.has(outer.index)) else -1) + 1
 }
+
+fn Planner.opened(self) -> List<Size> { @open.map(outer => outer.index) }
 
 fn Planner.unopened(self, target: Access) -> List<Size> {
   target.indices().filter(index => not @open.any(outer => outer.index == index))
