@@ -1,0 +1,84 @@
+// On large matrices, the busiest loops should run along neighboring memory.
+
+import indexloops { Array, Routine, generate }
+import ./machine { Form, lisp, read_routine }
+import ./subscripts { Filled, outcome }
+
+// An innermost loop's multiplications in one call, and the furthest that any array moves in a pass.
+data Walk { multiplications: Int, stride: Int }
+
+fn walks(forms: [Form], runs: Int) -> List<Walk> {
+  forms.filter(form => form.word == "for").flat_map(form => {
+    passes = runs * (form.items[1].word.to_int() else panic("a loop has a size"))
+    if form.items.any(item => item.word == "for") { return walks(form.items, passes) }
+    [Walk { multiplications: passes * form.products(), stride: form.furthest(form.items[0].word) }]
+  })
+}
+
+fn Form.products(self) -> Int { Int(@word == "times") + @items.sum(item => item.products()) }
+
+fn Form.furthest(self, index: Str) -> Int {
+  if @word == "get" {
+    return (@items[1].offset(index, 1) - @items[1].offset(index, 0)).abs()
+  }
+
+  @items.map(item => item.furthest(index)).max() else 0
+}
+
+// An offset's value if every other variable is 0.
+fn Form.offset(self, index: Str, value: Int) -> Int {
+  if @items.is_empty() {
+    return if @word == index { value } else { @word.to_int() else 0 }
+  }
+
+  (left, right) = (@items[0].offset(index, value), @items[1].offset(index, value))
+  match @word {
+    "+" => left + right
+    "-" => left - right
+    else => left * right
+  }
+}
+
+// The furthest that an array moves in any loop that does at least half as much as the busiest.
+pub fn busiest_stride(routine: Routine) -> Int {
+  all = walks(read_routine(routine.source).items, 1)
+  most = all.map(walk => walk.multiplications).max() else panic("the routine has a loop")
+  all.map(walk => if 2 * walk.multiplications >= most { walk.stride } else { 0 }).max() else 0
+}
+
+fn square(name: Str) -> Array { Array { name, dimensions: [2048, 2048] } }
+
+test "a trace runs along rows" {
+  formula = each(
+    "s = A[i,j] * B[j,k] * C[k,i]",
+    "s = (A[i,j] * B[j,k]) * C[k,i]",
+    "d[i] = A[i,j] * B[j,k] * C[k,i]",
+  )
+
+  others = [Array { name: "s" }, Array { name: "d", dimensions: [2048] }]
+  routine = generate("f", formula, others + ["A", "B", "C"].map(square), lisp(true, false))
+  expect routine.multiplications <= 8_594_128_896 and routine.temporary_elements == 2048
+  expect busiest_stride(routine) == 1
+}
+
+test "a trace has the right value" {
+  matrices = [("A", [1, 2, 3, 4]), ("B", [5, 6, 7, 8]), ("C", [1, 0, 2, 1])].map(
+    ((name, values)) => {
+      Filled { array: Array { name, dimensions: [2, 2] }, contents: values }
+    }
+  )
+
+  given = [Filled { array: Array { name: "s" }, contents: [0] }] + matrices
+  expect outcome("s = A[i,j] * B[j,k] * C[k,i]", given).output == [113]
+}
+
+test "a product of column-major matrices goes by way of one column, if there's room" {
+  formula = "C[i,j] = A[i,k] * B[k,j]"
+  arrays = [square("C")] + ["A", "B"].map(name => Array { ..square(name), layout: :column_major })
+  routine = generate("f", formula, arrays, lisp(true, false))
+  expect routine.multiplications == 8_589_934_592 and routine.temporary_elements == 2048
+  expect busiest_stride(routine) == 1
+
+  limited = generate("f", formula, arrays, lisp(true, false), max_temporary: 0)
+  expect limited.multiplications == 8_589_934_592 and limited.temporary_elements == 0
+}
