@@ -377,12 +377,17 @@ pub fn blank_case(sizes: [Int]) -> Case {
   case
 }
 
-// Adds an array with these indices, which is as likely to be column-major as row-major.
-pub fn Case.new_array(edit self, indices: [Int], edit rng: Rng) -> Factor {
+// Adds an array with these indices, which is as likely to be column-major as row-major. With a
+// `pitch`, a small matrix has its rows or columns as far apart as a large one does.
+pub fn Case.new_array(edit self, indices: [Int], edit rng: Rng, pitch: Int? = none) -> Factor {
+  is_column_major = rng.chance(0.5)
   array = Array {
     name: "a{@uses.size}",
     dimensions: indices.map(index => @values["i{index}"].size),
-    layout: if rng.chance(0.5) { :column_major } else { :row_major },
+    layout: match pitch {
+      some(far) if indices.size == 2 => :strides(if is_column_major { [1, far] } else { [far, 1] })
+      else => if is_column_major { :column_major } else { :row_major }
+    },
   }
 
   use = Use { array, subscripts: indices.map(index => Subscript.alone("i{index}")) }

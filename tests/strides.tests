@@ -1,7 +1,10 @@
 // On large matrices, the busiest loops should run along neighboring memory.
 
 import indexloops { Array, Routine, generate }
+import random { Rng }
+import ./checks { check_within }
 import ./machine { Form, lisp, read_routine }
+import ./model { Case, Factor, Term, blank_case }
 import ./subscripts { Filled, outcome }
 
 // An innermost loop's multiplications in one call, and the furthest that any array moves in a pass.
@@ -81,4 +84,54 @@ test "a product of column-major matrices goes by way of one column, if there's r
 
   limited = generate("f", formula, arrays, lisp(true, false), max_temporary: 0)
   expect limited.multiplications == 8_589_934_592 and limited.temporary_elements == 0
+}
+
+// A product of two or three matrices, or the diagonal or the trace of three. It may be scaled, have
+// parentheses, or be added to the output.
+fn random_product(size: Int, pitch: Int?, edit rng: Rng) -> Case {
+  var case = blank_case(List.filled(4, size))
+  shapes: List<(List<Int>, List<Int>)> = [
+    ([0, 2], [0, 1, 2]),
+    ([0, 3], [0, 1, 2, 3]),
+    ([0], [0, 1, 2, 0]),
+    ([], [0, 1, 2, 0]),
+  ]
+
+  (written, path) = shapes[rng.below(4)]
+  output = case.new_array(written, edit rng, pitch)
+  var factors =
+    List.filled_by(path.size - 1, at => case.new_array(path[at..at + 2], edit rng, pitch))
+  if factors.size == 3 and rng.chance(0.5) {
+    at = rng.below(2)
+    pair = [factors.remove(at), factors.remove(at)]
+    factors.insert(at, :group([Term { sign: 1, factors: pair }]))
+  }
+
+  if rng.chance(0.3) { factors.push(:number(3)) }
+  case.terms = [Term { sign: 1, factors }]
+  if rng.chance(0.3) {
+    case.terms.push(Term { sign: -1, factors: [Factor.number(2), output] })
+  }
+
+  if rng.chance(0.3) { case.update = "+=" }
+  case
+}
+
+test "any product of large matrices runs along neighboring memory, if a row fits" (seed: u64) {
+  var rng = random.new(seed)
+  for _ in 0..10 {
+    size = [100, 257, 2048][rng.below(3)]
+    case = random_product(size, none, edit rng)
+    max_temporary: Int? = if rng.chance(0.5) { size } else { none }
+    routine = generate("f", case.formula(), case.arrays(), lisp(true, false), max_temporary)
+    expect busiest_stride(routine) == 1
+    expect routine.multiplications < (case.uses.size - 2) * size.pow(3) + 4 * size.pow(2)
+  }
+}
+
+test "a product whose rows are far apart has the right value" {
+  set_time_limit(120s)
+  var rng = random.new(each(0..100))
+  max_temporary: Int? = if rng.chance(0.5) { 8 } else { none }
+  check_within(max_temporary, random_product(8, 512, edit rng), edit rng)
 }
