@@ -26,6 +26,9 @@
 - Rounding may change, since lifting work regroups sums and products. Parentheses are kept.
 - Products, sums over an index and whole parentheses are lifted, but terms are added in the order
   written. So `C[i,j] = x[i] + z[i] + y[j]` adds `x[i]` and `z[i]` for every `j`.
+- A loop only gets a temporary row for the sake of its strides if it makes at least 3 passes over a
+  stretch of at least 4,096 elements, the row has at least 8, and the routine as a whole should gain. That
+  may cost up to 1% more multiplications.
 - An index counts as used wherever it's written, even if it cancels out, as in `x[i-i]`.
 - An index has one range or size in the whole formula, even in separate terms. A size of 1 isn't
   stretched. Only a bare `i` gives a size, and not `i+0` or `1*i`.

@@ -163,6 +163,10 @@ layouts. So `Y[i,n] = V[i,g] * (U[g,h] * (W[h,j] * X[j,n]))` goes a column at a 
 repeats nothing. That takes one index that all of the large products have. If your parentheses leave
 none, as in `((A * (B * C)) * D) * E`, work is repeated.
 
+If the busiest loop would walk down the columns of a large matrix, a temporary row or column lets it run
+along neighboring memory instead. That's what happens to `s = A[i,j] * B[j,k] * C[k,i]`, and to a product
+of column-major matrices whose output is row-major.
+
 **Careful: a tight `max_temporary` can make a matrix chain's work grow exponentially.** Applying ten
 3 by 3 matrices to a vector takes 90 multiplications, but 265,716 with a limit of 2.
 

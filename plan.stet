@@ -6,9 +6,11 @@ import ./bounds { is_safe, stays_in_bounds }
 import ./code {
   Code, Element, Loop, Offset, Part, Place, SignedValue, Statement, Value, empty_code, is_for,
 }
+import ./estimate { Estimate }
 import ./expression { Assignment, Index, Node, zero }
 import ./factoring { factored, set_apart }
 import ./formula { Update }
+import ./jumps { copy_depth, jumps, jumps_along, prefers_row, straightened }
 import ./memory { Memory, Storage }
 import ./nest { arrange, first_of }
 import ./order { loop_order, temporary_steps }
@@ -27,7 +29,7 @@ pub fn plan(
   assignment: Assignment,
   update: Update,
   memory: Memory,
-  room: Int?,
+  max_temporary: Int?,
   max_value_depth: Int?,
 ) -> Code {
   claim if succeeds {
@@ -38,13 +40,36 @@ pub fn plan(
       and result.sizes == assignment.sizes()
   }
 
+  room = Room {
+    indices: assignment.indices,
+    elements: max_temporary else default_room(assignment.value.accesses() + [assignment.output]),
+  }
+
+  // Mending jumps takes temporaries and more loops, so it has to pay for the routine as a whole.
+  var code = draft(assignment, update, memory, room, mends_jumps: false)
+  plain = Estimate(code.body)
+  if plain.jumps > 0.0 {
+    mended = draft(assignment, update, memory, room, mends_jumps: true)
+    if Estimate(mended.body).is_faster_than(plain) { code = mended }
+  }
+
+  if max_value_depth is some(limit) { split_deep_values(edit code, limit) }
+  if not stays_in_bounds(code) { panic("the planned loops leave an array") }
+  code
+}
+
+fn draft(
+  assignment: Assignment,
+  update: Update,
+  memory: Memory,
+  room: Room,
+  mends_jumps: Bool,
+) -> Code {
   output = assignment.output
   var planner = Planner {
     indices: assignment.indices,
-    room: Room {
-      indices: assignment.indices,
-      elements: room else default_room(assignment.value.accesses() + [output]),
-    },
+    room,
+    mends_jumps,
     parameter_count: memory.storages.size,
     integers: assignment.indices.map(index => index.name),
   }
@@ -68,7 +93,7 @@ pub fn plan(
   planner.close_loops(planner.batch.size)
 
   Planner { temporaries, integers, numbers, body, .. } = take planner
-  var code = Code {
+  Code {
     ..empty_code(memory, output.view),
     output_subscripts: output.subscripts,
     sizes,
@@ -77,10 +102,6 @@ pub fn plan(
     numbers,
     body,
   }
-
-  if max_value_depth is some(limit) { split_deep_values(edit code, limit) }
-  if not stays_in_bounds(code) { panic("the planned loops leave an array") }
-  code
 }
 
 // Half a megabyte of floats is cheap anywhere, and so is as much again as the largest array spans.
@@ -95,6 +116,7 @@ fn default_room(accesses: [Access]) -> Int {
 type Planner {
   indices: [Index],
   room: Room,
+  mends_jumps: Bool,
   parameter_count: Size,
   temporaries: List<Storage> = [],
   integers: List<Text>,
@@ -109,10 +131,41 @@ fn Planner.assign(edit self, target: Access, update: Update, node: Node) {
   // allow(may-not-terminate): a node is tabulated at most once, and then only its parts are visited.
   // A sum that's the same for several of the target's elements is lifted like any other value.
   if node.kind is :sum(summed, body) and target.indices().all(index => node.indices.has(index)) {
-    @assign_sum(target, update, summed, body)
+    match @order_of_rows(target, node) {
+      some(order) => @assign_by_rows(target, update, node, order)
+      none => @assign_sum(target, update, summed, body)
+    }
   } else {
     @assign_each(target, update, node)
   }
+}
+
+// If a sum is best worked out along a loop in which the target jumps, returns the order of the
+// target's loops, with that one last.
+fn Planner.order_of_rows(self, target: Access, node: Node) -> List<Size>? {
+  hint.no_inline()
+  :sum(summed, body) = node.kind else return none
+  if not @mends_jumps { return none }
+  (open, loops) = (@opened(), @unopened(target))
+  order = @order(loops, target.steps, node)
+  direct = @order(loops + summed, target.steps, body)
+
+  // One of the sum's own loops may have to be outermost.
+  would_repeat = @room.without_repeats(open, loops, node) is none
+    and @room.without_repeats(open, direct, body) is not none
+  is_better = jumps_along(@room, try order.last(), target.steps)
+    and prefers_row(@room, open + order, node)
+    and jumps(@room, open, order, target.steps, node)
+      < jumps(@room, open, direct, target.steps, body)
+  if is_better and not would_repeat { order } else { none }
+}
+
+fn Planner.assign_by_rows(edit self, target: Access, update: Update, node: Node, order: [Size]) {
+  hint.no_inline()
+  @open_loops(order[..order.size - 1])
+  row = @fill_table(node, order.last_items(1), @open.size)
+  @assign_each(target, update, Node(:element(row)))
+  @close_loops(order.size - 1)
 }
 
 // Gives each element the total of the combinations that name it, however many they are.
@@ -168,7 +221,8 @@ fn Planner.assign_sum(edit self, target: Access, update: Update, summed: [Size],
 fn Planner.order(self, loops: [Size], written: [Step], body: Node) -> List<Size> {
   hint.no_inline()
   nearest = loop_order(loops, written, body, @indices)
-  @room.without_repeats(@opened(), nearest, body) else nearest
+  order = @room.without_repeats(@opened(), nearest, body) else nearest
+  if @mends_jumps { straightened(@room, @opened(), order, written, body) } else { order }
 }
 
 // Returns a node's value for use in the innermost open loop. If it doesn't change in that loop,
@@ -187,11 +241,20 @@ fn Planner.value(edit self, node: Node) -> Value {
 // Computes a node ahead of time for every pass of some inner loops, and returns the temporary that
 // holds it. Returns none if that wouldn't help, or would take too much room.
 fn Planner.tabulate(edit self, node: Node) -> Access? {
-  if node.kind is :number(_) | :element(_) { return none }
-  needed = @opened().filter(index => node.indices.has(index))
-  depth = try @table_depth(node, needed)
-  if depth == needed.size { return none }
-  @fill_table(node, needed[depth..], depth)
+  match node.kind {
+    :number(_) => none
+    :element(access) => {
+      if not @mends_jumps { return none }
+      depth = try copy_depth(@room, @opened(), access.steps)
+      @fill_table(node, @opened().last_items(1), depth)
+    }
+    else => {
+      needed = @opened().filter(index => node.indices.has(index))
+      depth = try @table_depth(node, needed)
+      if depth == needed.size { return none }
+      @fill_table(node, needed[depth..], depth)
+    }
+  }
 }
 
 // How many of the open loops go around a node's table. If that's all that are `needed`, it has no
@@ -210,9 +273,12 @@ fn Planner.table_depth(self, node: Node, needed: [Size]) -> Size? {
     depth => depth == needed.size or @room.fits(needed[depth..])
   )
   :sum(summed, body) = node.kind else return depths.first()
-  depths.first_where(depth => {
-    @room.without_repeats(open[..depth], needed[depth..] + summed, body) is not none
-  }) else depths.first()
+  depth = depths.first_where(each => {
+    @room.without_repeats(open[..each], needed[each..] + summed, body) is not none
+  }) else try depths.first()
+
+  may_have_row = @mends_jumps and in_batch < depth == needed.size
+  if may_have_row and prefers_row(@room, needed, node) { depth - 1 } else { depth }
 }
 
 // Computes all of a node's values before anything else, or before the rest of the row that they
@@ -313,17 +379,10 @@ fn Planner.best_left_out(self, groups: [List<Size>], users: Map<Size, Int>) -> S
   ) else panic("a product has factors")
 }
 
-// How often a product with these indices is computed, once it's lifted or tabulated. That only
-// ranks products, so it may saturate.
+// How often a product with these indices is computed, once it's lifted or tabulated.
 fn Planner.runs(self, indices: [Size]) -> Int {
   (_, spread) = @table_for(indices)
-  around = @open[..@depth(indices)].map(outer => outer.index)
-  var count = 1
-  for index in if @room.fits(spread) { indices } else { around } {
-    count = count.saturating_mul(@indices[index].size)
-  }
-
-  count
+  @room.count(if @room.fits(spread) { indices } else { @opened()[..@depth(indices)] })
 }
 
 fn Planner.accumulate(edit self, order: [Size], body: Node) -> Value {

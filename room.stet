@@ -16,6 +16,18 @@ pub fn Room.fits(self, spread: [Size]) -> Bool {
   size <= @elements
 }
 
+// How many combinations these indices have. That only ranks choices, so it may saturate.
+pub fn Room.count(self, indices: [Size]) -> Int {
+  var count = 1
+  for index in indices { count = count.saturating_mul(@indices[index].size) }
+  count
+}
+
+// Whether a nest can have this order, without repeating a sum that another order wouldn't.
+pub fn Room.allows(self, open: [Size], order: [Size], body: Node) -> Bool {
+  (@without_repeats(open, order, body) else order) == order
+}
+
 // Reorders a nest's loops as little as it takes for no sum in its body to be repeated. A sum that's
 // too large for a table needs its own indices outermost, until the rest of it fits. Returns none if
 // the sums have no such index in common, or if one of the `open` loops around the nest isn't one.

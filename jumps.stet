@@ -1,0 +1,119 @@
+// Mends a nest whose innermost loop jumps through memory, as one down a column of a large matrix
+// does. Another loop can go innermost, a sum can be worked out a row at a time, or the column can
+// be copied. Each `path` here lists all of the loops around some work, from the outermost inward.
+
+import ./expression { Node }
+import ./order { loop_order }
+import ./point { Step }
+import ./room { Room }
+
+// A shorter loop isn't worth making innermost, and nor is a copy that's read fewer times.
+const long_loop = 8
+
+// Whether a loop skips elements, over a stretch that would fill a cache of 32 KB.
+pub fn is_jump(stride: Int, size: Int) -> Bool {
+  stride.abs() > 1 and size > 2 and i128(stride.abs()) * size >= 4096
+}
+
+// Moves the best loop of a nest innermost, if that cuts its jumps and repeats no sum.
+pub fn straightened(
+  room: Room,
+  open: [Size],
+  order: [Size],
+  written: [Step],
+  body: Node,
+) -> List<Size> {
+  var best = copy order, least = jumps(room, open, order, written, body)
+  for index in reverse order {
+    if least == 0 { break }
+    moved = order.filter(other => other != index) + [index]
+    if room.indices[index].size < long_loop or not room.allows(open, moved, body) { continue }
+    found = jumps(room, open, moved, written, body)
+    if found < least { (best, least) = (moved, found) }
+  }
+
+  best
+}
+
+// Rates how much a nest jumps, from 0. If there are sums in its innermost loop, only they matter.
+pub fn jumps(room: Room, open: [Size], order: [Size], written: [Step], body: Node) -> Int {
+  path = open + order
+  inside = Inside(room, path, body)
+  if inside.sums.is_empty() { return penalty(room, path, inside.reads, written) }
+  inside.sums.sum(sum => {
+    (plain, by_row) = ways_to_add_up(room, path, sum)
+    if order.is_empty() { plain } else { min(plain, by_row else plain) }
+  })
+}
+
+// Whether a sum is better worked out in a row along the last loop, than one element at a time.
+pub fn prefers_row(room: Room, path: [Size], sum: Node) -> Bool {
+  (plain, by_row) = ways_to_add_up(room, path, sum)
+  by_row is some(found) and found < plain
+}
+
+// Where to copy what an array has along the last loop. Returns how many loops go around the copy,
+// or none if it isn't worth making.
+pub fn copy_depth(room: Room, path: [Size], steps: [Step]) -> Size? {
+  last = try path.last()
+  if not jumps_along(room, last, steps) or not room.fits([last]) { return none }
+  outer = path[..path.size - 1]
+  depth = (outer.find_last_where(index => steps.any(step => step.index == index)) else -1) + 1
+  if room.count(outer[depth..]) >= long_loop { depth } else { none }
+}
+
+// Rates a sum in an accumulator, and in a row if it can have one.
+fn ways_to_add_up(room: Room, path: [Size], sum: Node) -> (Int, Int?) {
+  :sum(summed, body) = sum.kind else panic("only a sum is added up")
+  order = loop_order(summed, [], body, room.indices)
+  plain = penalty(room, path + order, Inside(room, path + order, body).reads, [])
+
+  last = path.last() else return (plain, none)
+  (outer, row) = (path[..path.size - 1], order + [last])
+  if room.indices[last].size < long_loop
+      or not room.fits([last])
+      or not room.allows(outer, row, body) {
+    return (plain, none)
+  }
+
+  (plain, penalty(room, outer + row, Inside(room, outer + row, body).reads, []))
+}
+
+// A jump that a copy can mend counts for less. It's still worse than none, since it often leaves an
+// accumulator, which is slower than a row.
+fn penalty(room: Room, path: [Size], reads: [List<Step>], written: [Step]) -> Int {
+  last = path.last() else return 0
+  reading = reads
+    .filter(steps => jumps_along(room, last, steps))
+    .sum(steps => if copy_depth(room, path, steps) is none { 3 } else { 1 })
+  reading + if jumps_along(room, last, written) { 3 } else { 0 }
+}
+
+pub fn jumps_along(room: Room, index: Size, steps: [Step]) -> Bool {
+  steps.any(step => step.index == index and is_jump(step.stride, room.indices[index].size))
+}
+
+// What's left in a nest's innermost loop, once all that can be is lifted out or tabulated.
+data Inside { reads: List<List<Step>> = [], sums: List<read Node> = [] }
+
+fn Inside.new(room: Room, path: [Size], body: Node) -> Inside {
+  var inside = Inside {}, pending: List<read Node> = [body]
+  while pending.pop() is some(node) {
+    match node.kind {
+      :number(_) => {}
+      :element(access) => inside.reads.push(access.steps)
+      _ if is_lifted(room, path, node) => {}
+      :product(factors) => for factor in factors { pending.push(factor) }
+      :terms(terms) => for term in terms { pending.push(term.node) }
+      :sum(_, _) => inside.sums.push(node)
+    }
+  }
+
+  inside
+}
+
+fn is_lifted(room: Room, path: [Size], node: Node) -> Bool {
+  outer = path.find_where(index => not node.indices.has(index)) else return false
+  not node.indices.has(path[path.size - 1])
+    or room.fits(path[outer..].filter(index => node.indices.has(index)))
+}
