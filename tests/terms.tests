@@ -1,7 +1,10 @@
 // More terms of one shape should take no more temporary elements, and no slower loops.
 
 import indexloops { Array, Routine, generate }
+import random { Rng }
+import ./checks { check_within }
 import ./machine { lisp }
+import ./model { Case, Factor, Term, Use, blank_case }
 import ./strides { busiest_stride }
 import ./subscripts { Filled, outcome }
 
@@ -36,4 +39,73 @@ test "a term between two products reads the output's old value" {
   ])
 
   expect found.output == [96, 284, 196, 382] and found.routine.multiplications == 16
+}
+
+// Each has the output's indices, and those of a term's arrays.
+const shapes: List<(List<Int>, List<List<Int>>)> = [
+  ([0, 1], [[0, 2], [2, 1]]),
+  ([0, 1], [[0, 2], [2, 3], [3, 1]]),
+  ([0, 1], [[0, 1], [0, 2], [2, 1]]),
+  ([0], [[0, 1], [1, 2], [2]]),
+  ([0], [[0, 1], [1, 2], [2, 0]]),
+  ([], [[0, 1], [1, 2], [2, 0]]),
+  ([0, 1], [[0], [1], [1]]),
+]
+
+// A sum of terms that have one shape and the same layouts, and differ in a number and their signs.
+// All but the last shape may be scaled, or followed by a term that reads the output.
+fn random_sum(seed: u64, count: Size, size: Int, pitch: Int?) -> Case {
+  var rng = random.new(seed), case = blank_case(List.filled(4, size))
+  shape = rng.below(shapes.size)
+  (written, read_by_term) = shapes[shape]
+  output = case.new_array(written, edit rng, pitch)
+  factors = read_by_term.map(indices => case.new_array(indices, edit rng, pitch))
+  case.update = ["=", "=", "+=", "-="][rng.below(4)]
+  case.terms = List.filled_by(count, n => Term {
+    sign: if n % 3 == 1 { -1 } else { 1 },
+    factors: factors + [Factor.number(n + 2)],
+  })
+
+  match if shape == shapes.size - 1 { 0 } else { rng.below(5) } {
+    1 => case.terms = [Term { sign: 1, factors: [output, :group(case.terms)] }]
+    2 => case.terms.push(Term { sign: 1, factors: [output] })
+    3 if output is :use(use) => {
+      transposed = Use { ..use, subscripts: use.subscripts.reversed() }
+      case.terms.insert(1, Term { sign: 1, factors: [Factor.use(transposed)] })
+    }
+    else => {}
+  }
+
+  case
+}
+
+test "more terms of any one shape take no more temporary elements, and no more work each" (
+  seed: u64,
+) {
+  set_time_limit(120s)
+  size = [5, 300][seed % 2]
+  max_temporary: Int? = if seed % 3 == 0 { size } else { none }
+  [one, ten, thirty] = [1, 10, 30].map(count => {
+    case = random_sum(seed, count, size, none)
+    generate("f", case.formula(), case.arrays(), lisp(true, false), max_temporary)
+  }) else panic("there are three")
+
+  expect thirty.temporary_elements <= ten.temporary_elements
+  expect thirty.multiplications <= 3 * ten.multiplications
+  if size > 5 { expect busiest_stride(thirty) <= max(1, busiest_stride(one)) }
+}
+
+test "a sum of many terms has the right value" (seed: u64) {
+  set_time_limit(120s)
+  var rng = random.new(seed)
+  max_temporary: Int? = if rng.chance(0.5) { rng.below(5) } else { none }
+  check_within(max_temporary, random_sum(seed, rng.between(2, 10), 3, none), edit rng)
+}
+
+test "so does one whose rows are far apart" {
+  set_time_limit(120s)
+  seed = u64(each(0..24))
+  var rng = random.new(seed)
+  max_temporary: Int? = if rng.chance(0.5) { 8 } else { none }
+  check_within(max_temporary, random_sum(seed, 3, 8, 512), edit rng)
 }
