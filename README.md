@@ -152,7 +152,7 @@ what's wrong.
 | `parameters` | Each buffer's storage, the fewest elements that it may have, and whether it's written. |
 | `multiplications` | How often one call multiplies two values. |
 | `offset_multiplications` | How often it multiplies an index by a stride. |
-| `temporary_elements` | The total size of its temporary arrays. |
+| `temporary_elements` | The total size of its temporary arrays. One that's finished with is reused. |
 
 A last argument, `max_temporary`, limits the elements in each temporary that only saves time. By default
 it's 65,536, or the span of the formula's largest array if that's more. Work that doesn't fit is

@@ -15,6 +15,7 @@ import ./memory { Memory, Storage }
 import ./nest { arrange, first_of }
 import ./order { loop_order, temporary_steps }
 import ./point { Step, Subscript, just, swept }
+import ./reuse { reuse_temporaries }
 import ./room { Room }
 import ./sharing { row_loops, sharing }
 import ./splitting { split_deep_values }
@@ -53,6 +54,7 @@ pub fn plan(
     if Estimate(mended.body).is_faster_than(plain) { code = mended }
   }
 
+  reuse_temporaries(edit code)
   if max_value_depth is some(limit) { split_deep_values(edit code, limit) }
   if not stays_in_bounds(code) { panic("the planned loops leave an array") }
   code

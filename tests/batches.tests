@@ -91,7 +91,7 @@ test "a long chain's stages are worked out in each row, or once if they're the s
     points(),
     filled("M", [3, 2, 2], [1, 1, 0, 1, 1, 0, 2, 1, 0, 1, 1, 0]),
   ])
-  expect own.output == [141, 2, 3, 424, 5, 6] and cost(own.routine) == (3 * 70 * 4, 70 * 2)
+  expect own.output == [141, 2, 3, 424, 5, 6] and cost(own.routine) == (3 * 70 * 4, 3 * 2)
 
   common = outcome(chain(""), [points(), filled("M", [2, 2], [1, 1, 0, 1])])
   expect common.output == [141, 2, 283, 4, 425, 6]
