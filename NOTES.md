@@ -1,11 +1,13 @@
 # Notes
 
 ## Open questions about the spec
-- **What if another array in the output's storage reads across rows?** A batch is to be updated with a
-  temporary of one row, but that would break rule 4 if a row reads, under another name, what an earlier
-  row wrote. Rule 4 wins. The first batch dimension along which that may happen, and those after it, are
-  treated as part of the row, so the temporary is larger. It's judged by stretches, and rows are never
-  taken in reverse to avoid it.
+- **What if more terms can only avoid more memory by being slower?** The ticket on large inputs asks for
+  both, and for a row at a time in place. Where they clash, temporaries may still grow:
+  - Cheap terms with a lifted table each, such as `x[0,i] * (y[0,j] - m)`, go 8 to a pass, so memory grows
+    up to the 8th. Two to a pass took 1.5 to 1.7 times as long. If their running total can't be kept in the
+    output, they stay in one pass until their tables are as large as that total would be.
+  - In a batch, each term keeps its own table of what's the same for every row, such as `A[0,i,k] * B[0,k,j]`.
+    Sharing one would mean repeating that work for every row, or holding the whole batch.
 
 ## Rules that must always hold
 1. A routine never reads or writes outside the dimensions that I declared. No subscript leaves its own
@@ -19,6 +21,7 @@
 5. The count of multiplications is exactly what one call of the routine performs.
 6. No name of mine can clash with a name in the routine, or put other code into it.
 7. A long product gets a routine or a refusal, and never a crash, on a stack of 1 MiB.
+8. No temporary that only saves time passes `max_temporary`.
 
 ## Other rules
 - Multiplications of values and those in offsets are counted apart, and both counts are returned.
@@ -26,6 +29,9 @@
 - Rounding may change, since lifting work regroups sums and products. Parentheses are kept.
 - Products, sums over an index and whole parentheses are lifted, but terms are added in the order
   written. So `C[i,j] = x[i] + z[i] + y[j]` adds `x[i]` and `z[i]` for every `j`.
+- If terms take several passes, `+=` and `-=` add each in turn to the output's old value, and not their
+  total at the end. Terms inside parentheses or in shared storage need a table for their running total,
+  and stay in one pass if that doesn't fit.
 - A loop only gets a temporary row for the sake of its strides if it makes at least 3 passes over a
   stretch of at least 4,096 elements, the row has at least 8, and the routine as a whole should gain. That
   may cost up to 1% more multiplications.
@@ -51,6 +57,9 @@
 - An update in place goes a row at a time, with a temporary of at most one row, if it has batch
   dimensions (README.md) and reading the output array, by its own name, is a reason for the temporary.
   So `P[n,i] = M[i,j] * Q[n,j]` doesn't, even if `Q` is another name for `P`.
+- Rule 4 wins over a temporary of one row. If a row may read, under another name, what an earlier row
+  wrote, that batch dimension and those after it are part of the row. It's judged by stretches, and rows
+  are never taken in reverse to avoid it.
 - Batch dimensions go by what's written. `n+0` isn't `n`, and every use of the output array counts, even
   one that reads a separate stretch or is in an empty sum. An index with one value can be a batch index.
 - In a batch, work that depends on every batch index is done in its own row, and is never tabulated for

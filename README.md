@@ -167,6 +167,10 @@ If the busiest loop would walk down the columns of a large matrix, a temporary r
 along neighboring memory instead. That's what happens to `s = A[i,j] * B[j,k] * C[k,i]`, and to a product
 of column-major matrices whose output is row-major.
 
+Terms that each need a table are added in several passes, in the order written, and take turns with one
+table. So a sum of 100 matrix products takes no more temporary elements than a sum of 2. NOTES.md has the
+exceptions, which are cheap terms and work that's lifted out of a batch.
+
 **Careful: a tight `max_temporary` can make a matrix chain's work grow exponentially.** Applying ten
 3 by 3 matrices to a vector takes 90 multiplications, but 265,716 with a limit of 2.
 

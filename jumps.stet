@@ -8,7 +8,7 @@ import ./point { Step }
 import ./room { Room }
 
 // A shorter loop isn't worth making innermost, and nor is a copy that's read fewer times.
-const long_loop = 8
+pub const long_loop = 8
 
 // Whether a loop skips elements, over a stretch that would fill a cache of 32 KB.
 pub fn is_jump(stride: Int, size: Int) -> Bool {
@@ -60,6 +60,12 @@ pub fn copy_depth(room: Room, path: [Size], steps: [Step]) -> Size? {
   outer = path[..path.size - 1]
   depth = (outer.find_last_where(index => steps.any(step => step.index == index)) else -1) + 1
   if room.count(outer[depth..]) >= long_loop { depth } else { none }
+}
+
+// How many passes each sum makes that's worked out in the last of these loops.
+pub fn innermost_sum_sizes(room: Room, path: [Size], body: Node) -> List<Int> {
+  Inside(room, path, body).sums
+    .map(sum => if sum.kind is :sum(summed, _) { room.count(summed) } else { 1 })
 }
 
 // Rates a sum in an accumulator, and in a row if it can have one.

@@ -1,5 +1,7 @@
 // Turns an assignment into loops.
 
+part passes
+
 import hint
 import ./access { Access }
 import ./bounds { is_safe, stays_in_bounds }
@@ -7,10 +9,12 @@ import ./code {
   Code, Element, Loop, Offset, Part, Place, SignedValue, Statement, Value, empty_code, is_for,
 }
 import ./estimate { Estimate }
-import ./expression { Assignment, Index, Node, zero }
+import ./expression { Assignment, Index, Node, Signed, zero }
 import ./factoring { factored, set_apart }
 import ./formula { Update }
-import ./jumps { copy_depth, jumps, jumps_along, prefers_row, straightened }
+import ./jumps {
+  copy_depth, innermost_sum_sizes, jumps, jumps_along, long_loop, prefers_row, straightened,
+}
 import ./memory { Memory, Storage }
 import ./nest { arrange, first_of }
 import ./order { loop_order, temporary_steps }
@@ -127,6 +131,8 @@ type Planner {
   open: List<Loop> = [],
   batch: List<Size> = [],  // The outermost loops, if the output is updated a row at a time.
   lifts: Int = 0,          // How many products are having their slower factors planned.
+  tables: List<Table> = [],
+  is_trial: Bool = false,  // Whether it's only there to find which tables a term has.
 }
 
 fn Planner.assign(edit self, target: Access, update: Update, node: Node) {
@@ -137,6 +143,8 @@ fn Planner.assign(edit self, target: Access, update: Update, node: Node) {
       some(order) => @assign_by_rows(target, update, node, order)
       none => @assign_sum(target, update, summed, body)
     }
+  } else if node.kind is :terms(terms) {
+    @assign_terms(target, update, node, terms)
   } else {
     @assign_each(target, update, node)
   }
@@ -173,7 +181,14 @@ fn Planner.assign_by_rows(edit self, target: Access, update: Update, node: Node,
 // Gives each element the total of the combinations that name it, however many they are.
 fn Planner.total(edit self, target: Access, update: Update, node: Node) {
   if update == :set { @assign(target, :set, zero()) }
-  @assign(target, if update == :set { :add } else { update }, node)
+  adding: Update = if update == :set { :add } else { update }
+
+  // An element that several combinations name can't be the running total of one.
+  if node.kind is :terms(_) {
+    @assign_each(target, adding, node)
+  } else {
+    @assign(target, adding, node)
+  }
 }
 
 // Goes by way of a temporary, so that in each pass of the open loops, every input has been read by
@@ -195,7 +210,10 @@ fn Planner.assign_indirectly(edit self, output: Access, update: Update, node: No
 
 // Writes each element once, after all the reads that its value takes.
 fn Planner.assign_each(edit self, target: Access, update: Update, node: Node) {
-  order = @order(@unopened(target), target.steps, node)
+  @assign_in_order(target, update, node, @order(@unopened(target), target.steps, node))
+}
+
+fn Planner.assign_in_order(edit self, target: Access, update: Update, node: Node, order: [Size]) {
   @open_loops(order)
   @emit(:store(@element(target), update, @value(node)))
   @close_loops(order.size)
@@ -274,6 +292,10 @@ fn Planner.table_depth(self, node: Node, needed: [Size]) -> Size? {
   depths = ([best] + List.filled_by(deepest + 1 - in_batch, n => Size(deepest - n))).filter(
     depth => depth == needed.size or @room.fits(needed[depth..])
   )
+  if node.kind is :terms(terms) {
+    return @depth_of_total(terms, needed, depths) else depths.first()
+  }
+
   :sum(summed, body) = node.kind else return depths.first()
   depth = depths.first_where(each => {
     @room.without_repeats(open[..each], needed[each..] + summed, body) is not none
@@ -302,6 +324,7 @@ fn Planner.table_for(self, indices: [Size]) -> (Size, List<Size>) {
 fn Planner.fill_table(edit self, node: Node, spread: [Size], depth: Size) -> Access {
   inner_loops = @open.split_off(depth)
   temporary = @temporary("partial", spread)
+  @tables.push(Table { depth, size: temporary.view.end })
   @assign(temporary, :set, node)
   @open.append(inner_loops)
   temporary

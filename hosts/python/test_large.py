@@ -1,6 +1,7 @@
 """Compiles and runs the routines of very large formulas, and expects answers that are exact."""
 
 import functools
+import itertools
 import operator
 import pathlib
 import subprocess
@@ -78,6 +79,21 @@ class Large(unittest.TestCase):
         exec(loops.generate("f", formula, [loops.Array("u", [3009])], loops.python()).source, scope)
         scope["f"](u)
         self.assertEqual(u, [sum(range(i, i + 3000)) for i in range(10)] + list(range(10, 3009)))
+
+    def test_terms_that_take_several_passes_are_added_in_the_order_written(self):
+        # A 1 is lost if it's added while the total is 1e16. Each term is a product or a plain number.
+        values = [1e16, 1.0, -1e16, 1.0, 1e16, -1e16, 1.0]
+        arrays = [loops.Array("C", [9, 9]), loops.Array("A", [7, 9, 2]), loops.Array("B", [2, 9])]
+        a = [value / 2 for value in values for _ in range(18)]
+        for others in itertools.product([False, True], repeat=len(values)):
+            terms = [repr(value) if other else f"A[{n},i,k] * B[k,j]"
+                     for n, (value, other) in enumerate(zip(values, others))]
+            for update, sign in [("=", 1), ("-=", -1)]:
+                scope, c = {}, [0.0] * 81
+                formula = f"C[i,j] {update} {' + '.join(terms)} for i = 0..8, j = 0..8"
+                exec(loops.generate("f", formula, arrays, loops.python()).source, scope)
+                scope["f"](c, a, [1.0] * 18)
+                self.assertEqual(c, [sign * chain(operator.add, values)] * 81)
 
     def test_the_most_loops_that_python_allows(self):
         indices = ",".join(f"i{n}" for n in range(20))

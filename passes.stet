@@ -1,0 +1,120 @@
+// Adds up many terms in several passes. In one pass, all of their tables would be needed at once.
+
+part of plan
+
+// How many terms with tables share a pass, if they're cheap. Each pass costs as much as a few of
+// those. A term with a loop of its own is worth a pass by itself.
+const cheap_terms_in_a_pass = 8
+
+// A table that's filled inside `depth` of the open loops.
+data Table { depth: Size, size: Int }
+
+// The tables that a term needs from one element to the next, and the passes of any sums that it
+// takes for each element.
+data Needs { tables: List<Table>, sum_sizes: List<Int> }
+
+// Like `assign_each`, but the target holds the running total between passes.
+fn Planner.assign_terms(edit self, target: Access, update: Update, node: Node, terms: [Signed]) {
+  hint.no_inline()
+  order = @order(@unopened(target), target.steps, node)
+  needs = @needs(@opened() + order, terms, @open.size)
+  ends = pass_ends(needs)
+  if ends.size == 1 { return @assign_in_order(target, update, node, order) }
+
+  // Short sums stay together in their outer loops, so that the target is still in the cache. Longer
+  // ones go one at a time, so that their own arrays are.
+  are_short = needs.all(each => each.sum_sizes.all(size => size < long_loop))
+  shared = if are_short { outermost_table(needs) - @open.size } else { 0 }
+  @open_loops(order[..shared])
+  var start = 0
+  for end in ends {
+    total = running_total(target, update, terms[start..end], start == 0)
+    @assign_in_order(target, :set, total, order[shared..])
+    start = end
+  }
+
+  @close_loops(shared)
+}
+
+// What the target holds once these terms have been added to it.
+fn running_total(target: Access, update: Update, terms: [Signed], is_first: Bool) -> Node {
+  hint.no_inline()
+  var all =
+    terms.map(term => Signed { ..term, is_negated: term.is_negated != (update == :subtract) })
+  if update != :set or not is_first {
+    all.insert(0, Signed { is_negated: false, node: Node(:element(target)) })
+  }
+
+  Node(:terms(all))
+}
+
+// If terms in the open loops take several passes, their running total needs a table. Returns how
+// many loops go around that, which is within the range of the `depths` that are possible.
+fn Planner.depth_of_total(self, terms: [Signed], needed: [Size], depths: [Size]) -> Size? {
+  needs = @needs(@opened(), terms, try depths.min())
+  if pass_ends(needs).size == 1 { return none }
+  depth = min(outermost_table(needs), try depths.max())
+
+  // Cheap terms would be slower, so it's no use if the total takes more room than they do.
+  held = needs.sum(each => each.tables.sum(table => i128(table.size)))
+  are_cheap = needs.all(each => each.sum_sizes.is_empty())
+  if are_cheap and held < @room.count(needed[depth..]) { none } else { depth }
+}
+
+// Finds what each term needs inside these loops, by planning it there and throwing that away.
+// Tables outside the first `least` loops are left out, since passes inside those wouldn't free
+// them.
+fn Planner.needs(self, path: [Size], terms: [Signed], least: Size) -> List<Needs> {
+  may_have_tables = terms.count(term => match term.node.kind {
+    :number(_) => false
+    :element(access) => @mends_jumps and copy_depth(@room, path, access.steps) is not none
+    else => true
+  })
+
+  if @is_trial or may_have_tables < 2 or path.size <= least { return [] }
+  terms.map(term => {
+    var trial = Planner {
+      indices: @indices,
+      room: @room,
+      mends_jumps: @mends_jumps,
+      parameter_count: @parameter_count,
+      integers: [],
+      batch: @batch,
+      lifts: @lifts,
+      is_trial: true,
+    }
+
+    trial.open_loops(path)
+    _ = trial.value(term.node)
+    depth = trial.depth(term.node.indices)
+    Needs {
+      tables: trial.tables.filter(table => least <= table.depth < depth),
+      sum_sizes: innermost_sum_sizes(@room, path, term.node),
+    }
+  })
+}
+
+// Where each pass ends. Two sums always share one, which takes no more room than a running total
+// and one sum do.
+fn pass_ends(needs: [Needs]) -> List<Size> {
+  with_tables = needs.filter(each => not each.tables.is_empty())
+  if with_tables.sum(each => max(each.sum_sizes.size, 1)) <= 2 { return [needs.size] }
+  var ends = List<Size>(), load = 0
+  for at, each in needs {
+    if each.tables.is_empty() { continue }
+    weight = if each.sum_sizes.is_empty() { 1 } else { cheap_terms_in_a_pass }
+    if load + weight > cheap_terms_in_a_pass {
+      ends.push(at)
+      load = 0
+    }
+
+    load += weight
+  }
+
+  ends + [needs.size]
+}
+
+fn outermost_table(needs: [Needs]) -> Size {
+  needs.flat_map(each => each.tables).map(table => table.depth).min()
+    else panic("only tables take several passes")
+}
