@@ -111,3 +111,53 @@ test "no product of a chain is worked out twice if some order of loops avoids it
     }
   }
 }
+
+// A chain between two indices, with no parentheses.
+fn plain_chain(path: [Int], edit case: Case, edit rng: Rng) -> Term {
+  Term {
+    sign: 1,
+    factors: List.filled_by(path.size - 1, at => case.new_array(path[at..at + 2], edit rng)),
+  }
+}
+
+test "a chain with no parentheses is grouped so that a row is room enough" (seed: u64) {
+  var rng = random.new(seed)
+  length = rng.between(3, 6)
+  var case = blank_case(List.filled(length + 1, 3)), path = List.filled_by(length + 1, n => n)
+  is_trace = rng.chance(0.3)
+  if is_trace { path[length] = 0 }
+  _ = case.new_array(if is_trace { [] } else { [0, length] }, edit rng)
+  case.terms = [plain_chain(path, edit case, edit rng)]
+  is_scaled = rng.chance(0.5)
+  if is_scaled { case.terms[0].factors.push(:number(2)) }
+
+  check_within(3, case, edit rng)
+  products = if is_trace { (length - 2) * 27 + 9 } else { (length - 1) * 27 }
+  expect generate("f", case.formula(), case.arrays(), c(), 3).multiplications
+    <= products + 9 * Int(is_scaled)
+}
+
+test "chains that need different loops outermost can be scaled and added" (seed: u64) {
+  set_time_limit(120s)
+  var rng = random.new(seed)
+  sizes = List.filled(5, 3)
+  var case = blank_case(sizes), work = 0
+  _ = case.new_array([0, 4], edit rng)
+  case.update = ["=", "+=", "-="][rng.below(3)]
+  for _ in 0..rng.between(1, 3) {
+    chain = random_link(0, 4, edit rng)
+    var term = chain.term(edit case, edit rng)
+    work += chain.least_work(sizes)
+    if rng.chance(0.3) { term.sign = -1 }
+    if rng.chance(0.3) {
+      term.factors.push(:number(2))
+      work += 9
+    }
+
+    case.terms.push(term)
+    if rng.chance(0.3) { case.terms.push(plain_chain([0, 4], edit case, edit rng)) }
+  }
+
+  check_within(3, case, edit rng)
+  expect generate("f", case.formula(), case.arrays(), c(), 3).multiplications <= work
+}
