@@ -160,8 +160,8 @@ repeated. In C, temporaries past the first 16 KB are allocated, and the routine 
 
 A product that's too large for a temporary is worked out a row or a column at a time, whatever the
 layouts. So `Y[i,n] = V[i,g] * (U[g,h] * (W[h,j] * X[j,n]))` goes a column at a time if it has to, and
-repeats nothing. That takes one index that all of the large products have. If your parentheses leave
-none, as in `((A * (B * C)) * D) * E`, work is repeated.
+repeats nothing. That takes one index that all of the large products have. A chain with no parentheses
+is grouped to have one. If your parentheses leave none, as in `((A * (B * C)) * D) * E`, work is repeated.
 
 If the busiest loop would walk down the columns of a large matrix, a temporary row or column lets it run
 along neighboring memory instead. That's what happens to `s = A[i,j] * B[j,k] * C[k,i]`, and to a product
@@ -172,7 +172,7 @@ table. So a sum of 100 matrix products takes no more temporary elements than a s
 exceptions, which are cheap terms and work that's lifted out of a batch.
 
 **Careful: a tight `max_temporary` can make a matrix chain's work grow exponentially.** Applying ten
-3 by 3 matrices to a vector takes 90 multiplications, but 265,716 with a limit of 2.
+3 by 3 matrices to a vector takes 90 multiplications, but 88,578 with a limit of 2.
 
 ## Languages
 `c()`, `python()` and `javascript()` compute with 64-bit floats. A `Language` is a record of templates,

@@ -8,40 +8,58 @@ import ./meaning { World, are_equivalent, meaning, node_count, product_at, sum_o
 import ./order { loop_order }
 import ./point { Point, moved, travel, value_at }
 
-pub fn factored(node: Node, indices: [Index]) -> Node {
+// The cheapest grouping may have no index that all of its products share, so that they can't be
+// worked out a slice at a time. The others build each product around one index: the first or the
+// last of those that the sum's result has, or one that it sums.
+pub type Grouping = cheapest | around_first | around_last | around_summed
+
+pub fn factored(node: Node, indices: [Index], grouping: Grouping) -> Node {
   // No term is lost or repeated, whatever the arrays hold and however large they are.
   claim if succeeds { are_equivalent(result, node) }
 
   match node.kind {
     :number(_) | :element(_) => node
     :product(factors) => {
-      parts = factors.map(factor => factored(factor, indices))
+      parts = factors.map(factor => factored(factor, indices, grouping))
       proof same_products(parts, factors)
       product(parts)
     }
     :terms(terms) => {
       parts = terms.map(term => Signed {
         is_negated: term.is_negated,
-        node: factored(term.node, indices),
+        node: factored(term.node, indices, grouping),
       })
 
       proof same_totals(parts, terms)
       Node(:terms(parts))
     }
     :sum(summed, body) => {
-      inner = factored(body, indices)
+      inner = factored(body, indices, grouping)
       factors: List<Node> = if inner.kind is :product(parts) { parts } else { [inner] }
 
       // Of two sums that cost the same, the one that suits an inner loop is taken first.
       order = loop_order(summed, [], body, indices).reversed()
       proof sum_is_reordered(summed, order, body, factors)
-      sum_cheapest_first(order, factors, indices)
+      pivot: Size? = match grouping {
+        :cheapest => none
+        :around_first => node.indices.first()
+        :around_last => node.indices.last()
+        :around_summed => summed.first()
+      }
+
+      sum_cheapest_first(order, factors, indices, pivot)
     }
   }
 }
 
-// This is greedy, since finding the best order is NP-hard.
-fn sum_cheapest_first(take summed: List<Size>, take factors: List<Node>, indices: [Index]) -> Node {
+// This is greedy, since finding the best order is NP-hard. Products that have the `pivot` go before
+// others. If it's summed, that's done last, around all of the factors.
+fn sum_cheapest_first(
+  take summed: List<Size>,
+  take factors: List<Node>,
+  indices: [Index],
+  pivot: Size?,
+) -> Node {
   claim if succeeds { is_sum_of_product(result, old summed, old factors) }
 
   loop {
@@ -49,10 +67,10 @@ fn sum_cheapest_first(take summed: List<Size>, take factors: List<Node>, indices
 
     users = users_by_index(factors)
     index = summed
-        .filter(each => users.has(each))
-        .min_by(each => cost(each, users[each], factors, indices)) else {
-      // No factor has the indices that are left, since they canceled out or were beside an empty
-      // sum.
+        .filter(each => users.has(each) and each != pivot)
+        .min_by(each => cost(each, users[each], factors, indices, pivot)) else {
+      // Apart from the pivot, no factor has the indices that are left, since they canceled out or
+      // were beside an empty sum.
       check_loop_count(summed.size)
       spec before = factors
       body = product(factors)
@@ -97,13 +115,20 @@ fn users_by_index(factors: [Node]) -> Map<Size, List<Size>> {
 
 // Ranks the sum of these factors over an index. A sum of one factor takes no multiplications, so it
 // goes first. Then the smallest result wins, because later sums have to work through it.
-fn cost(summed: Size, positions: [Size], factors: [Node], indices: [Index]) -> (Bool, F64) {
+fn cost(
+  summed: Size,
+  positions: [Size],
+  factors: [Node],
+  indices: [Index],
+  pivot: Size?,
+) -> (Bool, Bool, F64) {
+  involved = Set.of(positions.flat_map(at => factors[at].indices))
   var result_size = 1.0
-  for index in Set.of(positions.flat_map(at => factors[at].indices)) {
+  for index in involved {
     if index != summed { result_size *= F64(indices[index].size) }
   }
 
-  (positions.size > 1, result_size)
+  (positions.size > 1, pivot is some(index) and not involved.has(index), result_size)
 }
 
 // A sum of a sum becomes one, so that its loops can go in any order.

@@ -133,7 +133,7 @@ test "work is repeated if its table would pass the limit, but shared storage is 
 
   // That uses up the inner product an element at a time, which can't be done for two of them.
   longer = generate("f", "y[i] = A[i,j] * A[j,k] * A[k,l] * x[l]", arrays, c(), max_temporary: 8)
-  expect longer.temporary_elements == 0 and longer.multiplications == 9 * (729 + 81) + 81
+  expect longer.temporary_elements == 0 and longer.multiplications == 729 + 81 + 81
   expect generate("f", "y[i] = A[i,j] * y[j]", arrays, c(), max_temporary: 0).temporary_elements
     == 9
 }

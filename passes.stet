@@ -16,7 +16,13 @@ data Needs { tables: List<Table>, sum_sizes: List<Int> }
 // Like `assign_each`, but the target holds the running total between passes.
 fn Planner.assign_terms(edit self, target: Access, update: Update, node: Node, terms: [Signed]) {
   hint.no_inline()
-  order = @order(@unopened(target), target.steps, node)
+  loops = @unopened(target)
+  if @room.without_repeats(@opened(), loops, node) is none
+      and terms.any(term => @needs_own_order(loops, term.node)) {
+    return @assign_in_turn(target, update, terms)
+  }
+
+  order = @order(loops, target.steps, node)
   needs = @needs(@opened() + order, terms, @open.size)
   ends = pass_ends(needs)
   if ends.size == 1 { return @assign_in_order(target, update, node, order) }
@@ -34,6 +40,43 @@ fn Planner.assign_terms(edit self, target: Access, update: Update, node: Node, t
   }
 
   @close_loops(shared)
+}
+
+// Gives each term whose sums don't fit a pass of its own, since no one order of loops suits them
+// all.
+fn Planner.assign_in_turn(edit self, target: Access, update: Update, terms: [Signed]) {
+  hint.no_inline()
+  loops = @unopened(target)
+  var start = 0
+  while start < terms.size {
+    term = terms[start]
+    count =
+      terms[start..].find_where(each => @needs_own_order(loops, each.node)) else terms.size - start
+    if count == 0 and @room.must_add_into(@opened(), loops, term.node) {
+      if start == 0 and update == :set { @assign(target, :set, zero()) }
+      @assign(
+        target,
+        if term.is_negated == (update == :subtract) { :add } else { :subtract },
+        term.node,
+      )
+    } else {
+      @assign_each(
+        target,
+        :set,
+        running_total(target, update, terms[start..start + max(count, 1)], start == 0),
+      )
+    }
+
+    start += max(count, 1)
+  }
+}
+
+// Whether a term has a sum that doesn't fit in a table, but that some order of loops doesn't
+// repeat.
+fn Planner.needs_own_order(self, loops: [Size], node: Node) -> Bool {
+  open = @opened()
+  @room.must_add_into(open, loops, node)
+    or (@room.has_oversized(node) and @room.without_repeats(open, loops, node) is not none)
 }
 
 // What the target holds once these terms have been added to it.

@@ -10,7 +10,7 @@ import ./code {
 }
 import ./estimate { Estimate }
 import ./expression { Assignment, Index, Node, Signed, zero }
-import ./factoring { factored, set_apart }
+import ./factoring { Grouping, factored, set_apart }
 import ./formula { Update }
 import ./jumps {
   copy_depth, innermost_sum_sizes, jumps, jumps_along, long_loop, prefers_row, straightened,
@@ -19,6 +19,7 @@ import ./memory { Memory, Storage }
 import ./nest { arrange, first_of }
 import ./order { loop_order, temporary_steps }
 import ./point { Step, Subscript, just, swept }
+import ./problem { Problem }
 import ./reuse { reuse_temporaries }
 import ./room { Room }
 import ./sharing { row_loops, sharing }
@@ -50,37 +51,51 @@ pub fn plan(
     elements: max_temporary else default_room(assignment.value.accesses() + [assignment.output]),
   }
 
-  // Mending jumps takes temporaries and more loops, so it has to pay for the routine as a whole.
-  var code = draft(assignment, update, memory, room, mends_jumps: false)
-  plain = Estimate(code.body)
-  if plain.jumps > 0.0 {
-    mended = draft(assignment, update, memory, room, mends_jumps: true)
-    if Estimate(mended.body).is_faster_than(plain) { code = mended }
+  var best = draft(assignment, update, memory, room, Style {})
+  for grouping in [Grouping.around_first, :around_last, :around_summed] {
+    if not best.repeats_a_sum { break }
+
+    // This grouping may nest its sums too deeply, where the cheapest didn't.
+    other = draft(assignment, update, memory, room, Style { grouping }) catch Problem(_) {
+      continue
+    }
+
+    if other.estimate.multiplications < best.estimate.multiplications { best = other }
   }
 
+  // Mending jumps takes temporaries and more loops, so it has to pay for the routine as a whole.
+  if best.estimate.jumps > 0.0 {
+    mended = draft(assignment, update, memory, room, Style { ..best.style, mends_jumps: true })
+    if mended.estimate.is_faster_than(best.estimate) { best = mended }
+  }
+
+  var code = take best.code
   reuse_temporaries(edit code)
   if max_value_depth is some(limit) { split_deep_values(edit code, limit) }
   if not stays_in_bounds(code) { panic("the planned loops leave an array") }
   code
 }
 
+data Style { grouping: Grouping = :cheapest, mends_jumps: Bool = false }
+data Draft { style: Style, code: Code, estimate: Estimate, repeats_a_sum: Bool }
+
 fn draft(
   assignment: Assignment,
   update: Update,
   memory: Memory,
   room: Room,
-  mends_jumps: Bool,
-) -> Code {
+  style: Style,
+) -> Draft {
   output = assignment.output
   var planner = Planner {
     indices: assignment.indices,
     room,
-    mends_jumps,
+    mends_jumps: style.mends_jumps,
     parameter_count: memory.storages.size,
     integers: assignment.indices.map(index => index.name),
   }
 
-  regrouped = factored(assignment.value, assignment.indices)
+  regrouped = factored(assignment.value, assignment.indices, style.grouping)
   shared = sharing(assignment)
   if shared == :overlapping { planner.batch = row_loops(assignment) }
   planner.open_loops(planner.batch)
@@ -98,8 +113,8 @@ fn draft(
 
   planner.close_loops(planner.batch.size)
 
-  Planner { temporaries, integers, numbers, body, .. } = take planner
-  Code {
+  Planner { temporaries, integers, numbers, body, repeats_a_sum, .. } = take planner
+  code = Code {
     ..empty_code(memory, output.view),
     output_subscripts: output.subscripts,
     sizes,
@@ -108,6 +123,8 @@ fn draft(
     numbers,
     body,
   }
+
+  Draft { style, estimate: Estimate(code.body), code, repeats_a_sum }
 }
 
 // Half a megabyte of floats is cheap anywhere, and so is as much again as the largest array spans.
@@ -132,7 +149,8 @@ type Planner {
   batch: List<Size> = [],  // The outermost loops, if the output is updated a row at a time.
   lifts: Int = 0,          // How many products are having their slower factors planned.
   tables: List<Table> = [],
-  is_trial: Bool = false,  // Whether it's only there to find which tables a term has.
+  repeats_a_sum: Bool = false,  // Whether one didn't fit in a table that it needed.
+  is_trial: Bool = false,       // Whether it's only there to find which tables a term has.
 }
 
 fn Planner.assign(edit self, target: Access, update: Update, node: Node) {
@@ -155,19 +173,15 @@ fn Planner.assign(edit self, target: Access, update: Update, node: Node) {
 fn Planner.order_of_rows(self, target: Access, node: Node) -> List<Size>? {
   hint.no_inline()
   :sum(summed, body) = node.kind else return none
-  if not @mends_jumps { return none }
   (open, loops) = (@opened(), @unopened(target))
+  if not @mends_jumps or @room.must_add_into(open, loops, node) { return none }
   order = @order(loops, target.steps, node)
   direct = @order(loops + summed, target.steps, body)
-
-  // One of the sum's own loops may have to be outermost.
-  would_repeat = @room.without_repeats(open, loops, node) is none
-    and @room.without_repeats(open, direct, body) is not none
   is_better = jumps_along(@room, try order.last(), target.steps)
     and prefers_row(@room, open + order, node)
     and jumps(@room, open, order, target.steps, node)
       < jumps(@room, open, direct, target.steps, body)
-  if is_better and not would_repeat { order } else { none }
+  if is_better { order } else { none }
 }
 
 fn Planner.assign_by_rows(edit self, target: Access, update: Update, node: Node, order: [Size]) {
@@ -270,7 +284,11 @@ fn Planner.tabulate(edit self, node: Node) -> Access? {
     }
     else => {
       needed = @opened().filter(index => node.indices.has(index))
-      depth = try @table_depth(node, needed)
+      depth = @table_depth(node, needed) else {
+        if node.kind is :sum(_, _) { @repeats_a_sum = true }
+        return none
+      }
+
       if depth == needed.size { return none }
       @fill_table(node, needed[depth..], depth)
     }
@@ -380,9 +398,7 @@ fn Planner.fastest(self, factors: [Node]) -> List<List<Size>> {
   }
 
   groups.sort_by(group => (not @batch.any(index => group.has(index)), -@depth(group), -group.size))
-  if not @batch.is_empty() {
-    groups.insert(0, groups.remove(@best_left_out(groups, users)))
-  }
+  groups.insert(0, groups.remove(@best_left_out(groups, users)))
 
   var count = 0
   loop {
@@ -395,13 +411,17 @@ fn Planner.fastest(self, factors: [Node]) -> List<List<Size>> {
   }
 }
 
-// Finds the first group without which the rest are multiplied least often. A batch loop is
-// outermost whatever that costs, so going by depth would leave `2 * a[i] * s[n]` unlifted.
+// Finds the group to multiply last. That's the first, unless the rest wouldn't fit in a table, or
+// there's a batch loop. That's outermost whatever it costs, so going by depth would leave
+// `2 * a[i] * s[n]` unlifted. Then it's the one without which the rest are multiplied least often.
 fn Planner.best_left_out(self, groups: [List<Size>], users: Map<Size, Int>) -> Size {
-  indices = users.keys()
-  groups.find_min_by(
-    group => @runs(indices.filter(index => users[index] > 1 or not group.has(index)))
-  ) else panic("a product has factors")
+  if @batch.is_empty() and @room.fits(@table_for(left_without(groups[0], users)).1) { return 0 }
+  groups.find_min_by(group => @runs(left_without(group, users))) else panic("a product has factors")
+}
+
+// The indices that a product still has without one group, given how many groups use each.
+fn left_without(group: [Size], users: Map<Size, Int>) -> List<Size> {
+  users.keys().filter(index => users[index] > 1 or not group.has(index))
 }
 
 // How often a product with these indices is computed, once it's lifted or tabulated.

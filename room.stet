@@ -43,6 +43,16 @@ pub fn Room.without_repeats(self, open: [Size], loops: [Size], body: Node) -> Li
   }
 }
 
+// Whether a sum has to be added up in its target, because one of its own loops has to go outside
+// the target's.
+pub fn Room.must_add_into(self, open: [Size], loops: [Size], node: Node) -> Bool {
+  :sum(summed, body) = node.kind else return false
+  @without_repeats(open, loops, node) is none
+    and @without_repeats(open, loops + summed, body) is not none
+}
+
+pub fn Room.has_oversized(self, node: Node) -> Bool { not @oversized(node, []).is_empty() }
+
 // Lists the indices of each sum of products that doesn't fit inside these loops. One that fits gets
 // a nest of its own, so what's in it doesn't matter here.
 fn Room.oversized(self, node: Node, outer: [Size]) -> List<List<Size>> {
