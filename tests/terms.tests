@@ -113,3 +113,30 @@ test "so does one whose rows are far apart" {
   max_temporary: Int? = if rng.chance(0.5) { 8 } else { none }
   check_within(max_temporary, random_sum(seed, 3, 8, 512), edit rng)
 }
+
+// Some of these terms are the same for every row or column, though a running total isn't.
+test "terms of mixed shapes in parentheses have the right value" (seed: u64) {
+  set_time_limit(120s)
+  var rng = random.new(seed), case = blank_case([2, 3, 2, 2])
+  kinds: List<List<List<Int>>> = [
+    [[0, 2], [2, 1]],
+    [[0, 2], [2, 3], [3, 1]],
+    [[2], [2, 3], [2, 3, 1]],
+    [[2], [2, 3], [2, 3, 0]],
+    [[1], [1]],
+    [[0]],
+    [[]],
+  ]
+
+  for _ in 0..5 {
+    case.uses.clear()
+    output = case.new_array([0, 1], edit rng)
+    terms = List.filled_by(rng.between(4, 10), _ => {
+      kind = kinds[rng.below(kinds.size)]
+      Term { sign: 1, factors: kind.map(indices => case.new_array(indices, edit rng)) }
+    })
+
+    case.terms = [Term { sign: 1, factors: [output, :group(terms)] }]
+    check_within(rng.between(2, 6), case, edit rng)
+  }
+}
