@@ -491,17 +491,17 @@ fn Planner.stand_in(edit self, output: Access, sizes: [Int]) -> Access {
   @declare("result", dimensions, subscripts)
 }
 
-// Each row reuses the array, so it gets an axis with a stride of 0 for each open batch loop.
-// Without that, a read of it would seem to be the same for every row, and be lifted out of them.
+// Each pass of the open loops refills the array, so it gets an axis with a stride of 0 for each of
+// them. Without that, a read of it would seem to be the same in every pass, and be lifted out.
 fn Planner.declare(edit self, name: Str, dimensions: [Int], subscripts: [Subscript]) -> Access {
-  rows = @opened().filter(index => @batch.has(index))
-  reused = rows.map(index => Axis { size: @indices[index].size, stride: 0 })
+  outer = @opened()
+  reused = outer.map(index => Axis { size: @indices[index].size, stride: 0 })
   view = View(@parameter_count + @temporaries.size, 0, reused + packed(dimensions)) catch _ {
     panic("a temporary fits in the room, or is no larger than the output")
   }
 
   @temporaries.push(Storage { name, size: view.end })
-  Access(view, rows.map(index => just(index)) + subscripts)
+  Access(view, outer.map(index => just(index)) + subscripts)
 }
 
 fn Planner.name(edit self, take value: Value) -> Value {
