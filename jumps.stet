@@ -10,6 +10,11 @@ import ./room { Room }
 // A shorter loop isn't worth making innermost, and nor is a copy that's read fewer times.
 pub const long_loop = 8
 
+// What a jump counts for. One that a copy mends is still worse than none, since that often leaves
+// an accumulator, which is slower than a row.
+const unmended = 3
+const copied = 1
+
 // Whether a loop skips elements, over a stretch that would fill a cache of 32 KB.
 pub fn is_jump(stride: Int, size: Int) -> Bool {
   stride.abs() > 1 and size > 2 and i128(stride.abs()) * size >= 4096
@@ -72,27 +77,28 @@ pub fn innermost_sum_sizes(room: Room, path: [Size], body: Node) -> List<Int> {
 fn ways_to_add_up(room: Room, path: [Size], sum: Node) -> (Int, Int?) {
   :sum(summed, body) = sum.kind else panic("only a sum is added up")
   order = loop_order(summed, [], body, room.indices)
-  plain = penalty(room, path + order, Inside(room, path + order, body).reads, [])
+  plain = sum_penalty(room, path, order, body)
 
   last = path.last() else return (plain, none)
   (outer, row) = (path[..path.size - 1], order + [last])
-  if room.indices[last].size < long_loop
-      or not room.fits([last])
-      or not room.allows(outer, row, body) {
-    return (plain, none)
-  }
-
-  (plain, penalty(room, outer + row, Inside(room, outer + row, body).reads, []))
+  may_have_row =
+    room.indices[last].size >= long_loop and room.fits([last]) and room.allows(outer, row, body)
+  (plain, if may_have_row { sum_penalty(room, outer, row, body) } else { none })
 }
 
-// A jump that a copy can mend counts for less. It's still worse than none, since it often leaves an
-// accumulator, which is slower than a row.
+// A sum that can't be worked out inside the open loops without repeats counts as a jump.
+fn sum_penalty(room: Room, open: [Size], order: [Size], body: Node) -> Int {
+  path = open + order
+  repeats = room.without_repeats(open, order, body) is none
+  penalty(room, path, Inside(room, path, body).reads, []) + if repeats { unmended } else { 0 }
+}
+
 fn penalty(room: Room, path: [Size], reads: [List<Step>], written: [Step]) -> Int {
   last = path.last() else return 0
   reading = reads
     .filter(steps => jumps_along(room, last, steps))
-    .sum(steps => if copy_depth(room, path, steps) is none { 3 } else { 1 })
-  reading + if jumps_along(room, last, written) { 3 } else { 0 }
+    .sum(steps => if copy_depth(room, path, steps) is none { unmended } else { copied })
+  reading + if jumps_along(room, last, written) { unmended } else { 0 }
 }
 
 pub fn jumps_along(room: Room, index: Size, steps: [Step]) -> Bool {

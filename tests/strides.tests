@@ -129,6 +129,19 @@ test "any product of large matrices runs along neighboring memory, if a row fits
   }
 }
 
+test "a product that has to go a column at a time still runs along neighboring memory" {
+  arrays = [
+    Array { name: "Y", dimensions: [256, 2048] },
+    Array { name: "V", dimensions: [256, 2048], layout: :column_major },
+    Array { name: "U", dimensions: [2048, 300] },
+    Array { name: "X", dimensions: [300, 2048], layout: :column_major },
+  ]
+
+  formula = "Y[i,n] = V[i,g] * (U[g,h] * X[h,n]){each("", " + 1")}"
+  routine = generate("f", formula, arrays, lisp(true, false))
+  expect busiest_stride(routine) == 1 and routine.temporary_elements <= 2048 + 256
+}
+
 test "a product whose rows are far apart has the right value" {
   set_time_limit(120s)
   var rng = random.new(each(0..100))
