@@ -30,8 +30,8 @@
 - Products, sums over an index and whole parentheses are lifted, but terms are added in the order
   written. So `C[i,j] = x[i] + z[i] + y[j]` adds `x[i]` and `z[i]` for every `j`.
 - If terms take several passes, `+=` and `-=` add each in turn to the output's old value, and not their
-  total at the end. Terms inside parentheses or in shared storage need a table for their running total,
-  and stay in one pass if that doesn't fit.
+  total at the end. Terms need a table for their running total if they're in parentheses, if a later one
+  reads the output, or if several combinations name one element. They stay in one pass if it doesn't fit.
 - A loop only gets a temporary row for the sake of its strides if it makes at least 3 passes over a
   stretch of at least 4,096 elements, the row has at least 8, and the routine as a whole should gain. That
   may cost up to 1% more multiplications.

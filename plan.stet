@@ -106,8 +106,7 @@ fn draft(
     :apart if not output.names_each_once(sizes) => planner.total(output, update, value)
     :apart => planner.assign(output, update, value)
 
-    // The output can't hold a partial sum, since its old value may still be needed.
-    :same_element => planner.assign_each(output, update, value)
+    :same_element => planner.assign_in_step(output, update, value)
     :overlapping => planner.assign_indirectly(output, update, value, sizes)
   }
 
@@ -202,6 +201,20 @@ fn Planner.total(edit self, target: Access, update: Update, node: Node) {
     @assign_each(target, adding, node)
   } else {
     @assign(target, adding, node)
+  }
+}
+
+// The output can't hold a partial sum while its old value may still be needed. But it can hold the
+// running total of terms if only the first one reads it, and that one is stored in a single pass.
+fn Planner.assign_in_step(edit self, output: Access, update: Update, node: Node) {
+  if node.kind is :terms(terms)
+      and not @room.has_oversized(terms[0].node)
+      and terms[1..].all(
+        term => not term.node.accesses().any(input => input.view.may_overlap(output.view))
+      ) {
+    @assign_terms(output, update, node, terms)
+  } else {
+    @assign_each(output, update, node)
   }
 }
 

@@ -142,8 +142,9 @@ test "chains that need different loops outermost can be scaled and added" (seed:
   var rng = random.new(seed)
   sizes = List.filled(5, 3)
   var case = blank_case(sizes), work = 0
-  _ = case.new_array([0, 4], edit rng)
+  output = case.new_array([0, 4], edit rng)
   case.update = ["=", "+=", "-="][rng.below(3)]
+  if rng.chance(0.3) { case.terms.push(Term { sign: -1, factors: [output] }) }
   for _ in 0..rng.between(1, 3) {
     chain = random_link(0, 4, edit rng)
     var term = chain.term(edit case, edit rng)
@@ -160,4 +161,16 @@ test "chains that need different loops outermost can be scaled and added" (seed:
 
   check_within(3, case, edit rng)
   expect generate("f", case.formula(), case.arrays(), c(), 3).multiplications <= work
+}
+
+test "a chain that reads the output isn't added up in it" (seed: u64) {
+  var rng = random.new(seed), case = blank_case(List.filled(5, 3))
+  output = case.new_array([0, 4], edit rng)
+  for _ in 0..2 {
+    chain = random_link(0, 4, edit rng)
+    case.terms.push(chain.term(edit case, edit rng))
+  }
+
+  case.terms[rng.below(2)].factors.push(output)
+  check_within(3, case, edit rng)
 }

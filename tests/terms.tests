@@ -53,7 +53,8 @@ const shapes: List<(List<Int>, List<List<Int>>)> = [
 ]
 
 // A sum of terms that have one shape and the same layouts, and differ in a number and their signs.
-// All but the last shape may be scaled, put in parentheses, or beside a term that reads the output.
+// It may follow a term that reads the output. All but the last shape, whose terms are cheap, may
+// also be put where the output can't hold their running total.
 fn random_sum(seed: u64, count: Size, size: Int, pitch: Int?) -> Case {
   var rng = random.new(seed), case = blank_case(List.filled(4, size))
   shape = rng.below(shapes.size)
@@ -66,8 +67,8 @@ fn random_sum(seed: u64, count: Size, size: Int, pitch: Int?) -> Case {
     factors: factors + [Factor.number(n + 2)],
   })
 
-  match if shape == shapes.size - 1 { 0 } else { rng.below(6) } {
-    1 => case.terms = [Term { sign: 1, factors: [output, :group(case.terms)] }]
+  match rng.below(if shape == shapes.size - 1 { 2 } else { 7 }) {
+    1 => case.terms.insert(0, Term { sign: -1, factors: [output] })
     2 => case.terms.push(Term { sign: 1, factors: [output] })
     3 if output is :use(use) => {
       transposed = Use { ..use, subscripts: use.subscripts.reversed() }
@@ -77,6 +78,7 @@ fn random_sum(seed: u64, count: Size, size: Int, pitch: Int?) -> Case {
       pair = [case.terms.remove(0), case.terms.remove(0)]
       case.terms.insert(0, Term { sign: 1, factors: [Factor.group(pair)] })
     }
+    5 => case.terms = [Term { sign: 1, factors: [output, :group(case.terms)] }]
     else => {}
   }
 
