@@ -79,7 +79,7 @@
 - A chain of sums that each need the one before, as in a product of matrices, is worked out in stages
   of 64, whose results have to fit in `max_temporary`. It's refused if more than 256 sums are still
   nested after that.
-- A product may have any number of factors. One that lies inside the lifted parts of 256 others isn't
-  regrouped, so it may take more multiplications.
+- A product may have any number of factors. Where its sums, products and parentheses nest about 400
+  deep, it isn't regrouped and only its sums get tables, so it may take more multiplications.
 - A value is split over several statements if it nests more than 63 operators in C, or 100 in Python
   or JavaScript. That doesn't change its rounding.

@@ -12,8 +12,13 @@ import ./view { View, has_distinct_elements }
 // Elsewhere an index is known by its position in the assignment's list of these.
 pub data Index { name: Text, size: Int }
 
-// `indices` are those that the value depends on, in increasing order.
-pub type Node { pub readonly indices: List<Size>, pub readonly kind: Kind }
+// `indices` are those that the value depends on, in increasing order. `height` is how many levels
+// of parts there are below it.
+pub type Node {
+  pub readonly indices: List<Size>,
+  pub readonly kind: Kind,
+  pub readonly height: Int,
+}
   claim lists_its_indices(@kind, @indices)
 
 pub type Kind =
@@ -64,7 +69,16 @@ pub fn Node.new(take kind: Kind) -> Node {
 
   indices.sort()
   indices.dedup()
-  Node { indices, kind }
+  Node { indices, height: height_of(kind), kind }
+}
+
+fn height_of(kind: Kind) -> Int {
+  match kind {
+    :number(_) | :element(_) => 0
+    :product(factors) => 1 + (factors.map(factor => factor.height).max() else 0)
+    :terms(terms) => 1 + (terms.map(term => term.node.height).max() else 0)
+    :sum(_, body) => 1 + body.height
+  }
 }
 
 pub fn Node.into_kind(take self) -> Kind { @kind }

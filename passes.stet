@@ -123,7 +123,7 @@ fn Planner.needs(self, path: [Size], terms: [Signed], least: Size) -> List<Needs
       parameter_count: @parameter_count,
       integers: [],
       batch: @batch,
-      lifts: @lifts,
+      levels: @levels,
       is_trial: true,
     }
 

@@ -27,9 +27,10 @@ import ./splitting { split_deep_values }
 import ./stages { in_stages }
 import ./view { Axis, View, packed }
 
-// Lifting a product's slower factors takes stack, so a product that's inside this many lifts isn't
-// regrouped. That only costs multiplications.
-const max_lifts = 256
+// The planner recurses once for each level of a node, which stages keep within a stack of 1 MiB.
+// Regrouping a product, or making a table that no sum needs, adds levels of its own. So that's only
+// done while there would be fewer than this many in all.
+const max_levels = 400
 
 pub fn plan(
   assignment: Assignment,
@@ -146,7 +147,7 @@ type Planner {
   body: List<Statement> = [],
   open: List<Loop> = [],
   batch: List<Size> = [],  // The outermost loops, if the output is updated a row at a time.
-  lifts: Int = 0,          // How many products are having their slower factors planned.
+  levels: Int = 0,         // How many calls of `value` are under way.
   tables: List<Table> = [],
   repeats_a_sum: Bool = false,  // Whether one didn't fit in a table that it needed.
   is_trial: Bool = false,       // Whether it's only there to find which tables a term has.
@@ -173,7 +174,10 @@ fn Planner.order_of_rows(self, target: Access, node: Node) -> List<Size>? {
   hint.no_inline()
   :sum(summed, body) = node.kind else return none
   (open, loops) = (@opened(), @unopened(target))
-  if not @mends_jumps or @room.must_add_into(open, loops, node) { return none }
+  if not @mends_jumps or not @has_levels_to_spare(node) or @room.must_add_into(open, loops, node) {
+    return none
+  }
+
   order = @order(loops, target.steps, node)
   direct = @order(loops + summed, target.steps, body)
   is_better = jumps_along(@room, try order.last(), target.steps)
@@ -275,15 +279,33 @@ fn Planner.order(self, loops: [Size], written: [Step], body: Node) -> List<Size>
 // Returns a node's value for use in the innermost open loop. If it doesn't change in that loop,
 // it's computed once, outside.
 fn Planner.value(edit self, node: Node) -> Value {
-  if @tabulate(node) is some(table_of_values) { return @value(Node(:element(table_of_values))) }
-  depth = @depth(node.indices)
-  if depth == @open.size or node.kind is :number(_) { return @compute(node) }
+  @levels += 1
+  value = if @tabulate(node) is some(table_of_values) {
+    @look_up(table_of_values)
+  } else if @depth(node.indices) == @open.size or node.kind is :number(_) {
+    @compute(node)
+  } else {
+    @lift(node)
+  }
 
-  inner_loops = @open.split_off(depth)
+  @levels -= 1
+  value
+}
+
+fn Planner.look_up(edit self, table_of_values: Access) -> Value {
+  hint.no_inline()
+  @value(Node(:element(table_of_values)))
+}
+
+fn Planner.lift(edit self, node: Node) -> Value {
+  hint.no_inline()
+  inner_loops = @open.split_off(@depth(node.indices))
   named = @name(@compute(node))
   @open.append(inner_loops)
   named
 }
+
+fn Planner.has_levels_to_spare(self, node: Node) -> Bool { @levels + node.height < max_levels }
 
 // Computes a node ahead of time for every pass of some inner loops, and returns the temporary that
 // holds it. Returns none if that wouldn't help, or would take too much room.
@@ -295,6 +317,7 @@ fn Planner.tabulate(edit self, node: Node) -> Access? {
       depth = try copy_depth(@room, @opened(), access.steps)
       @fill_table(node, @opened().last_items(1), depth)
     }
+    :product(_) | :terms(_) if not @has_levels_to_spare(node) => none
     else => {
       needed = @opened().filter(index => node.indices.has(index))
       depth = @table_depth(node, needed) else {
@@ -386,15 +409,10 @@ fn Planner.compute(edit self, node: Node) -> Value {
 
 // Sets the factors that change most often apart from the others, whose product can then be lifted.
 fn Planner.multiply(edit self, factors: [Node]) -> Value {
-  groups = if @lifts < max_lifts { @fastest(factors) } else { [] }
+  may_regroup = factors.all(factor => @has_levels_to_spare(factor))
+  groups = if may_regroup { @fastest(factors) } else { [] }
   if groups.is_empty() { return :product(factors.map(factor => @value(factor))) }
-
-  parts = set_apart(factors, groups)
-  @lifts += 1
-  var values: List<Value> = [@value(parts[0])]
-  @lifts -= 1
-  for part in parts[1..] { values.push(@value(part)) }
-  :product(values)
+  :product(set_apart(factors, groups).map(part => @value(part)))
 }
 
 // Returns the sets of indices whose factors are best multiplied last, in that order. It takes all
