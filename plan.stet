@@ -52,6 +52,38 @@ pub fn plan(
     elements: max_temporary else default_room(assignment.value.accesses() + [assignment.output]),
   }
 
+  Draft { temporaries, integers, numbers, body, .. } = best_draft(assignment, update, memory, room)
+  var code = Code {
+    ..empty_code(memory, assignment.output.view),
+    output_subscripts: assignment.output.subscripts,
+    sizes: assignment.sizes(),
+    temporaries,
+    integers,
+    numbers,
+    body,
+  }
+
+  reuse_temporaries(edit code)
+  if max_value_depth is some(limit) { split_deep_values(edit code, limit) }
+  if not stays_in_bounds(code) { panic("the planned loops leave an array") }
+  code
+}
+
+data Style { grouping: Grouping = :cheapest, mends_jumps: Bool = false }
+
+// The parts of some code that depend on its style.
+data Draft {
+  style: Style,
+  temporaries: List<Storage>,
+  integers: List<Text>,
+  numbers: List<Text>,
+  body: List<Statement>,
+  estimate: Estimate,
+  repeats_a_sum: Bool,
+}
+
+// Other styles are only tried if the plain one has the fault that they mend.
+fn best_draft(assignment: Assignment, update: Update, memory: Memory, room: Room) -> Draft {
   var best = draft(assignment, update, memory, room, Style {})
   for grouping in [Grouping.around_first, :around_last, :around_summed] {
     if not best.repeats_a_sum { break }
@@ -70,15 +102,8 @@ pub fn plan(
     if mended.estimate.is_faster_than(best.estimate) { best = mended }
   }
 
-  var code = take best.code
-  reuse_temporaries(edit code)
-  if max_value_depth is some(limit) { split_deep_values(edit code, limit) }
-  if not stays_in_bounds(code) { panic("the planned loops leave an array") }
-  code
+  best
 }
-
-data Style { grouping: Grouping = :cheapest, mends_jumps: Bool = false }
-data Draft { style: Style, code: Code, estimate: Estimate, repeats_a_sum: Bool }
 
 fn draft(
   assignment: Assignment,
@@ -114,17 +139,7 @@ fn draft(
   planner.close_loops(planner.batch.size)
 
   Planner { temporaries, integers, numbers, body, repeats_a_sum, .. } = take planner
-  code = Code {
-    ..empty_code(memory, output.view),
-    output_subscripts: output.subscripts,
-    sizes,
-    temporaries,
-    integers,
-    numbers,
-    body,
-  }
-
-  Draft { style, estimate: Estimate(code.body), code, repeats_a_sum }
+  Draft { style, temporaries, integers, numbers, estimate: Estimate(body), body, repeats_a_sum }
 }
 
 // Half a megabyte of floats is cheap anywhere, and so is as much again as the largest array spans.
@@ -351,8 +366,9 @@ fn Planner.table_depth(self, node: Node, needed: [Size]) -> Size? {
   }
 
   :sum(summed, body) = node.kind else return depths.first()
+  loops = needed + summed
   depth = depths.first_where(each => {
-    @room.without_repeats(open[..each], needed[each..] + summed, body) is not none
+    @room.without_repeats(open[..each], loops[each..], body) is not none
   }) else try depths.first()
 
   may_have_row = @mends_jumps and in_batch < depth == needed.size

@@ -45,6 +45,7 @@ type Survey {
 }
 
 fn Survey.block(edit self, edit statements: [Statement]) {
+  // allow(may-not-terminate): each call visits a part of what its caller does.
   for edit statement in statements {
     number = @ends.size
     @ends.push(number)
@@ -72,6 +73,7 @@ fn Survey.life(self, storage: Size) -> Life {
 }
 
 fn renumber(edit statements: [Statement], parameter_count: Size, storages: [Size]) {
+  // allow(may-not-terminate): each call visits a part of what its caller does.
   for edit statement in statements {
     if edit statement is :repeat(inner) { renumber(edit inner.body, parameter_count, storages) }
     for_each_element(edit statement, (edit element) => {
@@ -95,6 +97,7 @@ fn for_each_element(edit statement: Statement, visit: fn(edit Element)) {
 }
 
 fn for_each_load(edit value: Value, visit: fn(edit Element)) {
+  // allow(may-not-terminate): each call visits a part of what its caller does.
   match edit value {
     :number(_) | :load(:variable(_)) => {}
     :load(:element(element)) => visit(edit element)

@@ -64,7 +64,7 @@ pub fn packed(sizes: [Int]) -> List<Axis> fails Misfit {
   axes.reversed()
 }
 
-pub fn View.in_storage(self, storage: Size) -> View { View { ..self, storage } }
+pub fn View.in_storage(take self, storage: Size) -> View { View { ..self, storage } }
 
 // The positions of the axes, from the largest stride to the smallest, ignoring signs.
 pub fn View.widest_first(self) -> List<Size> {
