@@ -3,9 +3,10 @@
 ## Open questions about the spec
 - **What if more terms can only avoid more memory by being slower?** The ticket on large inputs asks for
   both, and for a row at a time in place. Where they clash, temporaries may still grow:
-  - Cheap terms with a lifted table each, such as `x[0,i] * (y[0,j] - m)`, go 8 to a pass, so memory grows
-    up to the 8th. Two to a pass took 1.5 to 1.7 times as long. If their running total can't be kept in the
-    output, they stay in one pass until their tables are as large as that total would be.
+  - Cheap terms go 8 to a pass, so memory grows up to the 8th. Those are terms with no sum for each element,
+    such as `x[0,i] * (y[0,j] - m)`, or whose tables are at most an eighth of the output. With one or two to
+    a pass, they took 1.5 to 3 times as long. If the output can't hold their running total, they stay in one
+    pass until their tables are as large as that total would be.
   - In a batch, each term keeps its own table of what's the same for every row, such as `A[0,i,k] * B[0,k,j]`.
     Sharing one would mean repeating that work for every row, or holding the whole batch.
 

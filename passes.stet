@@ -2,16 +2,16 @@
 
 part of plan
 
-// How many terms with tables share a pass, if they're cheap. Each pass costs as much as a few of
-// those. A term with a loop of its own is worth a pass by itself.
+// How many terms with tables share a pass, if they're cheap. Any other has a pass to itself.
 const cheap_terms_in_a_pass = 8
 
 // A table that's filled inside `depth` of the open loops.
 data Table { depth: Size, size: Int }
 
 // The tables that a term needs from one element to the next, and the passes of any sums that it
-// takes for each element.
-data Needs { tables: List<Table>, sum_sizes: List<Int> }
+// takes for each element. It's cheap if it has no such sum, so that a pass would cost more than the
+// term does, or if a whole pass's tables are filled once, and are no larger than the running total.
+data Needs { tables: List<Table>, sum_sizes: List<Int>, is_cheap: Bool }
 
 // Like `assign_each`, but the target holds the running total between passes.
 fn Planner.assign_terms(edit self, target: Access, update: Update, node: Node, terms: [Signed]) {
@@ -49,25 +49,17 @@ fn Planner.assign_in_turn(edit self, target: Access, update: Update, terms: [Sig
   loops = @unopened(target)
   var start = 0
   while start < terms.size {
-    term = terms[start]
-    count =
-      terms[start..].find_where(each => @needs_own_order(loops, each.node)) else terms.size - start
-    if count == 0 and @room.must_add_into(@opened(), loops, term.node) {
+    (first, rest) = (terms[start], terms[start..])
+    count = max(1, rest.find_where(term => @needs_own_order(loops, term.node)) else rest.size)
+    if @room.must_add_into(@opened(), loops, first.node) {
       if start == 0 and update == :set { @assign(target, :set, zero()) }
-      @assign(
-        target,
-        if term.is_negated == (update == :subtract) { :add } else { :subtract },
-        term.node,
-      )
+      adding: Update = if first.is_negated == (update == :subtract) { :add } else { :subtract }
+      @assign(target, adding, first.node)
     } else {
-      @assign_each(
-        target,
-        :set,
-        running_total(target, update, terms[start..start + max(count, 1)], start == 0),
-      )
+      @assign_each(target, :set, running_total(target, update, rest[..count], start == 0))
     }
 
-    start += max(count, 1)
+    start += count
   }
 }
 
@@ -100,7 +92,7 @@ fn Planner.depth_of_total(self, terms: [Signed], needed: [Size], depths: [Size])
 
   // Cheap terms would be slower, so it's no use if the total takes more room than they do.
   held = needs.sum(each => each.tables.sum(table => i128(table.size)))
-  are_cheap = needs.all(each => each.sum_sizes.is_empty())
+  are_cheap = needs.all(each => each.is_cheap)
   if are_cheap and held < @room.count(needed[depth..]) { none } else { depth }
 }
 
@@ -115,6 +107,7 @@ fn Planner.needs(self, path: [Size], terms: [Signed], least: Size) -> List<Needs
   })
 
   if @is_trial or may_have_tables < 2 or path.size <= least { return [] }
+  small = @room.count(path[least..]) / cheap_terms_in_a_pass
   terms.map(term => {
     var trial = Planner {
       indices: @indices,
@@ -130,10 +123,10 @@ fn Planner.needs(self, path: [Size], terms: [Signed], least: Size) -> List<Needs
     trial.open_loops(path)
     _ = trial.value(term.node)
     depth = trial.depth(term.node.indices)
-    Needs {
-      tables: trial.tables.filter(table => least <= table.depth < depth),
-      sum_sizes: innermost_sum_sizes(@room, path, term.node),
-    }
+    tables = trial.tables.filter(table => least <= table.depth < depth)
+    sum_sizes = innermost_sum_sizes(@room, path, term.node)
+    are_small = tables.all(table => table.depth == least and table.size <= small)
+    Needs { tables, sum_sizes, is_cheap: sum_sizes.is_empty() or are_small }
   })
 }
 
@@ -145,7 +138,7 @@ fn pass_ends(needs: [Needs]) -> List<Size> {
   var ends = List<Size>(), load = 0
   for at, each in needs {
     if each.tables.is_empty() { continue }
-    weight = if each.sum_sizes.is_empty() { 1 } else { cheap_terms_in_a_pass }
+    weight = if each.is_cheap { 1 } else { cheap_terms_in_a_pass }
     if load + weight > cheap_terms_in_a_pass {
       ends.push(at)
       load = 0

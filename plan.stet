@@ -131,7 +131,6 @@ fn draft(
   match shared {
     :apart if not output.names_each_once(sizes) => planner.total(output, update, value)
     :apart => planner.assign(output, update, value)
-
     :same_element => planner.assign_in_step(output, update, value)
     :overlapping => planner.assign_indirectly(output, update, value, sizes)
   }

@@ -142,3 +142,17 @@ test "terms of mixed shapes in parentheses have the right value" (seed: u64) {
     check_within(rng.between(2, 6), case, edit rng)
   }
 }
+
+test "a few terms with tables far smaller than the output still take one pass over it" {
+  arrays = [
+    Array { name: "y", dimensions: [100_000] },
+    Array { name: "A", dimensions: [100_000, 32] },
+    Array { name: "B", dimensions: [100, 32, 32] },
+    Array { name: "x", dimensions: [32] },
+  ]
+
+  (count, passes) = each((8, 1), (100, 13))
+  terms = List.filled_by(count, n => "A[i,j] * B[{n},j,k] * x[k]")
+  routine = generate("f", "y[i] = {terms.join(" + ")}", arrays, lisp(true, false))
+  expect routine.source.count("(for i ") == passes and routine.temporary_elements == 8 * 32
+}
