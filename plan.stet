@@ -1,6 +1,6 @@
 // Turns an assignment into loops.
 
-part passes
+part passes, products, tables
 
 import hint
 import ./access { Access }
@@ -321,93 +321,6 @@ fn Planner.lift(edit self, node: Node) -> Value {
 
 fn Planner.has_levels_to_spare(self, node: Node) -> Bool { @levels + node.height < max_levels }
 
-// Computes a node ahead of time for every pass of some inner loops, and returns the temporary that
-// holds it. Returns none if that wouldn't help, or would take too much room.
-fn Planner.tabulate(edit self, node: Node) -> Access? {
-  match node.kind {
-    :number(_) => none
-    :element(access) => {
-      if not @mends_jumps { return none }
-      depth = try copy_depth(@room, @opened(), access.steps)
-      @fill_table(node, @opened().last_items(1), depth)
-    }
-    :product(_) | :terms(_) if not @has_levels_to_spare(node) => none
-    else => {
-      needed = @opened().filter(index => node.indices.has(index))
-      depth = @table_depth(node, needed) else {
-        if node.kind is :sum(_, _) { @repeats_a_sum = true }
-        return none
-      }
-
-      if depth == needed.size { return none }
-      @fill_table(node, needed[depth..], depth)
-    }
-  }
-}
-
-// How many of the open loops go around a node's table. If that's all that are `needed`, it has no
-// table. Returns none if the node has to be repeated, for lack of room.
-fn Planner.table_depth(self, node: Node, needed: [Size]) -> Size? {
-  hint.no_inline()
-  open = @opened()
-  (deepest, _) = @table_for(node.indices)
-  may_stay = @loops_outside(node, needed)
-  best = open.find_where(index => not may_stay.has(index)) else open.size
-
-  // Failing that, the smallest table that fits is taken, and if possible one that lets the sums
-  // inside the node fit too.
-  in_batch = min(deepest, open.find_where(index => not @batch.has(index)) else open.size)
-  depths = ([best] + List.filled_by(deepest + 1 - in_batch, n => Size(deepest - n))).filter(
-    depth => depth == needed.size or @room.fits(needed[depth..])
-  )
-  if node.kind is :terms(terms) {
-    return @depth_of_total(terms, needed, depths) else depths.first()
-  }
-
-  :sum(summed, body) = node.kind else return depths.first()
-  loops = needed + summed
-  depth = depths.first_where(each => {
-    @room.without_repeats(open[..each], loops[each..], body) is not none
-  }) else try depths.first()
-
-  may_have_row = @mends_jumps and in_batch < depth == needed.size
-  if may_have_row and prefers_row(@room, needed, node) { depth - 1 } else { depth }
-}
-
-// Computes all of a node's values before anything else, or before the rest of the row that they
-// belong to, and returns a node that looks them up. Returns none if that would take too much room.
-fn Planner.stage(edit self, node: Node) -> Node? {
-  (depth, spread) = @table_for(node.indices)
-  if not @room.fits(spread) { return none }
-  Node(:element(@fill_table(node, loop_order(spread, [], node, @indices), depth)))
-}
-
-// A table for these indices can stay inside the open loops, up to the first that isn't one of them.
-// Returns how many loops that is, and the indices that are left for the table to spread over.
-fn Planner.table_for(self, indices: [Size]) -> (Size, List<Size>) {
-  depth = @open.find_where(outer => not indices.has(outer.index)) else @open.size
-  (depth, indices.filter(index => not @open[..depth].any(outer => outer.index == index)))
-}
-
-// Computes a node for every value of these indices, inside just the first `depth` open loops.
-fn Planner.fill_table(edit self, node: Node, spread: [Size], depth: Size) -> Access {
-  inner_loops = @open.split_off(depth)
-  temporary = @temporary("partial", spread)
-  @tables.push(Table { depth, size: temporary.view.end })
-  @assign(temporary, :set, node)
-  @open.append(inner_loops)
-  temporary
-}
-
-// Of the loops that a node needs, returns those that are best kept outside its own. A batch loop
-// always is, since a table for the whole batch would cost the memory that going by rows saves.
-fn Planner.loops_outside(self, node: Node, needed: [Size]) -> List<Size> {
-  :sum(summed, body) = node.kind else return needed
-  in_row = needed.filter(index => not @batch.has(index))
-  order = loop_order(in_row + summed, temporary_steps(in_row, @indices), body, @indices)
-  needed.filter(index => @batch.has(index)) + order[..first_of(summed, order)]
-}
-
 // Emits whatever has to come before the node's value can be used in the innermost open loop.
 fn Planner.compute(edit self, node: Node) -> Value {
   match node.kind {
@@ -420,60 +333,6 @@ fn Planner.compute(edit self, node: Node) -> Value {
     }))
     :sum(summed, body) => @accumulate(@order(summed, [], body), body)
   }
-}
-
-// Sets the factors that change most often apart from the others, whose product can then be lifted.
-fn Planner.multiply(edit self, factors: [Node]) -> Value {
-  may_regroup = factors.all(factor => @has_levels_to_spare(factor))
-  groups = if may_regroup { @fastest(factors) } else { [] }
-  if groups.is_empty() { return :product(factors.map(factor => @value(factor))) }
-  :product(set_apart(factors, groups).map(part => @value(part)))
-}
-
-// Returns the sets of indices whose factors are best multiplied last, in that order. It takes all
-// that it can before the rest might be lifted, so that a product is only regrouped a few times for
-// each of its indices, however many factors it has.
-fn Planner.fastest(self, factors: [Node]) -> List<List<Size>> {
-  hint.no_inline()
-  var groups = Set.of(factors.map(factor => factor.indices)).keys()
-  if factors.size == 2 or groups.size == 1 { return [] }
-
-  var users = Map<Size, Int>()
-  for group in groups {
-    for index in group { users.increment(index) }
-  }
-
-  groups.sort_by(group => (not @batch.any(index => group.has(index)), -@depth(group), -group.size))
-  groups.insert(0, groups.remove(@best_left_out(groups, users)))
-
-  var count = 0
-  loop {
-    taken = groups[count]
-    count += 1
-    for index in taken { users[index] -= 1 }
-    if groups.size - count <= 2 or taken.any(index => users[index] < 2) {
-      return groups[..count].reversed()
-    }
-  }
-}
-
-// Finds the group to multiply last. That's the first, unless the rest wouldn't fit in a table, or
-// there's a batch loop. That's outermost whatever it costs, so going by depth would leave
-// `2 * a[i] * s[n]` unlifted. Then it's the one without which the rest are multiplied least often.
-fn Planner.best_left_out(self, groups: [List<Size>], users: Map<Size, Int>) -> Size {
-  if @batch.is_empty() and @room.fits(@table_for(left_without(groups[0], users)).1) { return 0 }
-  groups.find_min_by(group => @runs(left_without(group, users))) else panic("a product has factors")
-}
-
-// The indices that a product still has without one group, given how many groups use each.
-fn left_without(group: [Size], users: Map<Size, Int>) -> List<Size> {
-  users.keys().filter(index => users[index] > 1 or not group.has(index))
-}
-
-// How often a product with these indices is computed, once it's lifted or tabulated.
-fn Planner.runs(self, indices: [Size]) -> Int {
-  (_, spread) = @table_for(indices)
-  @room.count(if @room.fits(spread) { indices } else { @opened()[..@depth(indices)] })
 }
 
 fn Planner.accumulate(edit self, order: [Size], body: Node) -> Value {
