@@ -19,7 +19,8 @@
    contributions exactly once, whatever the loop order.
 4. If my output shares storage with an input, the answer is the one that separate storage would give,
    whatever the shifts.
-5. The count of multiplications is exactly what one call of the routine performs.
+5. The count of multiplications is exactly what one call of the routine performs, and the size of the
+   temporaries is exactly what it declares.
 6. No name of mine can clash with a name in the routine, or put other code into it.
 7. A long product gets a routine or a refusal, and never a crash, on a stack of 1 MiB.
 8. No temporary that only saves time passes `max_temporary`.
@@ -79,7 +80,7 @@
   JavaScript if it takes more than 65,534 buffers or has more than 120,000 variables.
 - A chain of sums that each need the one before, as in a product of matrices, is worked out in stages
   of 64, whose results have to fit in `max_temporary`. It's refused if more than 256 sums are still
-  nested after that.
+  nested after that. Each term keeps the result of its last stage until all of the terms are added.
 - A product may have any number of factors. Where its sums, products and parentheses nest about 400
   deep, it isn't regrouped and only its sums get tables, so it may take more multiplications.
 - A value is split over several statements if it nests more than 63 operators in C, or 100 in Python

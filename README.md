@@ -54,7 +54,8 @@ Factors and sums are regrouped to save work, so `A[i,j] * B[j,k] * x[k]` takes t
 products. That can change rounding, and it assumes that multiplication commutes. Parentheses are never
 multiplied out, so use them to choose a grouping. The choices are heuristics, and not always the best.
 Choosing takes time that grows with the square of the number of indices that one term sums: about a
-twentieth of a second for 1,000, and five seconds for 10,000.
+twentieth of a second for 1,000, and five seconds for 10,000. It's done up to five times if the first
+choice repeats work or walks down columns. There's no limit on a product's factors.
 
 ## Subscripts and ranges
 A subscript may add and subtract whole numbers, indices and whole multiples of indices, as in
@@ -162,14 +163,15 @@ A product that's too large for a temporary is worked out a row or a column at a 
 layouts. So `Y[i,n] = V[i,g] * (U[g,h] * (W[h,j] * X[j,n]))` goes a column at a time if it has to, and
 repeats nothing. That takes one index that all of the large products have. A chain with no parentheses
 is grouped to have one. If your parentheses leave none, as in `((A * (B * C)) * D) * E`, work is repeated.
+So it is if that index is summed, the output doesn't fit either, and the chain or a later term reads it.
 
 If the busiest loop would walk down the columns of a large matrix, a temporary row or column lets it run
 along neighboring memory instead. That's what happens to `s = A[i,j] * B[j,k] * C[k,i]`, and to a product
 of column-major matrices whose output is row-major.
 
 Terms that each need a table are added in several passes, in the order written, and take turns with one
-table. So a sum of 100 matrix products takes no more temporary elements than a sum of 2. NOTES.md has the
-exceptions, which are cheap terms and work that's lifted out of a batch.
+table. So a sum of 100 matrix products takes no more temporary elements than a sum of 2. Cheap terms go 8 to
+a pass, and in a batch, each term keeps its own table of what's the same for every row (NOTES.md).
 
 **Careful: a tight `max_temporary` can make a matrix chain's work grow exponentially.** Applying ten
 3 by 3 matrices to a vector takes 90 multiplications, but 88,578 with a limit of 2.
@@ -224,8 +226,8 @@ rule below:
   its loops once and leaves the right total.
 - *Proved:* no two elements of an accepted output have the same address, and the planner never misses
   that several passes of its loops name one element.
-- *Only tested:* totalling those passes, lifting work out of loops or into tables, and splitting a long
-  value or a long chain of sums.
+- *Only tested:* totalling those passes, lifting work out of loops or into tables, adding terms in several
+  passes, reusing a temporary, and splitting a long value or a long chain of sums.
 
 **Arrays with the same `storage` give the answer that separate storage would.**
 - *Proved:* the planner only decides against a temporary if each element that's both read and written is
@@ -249,8 +251,10 @@ rule below:
 ### The tests
 The text of random formulas with random layouts, subscripts and ranges, and of thousands of near misses
 in shared storage, is run by a strict interpreter and compared with a plain model (tests/). For a batch,
-that includes the order in which rows are visited. The choice of loop order, and what's lifted out of a
-batch, are tested on examples.
+that includes the order in which rows are visited. Random chains, products and sums of many terms are
+tested for repeated work, for the strides of their busiest loops, and for memory that grows with the terms.
+Every random routine's tables are compared with the limit. Other choices of loop order, and what's lifted
+out of a batch, are tested on examples.
 
 test/hosts.sh needs cc, Node, Python and awk. It runs fixed formulas in all four,
 with sanitizers in C. In the three built-in languages, it also tries each name in their standard

@@ -168,7 +168,7 @@ type Planner {
 }
 
 fn Planner.assign(edit self, target: Access, update: Update, node: Node) {
-  // allow(may-not-terminate): a node is tabulated at most once, and then only its parts are visited.
+  // allow(may-not-terminate): a node is tabulated only a few times, and then its parts are visited.
   // A sum that's the same for several of the target's elements is lifted like any other value.
   if node.kind is :sum(summed, body) and target.indices().all(index => node.indices.has(index)) {
     match @order_of_rows(target, node) {
