@@ -172,6 +172,6 @@ pub fn set_apart(factors: [Node], groups: [List<Size>]) -> List<Node> {
     start = at + 1
   }
 
-  proof product_is_split(factors, sorted, [])
+  proof product_is_split(factors, sorted, [])  // Sorting the factors keeps their product.
   parts
 }
