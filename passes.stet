@@ -15,7 +15,6 @@ data Needs { tables: List<Table>, sum_sizes: List<Int>, is_cheap: Bool }
 
 // Like `assign_each`, but the target holds the running total between passes.
 fn Planner.assign_terms(edit self, target: Access, update: Update, node: Node, terms: [Signed]) {
-  hint.no_inline()
   loops = @unopened(target)
   if @room.without_repeats(@opened(), loops, node) is none
       and terms.any(term => @needs_own_order(loops, term.node)) {
@@ -45,7 +44,6 @@ fn Planner.assign_terms(edit self, target: Access, update: Update, node: Node, t
 // Gives each term whose sums don't fit a pass of its own, since no one order of loops suits them
 // all.
 fn Planner.assign_in_turn(edit self, target: Access, update: Update, terms: [Signed]) {
-  hint.no_inline()
   loops = @unopened(target)
   var start = 0
   while start < terms.size {
@@ -73,7 +71,6 @@ fn Planner.needs_own_order(self, loops: [Size], node: Node) -> Bool {
 
 // What the target holds once these terms have been added to it.
 fn running_total(target: Access, update: Update, terms: [Signed], is_first: Bool) -> Node {
-  hint.no_inline()
   var all =
     terms.map(term => Signed { ..term, is_negated: term.is_negated != (update == :subtract) })
   if update != :set or not is_first {

@@ -2,7 +2,6 @@
 
 part passes, products, tables
 
-import hint
 import ./access { Access }
 import ./bounds { is_safe, stays_in_bounds }
 import ./code {
@@ -185,7 +184,6 @@ fn Planner.assign(edit self, target: Access, update: Update, node: Node) {
 // If a sum is best worked out along a loop in which the target jumps, returns the order of the
 // target's loops, with that one last.
 fn Planner.order_of_rows(self, target: Access, node: Node) -> List<Size>? {
-  hint.no_inline()
   :sum(summed, body) = node.kind else return none
   (open, loops) = (@opened(), @unopened(target))
   if not @mends_jumps or not @has_levels_to_spare(node) or @room.must_add_into(open, loops, node) {
@@ -202,7 +200,6 @@ fn Planner.order_of_rows(self, target: Access, node: Node) -> List<Size>? {
 }
 
 fn Planner.assign_by_rows(edit self, target: Access, update: Update, node: Node, order: [Size]) {
-  hint.no_inline()
   @open_loops(order[..order.size - 1])
   row = @fill_table(node, order.last_items(1), @open.size)
   @assign_each(target, update, Node(:element(row)))
@@ -284,7 +281,6 @@ fn Planner.assign_sum(edit self, target: Access, update: Update, summed: [Size],
 
 // Orders a nest inside the open loops. Not repeating a sum matters more than small steps do.
 fn Planner.order(self, loops: [Size], written: [Step], body: Node) -> List<Size> {
-  hint.no_inline()
   nearest = loop_order(loops, written, body, @indices)
   order = @room.without_repeats(@opened(), nearest, body) else nearest
   if @mends_jumps { straightened(@room, @opened(), order, written, body) } else { order }
@@ -307,12 +303,10 @@ fn Planner.value(edit self, node: Node) -> Value {
 }
 
 fn Planner.look_up(edit self, table_of_values: Access) -> Value {
-  hint.no_inline()
   @value(Node(:element(table_of_values)))
 }
 
 fn Planner.lift(edit self, node: Node) -> Value {
-  hint.no_inline()
   inner_loops = @open.split_off(@depth(node.indices))
   named = @name(@compute(node))
   @open.append(inner_loops)

@@ -14,7 +14,6 @@ fn Planner.multiply(edit self, factors: [Node]) -> Value {
 // that it can before the rest might be lifted, so that a product is only regrouped a few times for
 // each of its indices, however many factors it has.
 fn Planner.fastest(self, factors: [Node]) -> List<List<Size>> {
-  hint.no_inline()
   var groups = Set.of(factors.map(factor => factor.indices)).keys()
   if factors.size == 2 or groups.size == 1 { return [] }
 

@@ -29,7 +29,6 @@ fn Planner.tabulate(edit self, node: Node) -> Access? {
 // How many of the open loops go around a node's table. If that's all that are `needed`, it has no
 // table. Returns none if the node has to be repeated, for lack of room.
 fn Planner.table_depth(self, node: Node, needed: [Size]) -> Size? {
-  hint.no_inline()
   open = @opened()
   (deepest, _) = @table_for(node.indices)
   may_stay = @loops_outside(node, needed)
