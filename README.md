@@ -260,5 +260,5 @@ test/hosts.sh needs cc, Node, Python and awk. It runs fixed formulas in all four
 with sanitizers in C. In the three built-in languages, it also tries each name in their standard
 headers or globals, and each function that GCC builds in. It compiles and runs formulas of up to 20,000
 terms, and in Node those with nearly the most variables that it allows. Chains of up to 4,000 matrices
-are planned on a 1 MiB stack, and run in Python. Products of up to 10,626 different factors, and random
-ones that are long in several ways at once, are planned on that stack too.
+are planned on a 1 MiB stack, and run in Python. On that stack, test/products.sh plans products of up to
+10,626 different factors, and random ones that are long in several ways at once.
