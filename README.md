@@ -170,8 +170,16 @@ along neighboring memory instead. That's what happens to `s = A[i,j] * B[j,k] * 
 of column-major matrices whose output is row-major.
 
 Terms that each need a table are added in several passes, in the order written, and take turns with one
-table. So a sum of 100 matrix products takes no more temporary elements than a sum of 2. Cheap terms go 8 to
-a pass, and in a batch, each term keeps its own table of what's the same for every row (NOTES.md).
+table. So a sum of 100 matrix products takes no more temporary elements than a sum of 2.
+
+**There is one limit to that: where less memory would mean slower terms, or a batch that doesn't go by
+rows, temporaries may grow with the terms.**
+- Cheap terms go 8 to a pass, so memory grows up to the 8th. A term is cheap if it has no sum for each
+  element, or if its tables are at most an eighth of the output. On an output of 100 by 100, terms such as
+  `x[0,i] * (y[0,j] - m)` take 400 temporary elements if there are 4, and 800 if there are 8 or more. If the
+  output can't hold their running total, they stay in one pass until their tables are as large as that total.
+- In a batch, each term keeps its own table of what's the same for every row. With 4 by 4 matrices, terms
+  such as `(A[0,i,k] * B[0,k,j]) * P[n,j]` take 52 temporary elements if there are 3, and 164 if there are 10.
 
 **Careful: a tight `max_temporary` can make a matrix chain's work grow exponentially.** Applying ten
 3 by 3 matrices to a vector takes 90 multiplications, but 88,578 with a limit of 2.
