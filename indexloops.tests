@@ -1,4 +1,4 @@
-fn array(name: Str, dimensions: List<Int>) -> Array { Array { name, dimensions } }
+import ./tests/examples { array }
 
 // The routine's body in Python, which is the shortest to read.
 fn body(formula: Str, arrays: [Array]) -> Text {

@@ -1,19 +1,10 @@
 // Updates in place that go a row at a time, on examples whose answers were worked out by hand.
 
-import indexloops { Array, Layout, Routine, c, generate, javascript, python }
-import ./subscripts { Filled, outcome, vector }
-
-fn array(name: Str, dimensions: List<Int>) -> Array { Array { name, dimensions } }
-
-fn filled(name: Str, dimensions: List<Int>, contents: List<Int>) -> Filled {
-  Filled { array: array(name, dimensions), contents }
-}
+import indexloops { Array, Layout, c, generate, javascript, python }
+import ./examples { Filled, array, cost, filled, outcome, vector }
 
 fn matrix() -> Filled { filled("M", [2, 2], [1, 10, 100, 1000]) }
 fn points() -> Filled { filled("P", [3, 2], [1, 2, 3, 4, 5, 6]) }
-
-// The multiplications, and the temporary elements.
-fn cost(routine: Routine) -> (Int, Int) { (routine.multiplications, routine.temporary_elements) }
 
 test "points are transformed in place, one at a time" {
   formula = "P[n,i] = M[i,j] * P[n,j]"

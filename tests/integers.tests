@@ -58,7 +58,7 @@ test "JavaScript is refused just those routines that work out an integer past 2^
     "f",
     case.formula(),
     arrays,
-    lisp(true, counts_from_one),
+    lisp(counts_from_one: counts_from_one),
   ) catch :leaves_dimension(_) {
     return
   }
@@ -74,7 +74,8 @@ test "JavaScript is refused just those routines that work out an integer past 2^
 test "a described language's limit is just as exact" (seed: u64) {
   var rng = random.new(seed)
   case = random_case(edit rng, has_arithmetic: rng.chance(0.5))
-  (formula, arrays, language) = (case.formula(), case.arrays(), lisp(true, rng.chance(0.3)))
+  (formula, arrays, language) =
+    (case.formula(), case.arrays(), lisp(counts_from_one: rng.chance(0.3)))
   unlimited = generate("f", formula, arrays, language) catch :leaves_dimension(_) { return }
   largest = largest_integer(unlimited.source)
   expect generate("f", formula, arrays, Language { ..language, max_integer: largest }) == unlimited

@@ -3,7 +3,8 @@
 
 import indexloops { Language, Operators }
 
-pub fn lisp(has_updates: Bool, counts_from_one: Bool) -> Language {
+// `has_updates` says whether it has += and -=.
+pub fn lisp(has_updates: Bool = true, counts_from_one: Bool = false) -> Language {
   Language {
     routine: "($name ($parameters)\n  $body)",
     parameter_separator: " ",
@@ -23,7 +24,7 @@ pub fn lisp(has_updates: Bool, counts_from_one: Bool) -> Language {
 }
 
 // The same language, but with operators between their operands, so that parentheses matter.
-pub fn infix(has_updates: Bool, counts_from_one: Bool) -> Language {
+pub fn infix(has_updates: Bool = true, counts_from_one: Bool = false) -> Language {
   plain = lisp(has_updates, counts_from_one)
   Language {
     ..plain,

@@ -1,53 +1,12 @@
 // On large matrices, the busiest loops should run along neighboring memory.
 
-import indexloops { Array, Routine, generate }
+import indexloops { Array, generate }
 import random { Rng }
 import ./checks { check_within }
-import ./machine { Form, lisp, read_routine }
+import ./examples { filled, outcome }
+import ./machine { lisp }
 import ./model { Case, Factor, Term, blank_case }
-import ./subscripts { Filled, outcome }
-
-// An innermost loop's multiplications in one call, and the furthest that any array moves in a pass.
-data Walk { multiplications: Int, stride: Int }
-
-fn walks(forms: [Form], runs: Int) -> List<Walk> {
-  forms.filter(form => form.word == "for").flat_map(form => {
-    passes = runs * (form.items[1].word.to_int() else panic("a loop has a size"))
-    if form.items.any(item => item.word == "for") { return walks(form.items, passes) }
-    [Walk { multiplications: passes * form.products(), stride: form.furthest(form.items[0].word) }]
-  })
-}
-
-fn Form.products(self) -> Int { Int(@word == "times") + @items.sum(item => item.products()) }
-
-fn Form.furthest(self, index: Str) -> Int {
-  if @word == "get" {
-    return (@items[1].offset(index, 1) - @items[1].offset(index, 0)).abs()
-  }
-
-  @items.map(item => item.furthest(index)).max() else 0
-}
-
-// An offset's value if every other variable is 0.
-fn Form.offset(self, index: Str, value: Int) -> Int {
-  if @items.is_empty() {
-    return if @word == index { value } else { @word.to_int() else 0 }
-  }
-
-  (left, right) = (@items[0].offset(index, value), @items[1].offset(index, value))
-  match @word {
-    "+" => left + right
-    "-" => left - right
-    else => left * right
-  }
-}
-
-// The furthest that an array moves in any loop that does at least half as much as the busiest.
-pub fn busiest_stride(routine: Routine) -> Int {
-  all = walks(read_routine(routine.source).items, 1)
-  most = all.map(walk => walk.multiplications).max() else panic("the routine has a loop")
-  all.map(walk => if 2 * walk.multiplications >= most { walk.stride } else { 0 }).max() else 0
-}
+import ./walks { busiest_stride }
 
 fn square(name: Str) -> Array { Array { name, dimensions: [2048, 2048] } }
 
@@ -59,30 +18,30 @@ test "a trace runs along rows" {
   )
 
   others = [Array { name: "s" }, Array { name: "d", dimensions: [2048] }]
-  routine = generate("f", formula, others + ["A", "B", "C"].map(square), lisp(true, false))
+  routine = generate("f", formula, others + ["A", "B", "C"].map(square), lisp())
   expect routine.multiplications <= 8_594_128_896 and routine.temporary_elements == 2048
   expect busiest_stride(routine) == 1
 }
 
 test "a trace has the right value" {
-  matrices = [("A", [1, 2, 3, 4]), ("B", [5, 6, 7, 8]), ("C", [1, 0, 2, 1])].map(
-    ((name, values)) => {
-      Filled { array: Array { name, dimensions: [2, 2] }, contents: values }
-    }
-  )
+  given = [
+    filled("s", [], [0]),
+    filled("A", [2, 2], [1, 2, 3, 4]),
+    filled("B", [2, 2], [5, 6, 7, 8]),
+    filled("C", [2, 2], [1, 0, 2, 1]),
+  ]
 
-  given = [Filled { array: Array { name: "s" }, contents: [0] }] + matrices
   expect outcome("s = A[i,j] * B[j,k] * C[k,i]", given).output == [113]
 }
 
 test "a product of column-major matrices goes by way of one column, if there's room" {
   formula = "C[i,j] = A[i,k] * B[k,j]"
   arrays = [square("C")] + ["A", "B"].map(name => Array { ..square(name), layout: :column_major })
-  routine = generate("f", formula, arrays, lisp(true, false))
+  routine = generate("f", formula, arrays, lisp())
   expect routine.multiplications == 8_589_934_592 and routine.temporary_elements == 2048
   expect busiest_stride(routine) == 1
 
-  limited = generate("f", formula, arrays, lisp(true, false), max_temporary: 0)
+  limited = generate("f", formula, arrays, lisp(), max_temporary: 0)
   expect limited.multiplications == 8_589_934_592 and limited.temporary_elements == 0
 }
 
@@ -123,7 +82,7 @@ test "any product of large matrices runs along neighboring memory, if a row fits
     size = [100, 257, 2048][rng.below(3)]
     case = random_product(size, none, edit rng)
     max_temporary: Int? = if rng.chance(0.5) { size } else { none }
-    routine = generate("f", case.formula(), case.arrays(), lisp(true, false), max_temporary)
+    routine = generate("f", case.formula(), case.arrays(), lisp(), max_temporary)
     expect busiest_stride(routine) == 1
     expect routine.multiplications < (case.uses.size - 2) * size.pow(3) + 4 * size.pow(2)
   }
@@ -138,7 +97,7 @@ test "a product that has to go a column at a time still runs along neighboring m
   ]
 
   formula = "Y[i,n] = V[i,g] * (U[g,h] * X[h,n]){each("", " + 1")}"
-  routine = generate("f", formula, arrays, lisp(true, false))
+  routine = generate("f", formula, arrays, lisp())
   expect busiest_stride(routine) == 1 and routine.temporary_elements <= 2048 + 256
 }
 

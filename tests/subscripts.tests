@@ -1,40 +1,11 @@
 // Subscripts with arithmetic, and ranges, on examples whose answers were worked out by hand.
 
-import indexloops { Array, Layout, Overrun, Routine, generate }
-import ./machine { infix, run }
+import indexloops { Array, Layout, Overrun }
+import ./examples { Filled, filled, outcome, vector }
 
-// An array with a storage of its own, and all that's in that storage.
-pub data Filled { array: Array, contents: List<Int> }
+fn scalar() -> Filled { filled("s", [], [0]) }
 
-pub fn vector(name: Str, contents: List<Int>) -> Filled {
-  Filled { array: Array { name, dimensions: [contents.size] }, contents }
-}
-
-fn scalar() -> Filled { Filled { array: Array { name: "s" }, contents: [0] } }
-
-fn two_rows() -> Filled {
-  Filled { array: Array { name: "A", dimensions: [2, 3] }, contents: [1, 2, 3, 4, 5, 6] }
-}
-
-pub data Outcome { output: List<Int>, routine: Routine }
-
-// Runs the routine, in a language that counts from 0 and in one that counts from 1.
-pub fn outcome(formula: Str, given: [Filled]) -> Outcome {
-  buffers = given.map(filled => filled.contents.map(n => some(n)))
-  outcomes = [false, true].map(counts_from_one => {
-    routine =
-      generate("f", formula, given.map(filled => filled.array), infix(true, counts_from_one))
-    machine = run(routine.source, buffers)
-    expect machine.multiplications == routine.multiplications
-    expect machine.offset_multiplications == routine.offset_multiplications
-    written =
-      routine.parameters.first_where(each => each.is_written) else panic("there's an output")
-    Outcome { output: machine.buffers[written.storage].filter_map(n => n), routine }
-  })
-
-  expect outcomes[0].output == outcomes[1].output
-  outcomes[0]
-}
+fn two_rows() -> Filled { filled("A", [2, 3], [1, 2, 3, 4, 5, 6]) }
 
 fn refusal(formula: Str, given: [Filled]) -> Text {
   _ = outcome(formula, given) catch e { return "{e}" }
@@ -147,7 +118,7 @@ test "a trace is written to a corner of its matrix with no temporary" {
 }
 
 fn edge(formula: Str) -> Text {
-  nothing = Filled { array: Array { name: "E", dimensions: [0, 3] }, contents: [] }
+  nothing = filled("E", [0, 3], [])
   refusal(formula, [scalar(), two_rows(), nothing, vector("x", [1, 2, 3, 4]), vector("y", [1, 2])])
 }
 

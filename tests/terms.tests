@@ -3,10 +3,10 @@
 import indexloops { Array, Routine, generate }
 import random { Rng }
 import ./checks { check_within }
+import ./examples { filled, outcome }
 import ./machine { lisp }
 import ./model { Case, Factor, Term, Use, blank_case }
-import ./strides { busiest_stride }
-import ./subscripts { Filled, outcome }
+import ./walks { busiest_stride }
 
 fn sum_of_products(count: Size, max_temporary: Int?) -> Routine {
   terms = List.filled_by(count, n => "A[{n},k,i] * B[{n},k,j]")
@@ -16,7 +16,7 @@ fn sum_of_products(count: Size, max_temporary: Int?) -> Routine {
     Array { name: "B", dimensions: [100, 16, 2048] },
   ]
 
-  generate("f", "C[i,j] = {terms.join(" + ")}", arrays, lisp(true, false), max_temporary)
+  generate("f", "C[i,j] = {terms.join(" + ")}", arrays, lisp(), max_temporary)
 }
 
 test "100 products take no more temporary elements than 10" {
@@ -25,10 +25,6 @@ test "100 products take no more temporary elements than 10" {
   expect routine.multiplications == 6_710_886_400 and busiest_stride(routine) == 1
   expect routine.temporary_elements
     <= min(most, sum_of_products(10, max_temporary).temporary_elements)
-}
-
-fn filled(name: Str, dimensions: List<Int>, contents: List<Int>) -> Filled {
-  Filled { array: Array { name, dimensions }, contents }
 }
 
 test "a term between two products reads the output's old value" {
@@ -93,7 +89,7 @@ test "more terms of any one shape take no more temporary elements, and no more w
   max_temporary: Int? = if seed % 3 == 0 { size } else { none }
   [one, ten, thirty] = [1, 10, 30].map(count => {
     case = random_sum(seed, count, size, none)
-    generate("f", case.formula(), case.arrays(), lisp(true, false), max_temporary)
+    generate("f", case.formula(), case.arrays(), lisp(), max_temporary)
   }) else panic("there are three")
 
   expect thirty.temporary_elements <= ten.temporary_elements
@@ -153,6 +149,6 @@ test "a few terms with tables far smaller than the output still take one pass ov
 
   (count, passes) = each((8, 1), (100, 13))
   terms = List.filled_by(count, n => "A[i,j] * B[{n},j,k] * x[k]")
-  routine = generate("f", "y[i] = {terms.join(" + ")}", arrays, lisp(true, false))
+  routine = generate("f", "y[i] = {terms.join(" + ")}", arrays, lisp())
   expect routine.source.count("(for i ") == passes and routine.temporary_elements == 8 * 32
 }
