@@ -48,6 +48,25 @@ test "work that's the same for every row is done once, if there's room for it" {
   expect cost(generate("f", formula, arrays, c(), max_temporary: 0)) == (80_000, 4)
 }
 
+test "a limit that's one element too tight repeats a large table for every row" {
+  formula = "P[n,i] = A[i,j] * B[i,k] * C[j,k] * P[n,j]"
+  arrays = [array("P", [100_000, 64])] + ["A", "B", "C"].map(name => array(name, [64, 64]))
+  expect cost(generate("f", formula, arrays, c(), max_temporary: 4096)) == (409_866_240, 4160)
+  expect cost(generate("f", formula, arrays, c(), max_temporary: 4095)) == (27_033_600_000, 64)
+}
+
+fn cost_of_terms(count: Size) -> (Int, Int) {
+  terms = List.filled_by(count, n => "(A[{n},i,k] * B[{n},k,j]) * P[n,j]")
+  arrays = [array("P", [1000, 4]), array("A", [10, 4, 4]), array("B", [10, 4, 4])]
+  cost(generate("f", "P[n,i] = {terms.join(" + ")}", arrays, c()))
+}
+
+// Each term keeps its own table of what's the same for every row.
+test cost_of_terms {
+  3  => (48_192, 52)
+  10 => (160_640, 164)
+}
+
 fn multiplications(value: Str, max_temporary: Int?) -> Int {
   arrays = [array("P", [1000, 4]), array("M", [4, 4]), array("a", [4]), array("s", [1000])]
   generate("f", "P[n,i] = {value}", arrays, c(), max_temporary).multiplications
@@ -153,6 +172,18 @@ test beside {
   // Reading P isn't what takes a temporary here.
   "P[n,i] = Q[n,1-i]", [4, 1], 0           => ([1, 0, 5, 4, 9, 8], 6)
   "P[n,i] = P[n,i] + Q[n,1-i]", [4, 1], 0  => ([1, 1, 9, 9, 17, 17], 6)
+}
+
+test "fields that interleave in one storage take a temporary of the whole output" {
+  positions = Array { ..array("P", [2, 2]), layout: :strides([4, 1]) }
+  velocities = Array { ..positions, name: "V", storage: "P", offset: 2 }
+  found = outcome("P[n,i] += dt * V[n,i]", [
+    Filled { array: positions, contents: [1, 2, 10, 20, 3, 4, 30, 40] },
+    filled("dt", [], [2]),
+    Filled { array: velocities, contents: [] },
+  ])
+
+  expect found.output == [21, 42, 10, 20, 63, 84, 30, 40] and cost(found.routine) == (4, 4)
 }
 
 test "an array that reads across pixels, but not across lines, leaves a temporary of one line" {

@@ -3,6 +3,7 @@
 import indexloops { Array, Routine, c, generate }
 import random { Rng }
 import ./checks { check_within }
+import ./examples { array, cost }
 import ./model { Case, Factor, Term, blank_case }
 
 fn matrix(name: Str, rows: Int, columns: Int, is_column_major: Bool) -> Array {
@@ -45,6 +46,26 @@ test "a layer with a bias is worked out once for each row" {
 
   expect generate("f", "Y[n,i] = V[i,h] * (W[h,j] * X[n,j] + b[h])", arrays, c()).multiplications
     == 327_680_000
+}
+
+fn five_matrices(value: Str, max_temporary: Int?) -> Int {
+  arrays = ["Y", "A", "B", "C", "D", "E"].map(name => array(name, [300, 300]))
+  generate("f", "Y[i,n] = {value}", arrays, c(), max_temporary).multiplications
+}
+
+// These parentheses leave no index that all of the products have.
+test five_matrices {
+  "((A[i,j] * (B[j,k] * C[k,l])) * D[l,m]) * E[m,n]", none => 108_000_000
+  "((A[i,j] * (B[j,k] * C[k,l])) * D[l,m]) * E[m,n]", 300  => 8_181_000_000
+  "A[i,j] * B[j,k] * C[k,l] * D[l,m] * E[m,n]", none       => 108_000_000
+  "A[i,j] * B[j,k] * C[k,l] * D[l,m] * E[m,n]", 300        => 108_000_000
+}
+
+test "a chain's work grows exponentially if not even a row fits" {
+  formula = "y[i0] = {List.filled_by(10, n => "A[i{n},i{n + 1}]").join(" * ")} * x[i10]"
+  arrays = [array("y", [3]), array("A", [3, 3]), array("x", [3])]
+  expect cost(generate("f", formula, arrays, c(), max_temporary: 3)) == (90, 6)
+  expect cost(generate("f", formula, arrays, c(), max_temporary: 2)) == (88_578, 0)
 }
 
 // The part of a chain that leads from one index to another. A product has two halves, and a matrix

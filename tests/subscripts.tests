@@ -1,7 +1,7 @@
 // Subscripts with arithmetic, and ranges, on examples whose answers were worked out by hand.
 
-import indexloops { Array, Layout, Overrun }
-import ./examples { Filled, filled, outcome, vector }
+import indexloops { Array, Layout, Overrun, c, generate }
+import ./examples { Filled, array, filled, outcome, vector }
 
 fn scalar() -> Filled { filled("s", [], [0]) }
 
@@ -84,6 +84,31 @@ test "polynomials are multiplied, even in place" {
 
   in_place = outcome("a[i+k] = a[i] * b[k] for i = 0..2", [vector("a", [1, 2, 3, 9]), given[1]])
   expect in_place.output == [4, 13, 22, 15] and in_place.routine.temporary_elements == 4
+}
+
+test "a separable blur takes less work as two routines" {
+  (image, blurred) =
+    (filled("I", [3, 3], [1, 2, 3, 4, 5, 6, 7, 8, 9]), filled("O", [2, 2], [0, 0, 0, 0]))
+  (a, b) = (vector("a", [1, 100]), vector("b", [1, 10]))
+  whole = outcome("O[y,x] = (I[y+r,x+s] * b[s]) * a[r]", [blurred, image, a, b])
+  expect whole.output == [5421, 6532, 8754, 9865] and whole.routine.multiplications == 24
+
+  across = outcome("T[y,x] = I[y,x+s] * b[s]", [filled("T", [3, 2], List.filled(6, 0)), image, b])
+  down = outcome("O[y,x] = T[y+r,x] * a[r]", [blurred, filled("T", [3, 2], across.output), a])
+  expect down.output == whole.output
+  expect across.routine.multiplications == 12 and down.routine.multiplications == 8
+}
+
+fn large_blur(formula: Str) -> Int {
+  images = [array("I", [4100, 4100]), array("T", [4100, 4000]), array("O", [4000, 4000])]
+  generate("f", formula, images + [array("a", [101]), array("b", [101])], c()).multiplications
+}
+
+// With 101 weights each way, the two routines take a fiftieth of the one's multiplications.
+test large_blur {
+  "O[y,x] = (I[y+r,x+s] * b[s]) * a[r]" => 164_832_000_000
+  "T[y,x] = I[y,x+s] * b[s]"            => 1_656_400_000
+  "O[y,x] = T[y+r,x] * a[r]"            => 1_616_000_000
 }
 
 fn totals(formula: Str) -> (List<Int>, Int) {

@@ -3,7 +3,7 @@
 import indexloops { Array, Routine, generate }
 import random { Rng }
 import ./checks { check_within }
-import ./examples { filled, outcome }
+import ./examples { array, cost, filled, outcome }
 import ./machine { lisp }
 import ./model { Case, Factor, Term, Use, blank_case }
 import ./walks { busiest_stride }
@@ -25,6 +25,20 @@ test "100 products take no more temporary elements than 10" {
   expect routine.multiplications == 6_710_886_400 and busiest_stride(routine) == 1
   expect routine.temporary_elements
     <= min(most, sum_of_products(10, max_temporary).temporary_elements)
+}
+
+fn cost_of_cheap_terms(count: Size) -> (Int, Int) {
+  terms = List.filled_by(count, n => "x[{n},i] * (y[{n},j] - m)")
+  arrays = [array("C", [100, 100]), array("x", [30, 100]), array("y", [30, 100]), array("m", [])]
+  cost(generate("f", "C[i,j] = {terms.join(" + ")}", arrays, lisp()))
+}
+
+// They go 8 to a pass, so their memory grows up to the 8th.
+test cost_of_cheap_terms {
+  4  => (40_000, 400)
+  8  => (80_000, 800)
+  9  => (90_000, 800)
+  30 => (300_000, 800)
 }
 
 test "a term between two products reads the output's old value" {

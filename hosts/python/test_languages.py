@@ -175,6 +175,18 @@ class Languages(unittest.TestCase):
             scope["f"](*buffers)
             self.assertEqual(buffers, list(case.after.values()), routine.source)
 
+    def test_parentheses_prevent_the_overflow_that_regrouping_can_cause(self):
+        def outcome(formula):
+            arrays = [loops.Array("y", [2]), loops.Array("a"), loops.Array("x", [2])]
+            routine = loops.generate("f", formula, arrays, loops.python())
+            scope, y = {}, [0.0, 0.0]
+            exec(routine.source, scope)
+            scope["f"](y, [1e200], [1e-300, 0.0])
+            return str(y), routine.multiplications
+
+        self.assertEqual(outcome("y[i] = (a * x[i]) * a"), ("[1e+100, 0.0]", 4))
+        self.assertEqual(outcome("y[i] = a * x[i] * a"), ("[inf, nan]", 3))
+
     def test_a_described_language(self):
         for case in CASES:
             text = loops.generate("f", case.formula, case.arrays, AWK).source + "BEGIN {\n"
