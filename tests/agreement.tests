@@ -1,6 +1,6 @@
 import random
 import ./checks { check }
-import ./model { random_batch, random_case }
+import ./drawing { random_batch, random_case }
 
 test "a routine's text does what its formula means, in bounds and as counted" (seed: u64) {
   set_time_limit(120s)

@@ -3,8 +3,9 @@
 import indexloops { Array, Routine, c, generate }
 import random { Rng }
 import ./checks { check_within }
+import ./drawing { blank_case, new_array }
 import ./examples { array, cost }
-import ./model { Case, Factor, Term, blank_case }
+import ./model { Case, Factor, Term }
 
 fn matrix(name: Str, rows: Int, columns: Int, is_column_major: Bool) -> Array {
   Array {
@@ -86,7 +87,7 @@ fn Link.middle(self) -> Int { @halves[0].last }
 
 fn Link.term(self, edit case: Case, edit rng: Rng) -> Term {
   factors = @halves.map(half => if half.halves.is_empty() {
-    case.new_array([half.first, half.last], edit rng)
+    new_array(edit case, [half.first, half.last], edit rng)
   } else {
     Factor.group([half.term(edit case, edit rng)])
   })
@@ -122,7 +123,7 @@ test "no product of a chain is worked out twice if some order of loops avoids it
     limit = rng.between(3, 7)
     chain = random_link(0, sizes.size - 1, edit rng)
     var case = blank_case(sizes)
-    _ = case.new_array([chain.first, chain.last], edit rng)
+    _ = new_array(edit case, [chain.first, chain.last], edit rng)
     case.terms = [chain.term(edit case, edit rng)]
 
     check_within(limit, case, edit rng)
@@ -137,7 +138,7 @@ test "no product of a chain is worked out twice if some order of loops avoids it
 fn plain_chain(path: [Int], edit case: Case, edit rng: Rng) -> Term {
   Term {
     sign: 1,
-    factors: List.filled_by(path.size - 1, at => case.new_array(path[at..at + 2], edit rng)),
+    factors: List.filled_by(path.size - 1, at => new_array(edit case, path[at..at + 2], edit rng)),
   }
 }
 
@@ -147,7 +148,7 @@ test "a chain with no parentheses is grouped so that a row is room enough" (seed
   var case = blank_case(List.filled(length + 1, 3)), path = List.filled_by(length + 1, n => n)
   is_trace = rng.chance(0.3)
   if is_trace { path[length] = 0 }
-  _ = case.new_array(if is_trace { [] } else { [0, length] }, edit rng)
+  _ = new_array(edit case, if is_trace { [] } else { [0, length] }, edit rng)
   case.terms = [plain_chain(path, edit case, edit rng)]
   is_scaled = rng.chance(0.5)
   if is_scaled { case.terms[0].factors.push(:number(2)) }
@@ -163,7 +164,7 @@ test "chains that need different loops outermost can be scaled and added" (seed:
   var rng = random.new(seed)
   sizes = List.filled(5, 3)
   var case = blank_case(sizes), work = 0
-  output = case.new_array([0, 4], edit rng)
+  output = new_array(edit case, [0, 4], edit rng)
   case.update = ["=", "+=", "-="][rng.below(3)]
   if rng.chance(0.3) { case.terms.push(Term { sign: -1, factors: [output] }) }
   for _ in 0..rng.between(1, 3) {
@@ -186,7 +187,7 @@ test "chains that need different loops outermost can be scaled and added" (seed:
 
 test "a chain that reads the output isn't added up in it" (seed: u64) {
   var rng = random.new(seed), case = blank_case(List.filled(5, 3))
-  output = case.new_array([0, 4], edit rng)
+  output = new_array(edit case, [0, 4], edit rng)
   for _ in 0..2 {
     chain = random_link(0, 4, edit rng)
     case.terms.push(chain.term(edit case, edit rng))

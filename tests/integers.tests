@@ -2,8 +2,8 @@
 
 import indexloops { Array, Language, generate, javascript }
 import random
+import ./drawing { random_case }
 import ./machine { Form, lisp, read_routine }
-import ./model { random_case }
 
 // The least and the most that an integer can be.
 data Span { low: Int, high: Int }

@@ -3,9 +3,10 @@
 import indexloops { Array, generate }
 import random { Rng }
 import ./checks { check_within }
+import ./drawing { blank_case, new_array }
 import ./examples { filled, outcome }
 import ./machine { lisp }
-import ./model { Case, Factor, Term, blank_case }
+import ./model { Case, Factor, Term }
 import ./walks { busiest_stride }
 
 fn square(name: Str) -> Array { Array { name, dimensions: [2048, 2048] } }
@@ -57,9 +58,9 @@ fn random_product(size: Int, pitch: Int?, edit rng: Rng) -> Case {
   ]
 
   (written, path) = shapes[rng.below(4)]
-  output = case.new_array(written, edit rng, pitch)
+  output = new_array(edit case, written, edit rng, pitch)
   var factors =
-    List.filled_by(path.size - 1, at => case.new_array(path[at..at + 2], edit rng, pitch))
+    List.filled_by(path.size - 1, at => new_array(edit case, path[at..at + 2], edit rng, pitch))
   if factors.size == 3 and rng.chance(0.5) {
     at = rng.below(2)
     pair = [factors.remove(at), factors.remove(at)]

@@ -3,9 +3,10 @@
 import indexloops { Array, Routine, generate }
 import random { Rng }
 import ./checks { check_within }
+import ./drawing { blank_case, new_array }
 import ./examples { array, cost, filled, outcome }
 import ./machine { lisp }
-import ./model { Case, Factor, Term, Use, blank_case }
+import ./model { Case, Factor, Term, Use }
 import ./walks { busiest_stride }
 
 fn sum_of_products(count: Size, max_temporary: Int?) -> Routine {
@@ -69,8 +70,8 @@ fn random_sum(seed: u64, count: Size, size: Int, pitch: Int?) -> Case {
   var rng = random.new(seed), case = blank_case(List.filled(4, size))
   shape = rng.below(shapes.size)
   (written, read_by_term) = shapes[shape]
-  output = case.new_array(written, edit rng, pitch)
-  factors = read_by_term.map(indices => case.new_array(indices, edit rng, pitch))
+  output = new_array(edit case, written, edit rng, pitch)
+  factors = read_by_term.map(indices => new_array(edit case, indices, edit rng, pitch))
   case.update = ["=", "=", "+=", "-="][rng.below(4)]
   case.terms = List.filled_by(count, n => Term {
     sign: if n % 3 == 1 { -1 } else { 1 },
@@ -142,10 +143,10 @@ test "terms of mixed shapes in parentheses have the right value" (seed: u64) {
 
   for _ in 0..5 {
     case.uses.clear()
-    output = case.new_array([0, 1], edit rng)
+    output = new_array(edit case, [0, 1], edit rng)
     terms = List.filled_by(rng.between(4, 10), _ => {
       kind = kinds[rng.below(kinds.size)]
-      Term { sign: 1, factors: kind.map(indices => case.new_array(indices, edit rng)) }
+      Term { sign: 1, factors: kind.map(indices => new_array(edit case, indices, edit rng)) }
     })
 
     case.terms = [Term { sign: 1, factors: [output, :group(terms)] }]
