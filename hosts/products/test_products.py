@@ -1,24 +1,18 @@
 """Plans very long products on a stack as small as a task's."""
 
-import concurrent.futures
 import contextlib
 import itertools
 import random
-import threading
 import unittest
 
 import stet_indexloops as loops
+from support import generate_on_small_stack
 
 
 def generate(formula, ranks, max_temporary=None, language=loops.c()):
     """Every dimension is 2, and `ranks` says how many each array has."""
     arrays = [loops.Array(name, [2] * rank) for name, rank in ranks.items()]
-    usual = threading.stack_size(1 << 20)
-    try:
-        with concurrent.futures.ThreadPoolExecutor(1) as pool:
-            return pool.submit(loops.generate, "f", formula, arrays, language, max_temporary).result()
-    finally:
-        threading.stack_size(usual)
+    return generate_on_small_stack(formula, arrays, language, max_temporary)
 
 
 def names(count, letter="a"):

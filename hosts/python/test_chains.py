@@ -1,12 +1,11 @@
 """Plans formulas whose sums each need the one before, on a stack as small as a task's."""
 
-import concurrent.futures
 import functools
 import random
-import threading
 import unittest
 
 import stet_indexloops as loops
+from support import generate_on_small_stack
 
 N = range(3)
 X = [2, 3, 7]
@@ -64,12 +63,7 @@ def in_parentheses(length):
 def generate(formula, max_temporary=None):
     arrays = [loops.Array("y", [3]), loops.Array("x", [3])]
     arrays += [loops.Array(name, [3, 3]) for name in ["C", *MATRICES]]
-    usual = threading.stack_size(1 << 20)
-    try:
-        with concurrent.futures.ThreadPoolExecutor(1) as pool:
-            return pool.submit(loops.generate, "f", formula, arrays, loops.python(), max_temporary).result()
-    finally:
-        threading.stack_size(usual)
+    return generate_on_small_stack(formula, arrays, loops.python(), max_temporary)
 
 
 def answer_of(formula, max_temporary=None):

@@ -5,12 +5,12 @@ import itertools
 import json
 import pathlib
 import random
-import subprocess
 import tempfile
 import unittest
 from typing import NamedTuple
 
 import stet_indexloops as loops
+from support import run
 
 N, M, P = range(3), range(4), range(5)
 WIDE = range(2100)  # A temporary this long doesn't go on C's stack.
@@ -122,10 +122,6 @@ def make_case(formula, shapes, contributions, rng):
 RNG = random.Random(1)
 ROWS = [(formula, shapes, each_element(element)) for formula, shapes, element in FORMULAS] + TOTALS
 CASES = [make_case(*row, RNG) for row in ROWS for _ in range(8)]
-
-
-def run(command, text):
-    return subprocess.run(command, input=text, stdout=subprocess.PIPE, text=True, check=True).stdout
 
 
 def flat(case):

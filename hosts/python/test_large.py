@@ -4,11 +4,11 @@ import functools
 import itertools
 import operator
 import pathlib
-import subprocess
 import tempfile
 import unittest
 
 import stet_indexloops as loops
+from support import run
 
 X = 1.001
 ARRAYS = [loops.Array("s"), loops.Array("x"), loops.Array("v", [2])]
@@ -32,10 +32,6 @@ FORMULAS = {
     "deep": ("x * -(0.1 + " * 99 + "x" + ")" * 99, nested(lambda inner: X * -(0.1 + inner), 99)),
     "deep and wide": ("(" * 99 + "x" + (" + x" * 50 + ")") * 99, chain(operator.add, [X] * 4951)),
 }
-
-
-def run(command, text):
-    return subprocess.run(command, input=text, stdout=subprocess.PIPE, text=True, check=True).stdout
 
 
 def in_python(source):

@@ -5,10 +5,10 @@ import json
 import keyword
 import pathlib
 import re
-import subprocess
 import unittest
 
 import stet_indexloops as loops
+from support import run
 
 C_HEADERS = "".join(f"#include <{name}.h>\n" for name in """
     assert complex ctype errno fenv float inttypes iso646 limits locale math setjmp signal stdarg
@@ -21,10 +21,6 @@ JAVASCRIPT_WORDS = """
     switch this throw true try typeof using var void while with yield"""
 
 SIZE = 2100  # A temporary this long doesn't go on C's stack.
-
-
-def run(command, text):
-    return subprocess.run(command, input=text, stdout=subprocess.PIPE, text=True, check=True).stdout
 
 
 def names_in(text):
