@@ -1,15 +1,39 @@
 // Estimates what a call of some code costs, in order to choose between plans.
 
-import ./code { Loop, Place, Statement, Value }
+import ./code { Element, Statement }
 import ./jumps { is_jump }
+import ./walk { walk }
 
 // `steps` counts statements, and `jumps` the accesses that skip far.
 pub data Estimate { multiplications: F64 = 0.0, steps: F64 = 0.0, jumps: F64 = 0.0 }
 
+// A loop that the walk is inside, and how often one call runs its body.
+data Around { index: Size, size: Int, runs: F64 }
+
 pub fn Estimate.new(statements: [Statement]) -> Estimate {
-  var estimate = Estimate {}
-  estimate.add_block(statements, Loop { index: 0, size: 1, body: [] }, 1.0)
+  var estimate = Estimate {}, loops = List<Around>()
+  walk(statements, visit => {
+    runs = loops.last()?.runs else 1.0
+    match visit {
+      :begin(statement) => {
+        estimate.steps += runs
+        if statement is :repeat(inner) {
+          loops.push(Around { index: inner.index, size: inner.size, runs: runs * F64(inner.size) })
+        }
+      }
+      :end(statement) => if statement is :repeat(_) { _ = loops.pop() }
+      :product(factor_count) => estimate.multiplications += F64(factor_count - 1) * runs
+      :element(element) => if loops.last() is some(inner) and inner.makes_jump(element) {
+        estimate.jumps += runs
+      }
+    }
+  })
+
   estimate
+}
+
+fn Around.makes_jump(self, element: Element) -> Bool {
+  element.offset.parts.any(part => part.variable == @index and is_jump(part.stride, @size))
 }
 
 // Whether it's worth changing to this plan from another. A small gain may just be the estimate's
@@ -19,39 +43,3 @@ pub fn Estimate.is_faster_than(self, other: Estimate) -> Bool {
 }
 
 fn Estimate.time(self) -> F64 { @multiplications + @steps + 8.0 * @jumps }
-
-fn Estimate.add_block(edit self, statements: [Statement], around: Loop, runs: F64) {
-  for statement in statements {
-    @steps += runs
-    match statement {
-      :repeat(inner) => @add_block(inner.body, inner, runs * F64(inner.size))
-      :declare_offset(_, _) | :declare_accumulator(_) => {}
-      :declare_constant(_, value) => @add_value(value, around, runs)
-      :store(place, _, value) => {
-        @add_place(place, around, runs)
-        @add_value(value, around, runs)
-      }
-    }
-  }
-}
-
-fn Estimate.add_value(edit self, value: Value, around: Loop, runs: F64) {
-  match value {
-    :number(_) => {}
-    :load(place) => @add_place(place, around, runs)
-    :product(factors) => {
-      @multiplications += F64(factors.size - 1) * runs
-      for factor in factors { @add_value(factor, around, runs) }
-    }
-    :terms(terms) => for term in terms { @add_value(term.value, around, runs) }
-  }
-}
-
-fn Estimate.add_place(edit self, place: Place, around: Loop, runs: F64) {
-  :element(element) = place else return
-  if element.offset.parts.any(
-    part => part.variable == around.index and is_jump(part.stride, around.size)
-  ) {
-    @jumps += runs
-  }
-}

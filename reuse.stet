@@ -1,7 +1,8 @@
 // Lets a temporary take the place of an earlier one of its size, once that's no longer needed.
 
-import ./code { Code, Element, Statement, Value }
+import ./code { Code }
 import ./memory { Storage }
+import ./walk { Visit, edit_elements, walk }
 
 // Statements are numbered in the order of the text. A temporary is needed from `first` to just
 // before `end`.
@@ -10,7 +11,7 @@ data Life { first: Size, end: Size }
 pub fn reuse_temporaries(edit code: Code) {
   if code.temporaries.size < 2 { return }
   var survey = Survey { parameter_count: code.parameters.size }
-  survey.block(edit code.body)
+  walk(code.body, visit => survey.record(visit))
   lives = List.filled_by(code.temporaries.size, at => survey.life(code.parameters.size + at))
 
   // Each temporary either keeps its own array, or is given that of a `host`.
@@ -31,7 +32,12 @@ pub fn reuse_temporaries(edit code: Code) {
   }
 
   code.temporaries = kept
-  renumber(edit code.body, code.parameters.size, hosts.map(host => numbers[host]))
+  (storages, first_temporary) = (hosts.map(host => numbers[host]), code.parameters.size)
+  edit_elements(edit code.body, (edit element) => {
+    if storages.get(element.view.storage - first_temporary) is some(storage) {
+      element.view = element.view.in_storage(storage)
+    }
+  })
 }
 
 // Finds where each temporary is first and last used. A use is known by the numbers of the loops
@@ -44,16 +50,19 @@ type Survey {
   last_uses: Map<Size, List<Size>> = Map(),
 }
 
-fn Survey.block(edit self, edit statements: [Statement]) {
-  // allow(may-not-terminate): each call visits a part of what its caller does.
-  for edit statement in statements {
-    number = @ends.size
-    @ends.push(number)
-    @around.push(number)
-    if edit statement is :repeat(inner) { @block(edit inner.body) }
-    for_each_element(edit statement, (edit element) => @note(element.view.storage))
-    _ = @around.pop()
-    @ends[number] = @ends.size
+fn Survey.record(edit self, visit: Visit) {
+  match visit {
+    :begin(_) => {
+      number = @ends.size
+      @ends.push(number)
+      @around.push(number)
+    }
+    :end(_) => {
+      number = @around.pop() else panic("a statement ends after it begins")
+      @ends[number] = @ends.size
+    }
+    :element(element) => @note(element.view.storage)
+    :product(_) => {}
   }
 }
 
@@ -70,38 +79,4 @@ fn Survey.life(self, storage: Size) -> Life {
   var level = 0
   while first[level] == last[level] { level += 1 }  // Filling it and reading it are two statements.
   Life { first: first[level], end: @ends[last[level]] }
-}
-
-fn renumber(edit statements: [Statement], parameter_count: Size, storages: [Size]) {
-  // allow(may-not-terminate): each call visits a part of what its caller does.
-  for edit statement in statements {
-    if edit statement is :repeat(inner) { renumber(edit inner.body, parameter_count, storages) }
-    for_each_element(edit statement, (edit element) => {
-      if storages.get(element.view.storage - parameter_count) is some(storage) {
-        element.view = element.view.in_storage(storage)
-      }
-    })
-  }
-}
-
-// Visits the elements that a statement names itself, and not those in a loop's body.
-fn for_each_element(edit statement: Statement, visit: fn(edit Element)) {
-  match edit statement {
-    :repeat(_) | :declare_offset(_, _) | :declare_accumulator(_) => {}
-    :declare_constant(_, value) => for_each_load(edit value, visit)
-    :store(place, _, value) => {
-      if edit place is :element(element) { visit(edit element) }
-      for_each_load(edit value, visit)
-    }
-  }
-}
-
-fn for_each_load(edit value: Value, visit: fn(edit Element)) {
-  // allow(may-not-terminate): each call visits a part of what its caller does.
-  match edit value {
-    :number(_) | :load(:variable(_)) => {}
-    :load(:element(element)) => visit(edit element)
-    :product(factors) => for edit factor in factors { for_each_load(edit factor, visit) }
-    :terms(terms) => for edit term in terms { for_each_load(edit term.value, visit) }
-  }
 }
