@@ -4,8 +4,16 @@ import ./code { Element, Statement }
 import ./jumps { is_jump }
 import ./walk { walk }
 
-// `steps` counts statements, and `jumps` the accesses that skip far.
-pub data Estimate { multiplications: F64 = 0.0, steps: F64 = 0.0, jumps: F64 = 0.0 }
+// How many statements or multiplications a jump is taken to cost. It fetches a whole cache line, of
+// 8 floats, and uses only one of them. That's rough, but it only has to rank two plans.
+const jump_cost = 8.0
+
+// How often one call does each of these. They're floats because they may pass 64 bits.
+pub data Estimate {
+  multiplications: F64 = 0.0,
+  statements: F64 = 0.0,
+  jumps: F64 = 0.0,  // Reads and writes that jump in their innermost loop.
+}
 
 // A loop that the walk is inside, and how often one call runs its body.
 data Around { index: Size, size: Int, runs: F64 }
@@ -16,7 +24,7 @@ pub fn Estimate.new(statements: [Statement]) -> Estimate {
     runs = loops.last()?.runs else 1.0
     match visit {
       :begin(statement) => {
-        estimate.steps += runs
+        estimate.statements += runs
         if statement is :repeat(inner) {
           loops.push(Around { index: inner.index, size: inner.size, runs: runs * F64(inner.size) })
         }
@@ -42,4 +50,4 @@ pub fn Estimate.is_faster_than(self, other: Estimate) -> Bool {
   @time() < 0.99 * other.time() and @multiplications <= 1.01 * other.multiplications
 }
 
-fn Estimate.time(self) -> F64 { @multiplications + @steps + 8.0 * @jumps }
+fn Estimate.time(self) -> F64 { @multiplications + @statements + jump_cost * @jumps }

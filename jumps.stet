@@ -7,20 +7,27 @@ import ./order { loop_order }
 import ./point { Step }
 import ./room { Room }
 
-// A shorter loop isn't worth making innermost, and nor is a copy that's read fewer times.
-pub const long_loop = 8
+// This many floats fill a cache of 32 KB. A loop over a shorter stretch can skip about for free.
+const cache_elements = 4096
 
-// What a jump counts for. One that a copy mends is still worse than none, since that often leaves
-// an accumulator, which is slower than a row.
-const unmended = 3
-const copied = 1
+// A shorter loop isn't worth making innermost.
+const min_inner_passes = 8
 
-// Whether a loop skips elements, over a stretch that would fill a cache of 32 KB.
+// A copy that's read fewer times isn't worth making.
+const min_copy_reads = 8
+
+// A penalty rates how badly a nest jumps, from 0, and only serves to compare two ways of doing the
+// same work. It counts each array once, however often the loops run. A jump that a copy mends is
+// still worse than none, since that often leaves an accumulator, which is slower than a row.
+const unmended_penalty = 3
+const copied_penalty = 1
+
+// Whether a loop skips elements, over a stretch that would fill the cache.
 pub fn is_jump(stride: Int, size: Int) -> Bool {
-  stride.abs() > 1 and size > 2 and i128(stride.abs()) * size >= 4096
+  stride.abs() > 1 and size > 2 and i128(stride.abs()) * size >= cache_elements
 }
 
-// Moves the best loop of a nest innermost, if that cuts its jumps and repeats no sum.
+// Moves the best loop of a nest innermost, if that lowers its penalty and repeats no sum.
 pub fn straightened(
   room: Room,
   open: [Size],
@@ -28,23 +35,26 @@ pub fn straightened(
   written: [Step],
   body: Node,
 ) -> List<Size> {
-  var best = copy order, least = jumps(room, open, order, written, body)
+  var best = copy order, least = nest_penalty(room, open, order, written, body)
   for index in reverse order {
     if least == 0 { break }
     moved = order.filter(other => other != index) + [index]
-    if room.indices[index].size < long_loop or not room.allows(open, moved, body) { continue }
-    found = jumps(room, open, moved, written, body)
+    if room.indices[index].size < min_inner_passes or not room.allows(open, moved, body) {
+      continue
+    }
+
+    found = nest_penalty(room, open, moved, written, body)
     if found < least { (best, least) = (moved, found) }
   }
 
   best
 }
 
-// Rates how much a nest jumps, from 0. If there are sums in its innermost loop, only they matter.
-pub fn jumps(room: Room, open: [Size], order: [Size], written: [Step], body: Node) -> Int {
+// The penalty of a nest. If there are sums in its innermost loop, only they matter.
+pub fn nest_penalty(room: Room, open: [Size], order: [Size], written: [Step], body: Node) -> Int {
   path = open + order
   inside = Inside(room, path, body)
-  if inside.sums.is_empty() { return penalty(room, path, inside.reads, written) }
+  if inside.sums.is_empty() { return loop_penalty(room, path, inside.reads, written) }
   inside.sums.sum(sum => {
     (plain, by_row) = ways_to_add_up(room, path, sum)
     if order.is_empty() { plain } else { min(plain, by_row else plain) }
@@ -64,7 +74,7 @@ pub fn copy_depth(room: Room, path: [Size], steps: [Step]) -> Size? {
   if not jumps_along(room, last, steps) or not room.fits([last]) { return none }
   outer = path[..path.size - 1]
   depth = (outer.find_last_where(index => steps.any(step => step.index == index)) else -1) + 1
-  if room.count(outer[depth..]) >= long_loop { depth } else { none }
+  if room.count(outer[depth..]) >= min_copy_reads { depth } else { none }
 }
 
 // How many passes each sum makes that's worked out in the last of these loops.
@@ -73,7 +83,7 @@ pub fn innermost_sum_sizes(room: Room, path: [Size], body: Node) -> List<Int> {
     .map(sum => if sum.kind is :sum(summed, _) { room.count(summed) } else { 1 })
 }
 
-// Rates a sum in an accumulator, and in a row if it can have one.
+// The penalty of a sum in an accumulator, and that in a row if it can have one.
 fn ways_to_add_up(room: Room, path: [Size], sum: Node) -> (Int, Int?) {
   :sum(summed, body) = sum.kind else panic("only a sum is added up")
   order = loop_order(summed, [], body, room.indices)
@@ -81,8 +91,9 @@ fn ways_to_add_up(room: Room, path: [Size], sum: Node) -> (Int, Int?) {
 
   last = path.last() else return (plain, none)
   (outer, row) = (path[..path.size - 1], order + [last])
-  may_have_row =
-    room.indices[last].size >= long_loop and room.fits([last]) and room.allows(outer, row, body)
+  may_have_row = room.indices[last].size >= min_inner_passes
+    and room.fits([last])
+    and room.allows(outer, row, body)
   (plain, if may_have_row { sum_penalty(room, outer, row, body) } else { none })
 }
 
@@ -90,15 +101,22 @@ fn ways_to_add_up(room: Room, path: [Size], sum: Node) -> (Int, Int?) {
 fn sum_penalty(room: Room, open: [Size], order: [Size], body: Node) -> Int {
   path = open + order
   repeats = room.without_repeats(open, order, body) is none
-  penalty(room, path, Inside(room, path, body).reads, []) + if repeats { unmended } else { 0 }
+  loop_penalty(room, path, Inside(room, path, body).reads, [])
+    + if repeats { unmended_penalty } else { 0 }
 }
 
-fn penalty(room: Room, path: [Size], reads: [List<Step>], written: [Step]) -> Int {
+// The penalty of the last loop, for the arrays that it reads and writes itself.
+fn loop_penalty(room: Room, path: [Size], reads: [List<Step>], written: [Step]) -> Int {
   last = path.last() else return 0
   reading = reads
     .filter(steps => jumps_along(room, last, steps))
-    .sum(steps => if copy_depth(room, path, steps) is none { unmended } else { copied })
-  reading + if jumps_along(room, last, written) { unmended } else { 0 }
+    .sum(steps => if copy_depth(room, path, steps) is none {
+      unmended_penalty
+    } else {
+      copied_penalty
+    })
+
+  reading + if jumps_along(room, last, written) { unmended_penalty } else { 0 }
 }
 
 pub fn jumps_along(room: Room, index: Size, steps: [Step]) -> Bool {

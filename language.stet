@@ -4,6 +4,8 @@
 import ./problem { Problem }
 import ./template { placeholders }
 
+// Careful: other hosts may go by position, as Python's tuples and C's structs do. So keep the
+// fields in this order, and add a new one at the end.
 pub data Language {
   routine: Text,                     // $name $parameters $body
   input_parameter: Text = "$name",   // $name [$size]
@@ -51,7 +53,8 @@ pub data Language {
   reserved_routine_names: List<Text> = [],
 
   // The largest integer that the language holds exactly, if that's less than 64 bits can. It limits
-  // each offset, each value on the way to one, and the size of each loop.
+  // each offset, each value on the way to one, and the size of each loop. It's here, and not beside
+  // the other limits, because moving it would shift the fields that other hosts know by position.
   max_integer: Int? = none,
 }
 

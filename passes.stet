@@ -5,6 +5,9 @@ part of plan
 // How many terms with tables share a pass, if they're cheap. Any other has a pass to itself.
 const cheap_terms_in_a_pass = 8
 
+// A sum of this many values reads enough of its own arrays for them to matter more than the target.
+const long_sum = 8
+
 // A table that's filled inside `depth` of the open loops.
 data Table { depth: Size, size: Int }
 
@@ -28,7 +31,7 @@ fn Planner.assign_terms(edit self, target: Access, update: Update, node: Node, t
 
   // Short sums stay together in their outer loops, so that the target is still in the cache. Longer
   // ones go one at a time, so that their own arrays are.
-  are_short = needs.all(each => each.sum_sizes.all(size => size < long_loop))
+  are_short = needs.all(each => each.sum_sizes.all(size => size < long_sum))
   shared = if are_short { outermost_table(needs) - @open.size } else { 0 }
   @open_loops(order[..shared])
   var start = 0

@@ -12,7 +12,7 @@ import ./expression { Assignment, Index, Node, Signed, zero }
 import ./factoring { Grouping, factored, set_apart }
 import ./formula { Update }
 import ./jumps {
-  copy_depth, innermost_sum_sizes, jumps, jumps_along, long_loop, prefers_row, straightened,
+  copy_depth, innermost_sum_sizes, jumps_along, nest_penalty, prefers_row, straightened,
 }
 import ./memory { Memory, Storage }
 import ./nest { arrange, first_of }
@@ -194,8 +194,8 @@ fn Planner.order_of_rows(self, target: Access, node: Node) -> List<Size>? {
   direct = @order(loops + summed, target.steps, body)
   is_better = jumps_along(@room, try order.last(), target.steps)
     and prefers_row(@room, open + order, node)
-    and jumps(@room, open, order, target.steps, node)
-      < jumps(@room, open, direct, target.steps, body)
+    and nest_penalty(@room, open, order, target.steps, node)
+      < nest_penalty(@room, open, direct, target.steps, body)
   if is_better { order } else { none }
 }
 

@@ -2,6 +2,8 @@
 
 import scan
 
+// Careful: other hosts may know a case by its position, as C's tags do. So keep the cases in this
+// order, and add a new one at the end.
 pub type Problem =
   | syntax(scan.ParseError)
   | bad_name(Text)
