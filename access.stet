@@ -1,8 +1,8 @@
 // An array with a subscript for each of its axes.
 
 import ./point {
-  Point, Step, Subscript, add_stride, address_at, are_in_range, is_sweep, subscripts_at,
-  sweep_has_the_point, swept, travel, values_at, weighted,
+  Point, Step, Subscript, add_stride, address_at, are_in_range, is_sweep, names_an_element,
+  subscripts_at, sweep_has_the_point, swept, travel, values_at, weighted,
 }
 import ./view { Subscripts, View, distance, has_distinct_elements, is_element }
 
@@ -98,6 +98,27 @@ pub spec fn Access.is_one_to_one(self, sizes: [Int]) -> Bool {
       }
     }
   }
+}
+
+// The loops can use the access at this point.
+pub spec fn is_reached(access: Access, point: Point, sizes: [Int]) -> Bool {
+  names_an_element(access.view, access.subscripts, point)
+    and are_in_range(access.steps, sizes, point)
+}
+
+// What the input reads at one point of the loops is what the output writes at another.
+pub spec fn meets(
+  input: Access,
+  reading: Point,
+  output: Access,
+  writing: Point,
+  sizes: [Int],
+) -> Bool {
+  is_reached(input, reading, sizes)
+    and is_reached(output, writing, sizes)
+    and input.view.storage == output.view.storage
+    and address_at(input.view, input.subscripts, reading)
+      == address_at(output.view, output.subscripts, writing)
 }
 
 proof fn distinct_elements_are_named_once(access: Access, footprint: View, sizes: [Int]) {

@@ -36,7 +36,7 @@ pub type Assignment {
   pub readonly indices: List<Index>,
   pub readonly output: Access,
   pub readonly value: Node,
-  pub readonly batch: List<Size>,  // The indices of the output's batch dimensions, outermost first.
+  pub readonly batch_indices: List<Size>,  // Outermost first (batch.stet).
 }
   claim has_distinct_elements(@output.view)
 
@@ -152,7 +152,7 @@ pub fn resolve(formula: Formula, views: Map<Text, View>) -> Assignment? {
   batch = batch_indices(formula, output)
     .map(name => numbers[name])
     .filter(index => indices[index].size > 1)
-  Assignment { indices, output: access, value, batch }
+  Assignment { indices, output: access, value, batch_indices: batch }
 }
 
 // Each loop makes at least two passes, so a nest of 63 couldn't be counted. Finding that out only

@@ -115,7 +115,7 @@ fn Planner.needs(self, path: [Size], terms: [Signed], least: Size) -> List<Needs
       mends_jumps: @mends_jumps,
       parameter_count: @parameter_count,
       integers: [],
-      batch: @batch,
+      row_loops: @row_loops,
       levels: @levels,
       is_trial: true,
     }

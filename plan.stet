@@ -21,7 +21,7 @@ import ./point { Step, Subscript, just, swept }
 import ./problem { Problem }
 import ./reuse { reuse_temporaries }
 import ./room { Room }
-import ./sharing { row_loops, sharing }
+import ./sharing { sharing }
 import ./splitting { split_deep_values }
 import ./stages { in_stages }
 import ./view { Axis, View, packed }
@@ -122,8 +122,8 @@ fn draft(
 
   regrouped = factored(assignment.value, assignment.indices, style.grouping)
   shared = sharing(assignment)
-  if shared == :overlapping { planner.batch = row_loops(assignment) }
-  planner.open_loops(planner.batch)
+  if shared is :overlapping(loops) { planner.row_loops = loops }
+  planner.open_loops(planner.row_loops)
 
   value = in_stages(regrouped, node => planner.stage(node))
   sizes = assignment.sizes()
@@ -131,10 +131,10 @@ fn draft(
     :apart if not output.names_each_once(sizes) => planner.total(output, update, value)
     :apart => planner.assign(output, update, value)
     :same_element => planner.assign_in_step(output, update, value)
-    :overlapping => planner.assign_indirectly(output, update, value, sizes)
+    :overlapping(_) => planner.assign_indirectly(output, update, value, sizes)
   }
 
-  planner.close_loops(planner.batch.size)
+  planner.close_loops(planner.row_loops.size)
 
   Planner { temporaries, integers, numbers, body, repeats_a_sum, .. } = take planner
   Draft { style, temporaries, integers, numbers, estimate: Estimate(body), body, repeats_a_sum }
@@ -159,8 +159,8 @@ type Planner {
   numbers: List<Text> = [],
   body: List<Statement> = [],
   open: List<Loop> = [],
-  batch: List<Size> = [],  // The outermost loops, if the output is updated a row at a time.
-  levels: Int = 0,         // How many calls of `value` are under way.
+  row_loops: List<Size> = [],  // The outermost loops, if the output is updated a row at a time.
+  levels: Int = 0,             // How many calls of `value` are under way.
   tables: List<Table> = [],
   repeats_a_sum: Bool = false,  // Whether one didn't fit in a table that it needed.
   is_trial: Bool = false,       // Whether it's only there to find which tables a term has.
@@ -380,7 +380,7 @@ fn Planner.stand_in(edit self, output: Access, sizes: [Int]) -> Access {
   var dimensions = List<Int>(), subscripts = List<Subscript>()
   for at in output.view.widest_first() {
     subscript = output.subscripts[at]
-    steps = subscript.steps.filter(step => not @batch.has(step.index))
+    steps = subscript.steps.filter(step => not @row_loops.has(step.index))
     if steps.is_empty() { continue }
     reached = swept(0, subscript.constant, steps, sizes)
     dimensions.push(reached.end - reached.first)

@@ -22,7 +22,9 @@ fn Planner.fastest(self, factors: [Node]) -> List<List<Size>> {
     for index in group { users.increment(index) }
   }
 
-  groups.sort_by(group => (not @batch.any(index => group.has(index)), -@depth(group), -group.size))
+  groups.sort_by(
+    group => (not @row_loops.any(index => group.has(index)), -@depth(group), -group.size)
+  )
   groups.insert(0, groups.remove(@best_left_out(groups, users)))
 
   var count = 0
@@ -37,10 +39,10 @@ fn Planner.fastest(self, factors: [Node]) -> List<List<Size>> {
 }
 
 // Finds the group to multiply last. That's the first, unless the rest wouldn't fit in a table, or
-// there's a batch loop. That's outermost whatever it costs, so going by depth would leave
+// there's a row loop. That's outermost whatever it costs, so going by depth would leave
 // `2 * a[i] * s[n]` unlifted. Then it's the one without which the rest are multiplied least often.
 fn Planner.best_left_out(self, groups: [List<Size>], users: Map<Size, Int>) -> Size {
-  if @batch.is_empty() and @room.fits(@table_for(left_without(groups[0], users)).1) { return 0 }
+  if @row_loops.is_empty() and @room.fits(@table_for(left_without(groups[0], users)).1) { return 0 }
   groups.find_min_by(group => @runs(left_without(group, users))) else panic("a product has factors")
 }
 

@@ -1,15 +1,21 @@
 // Decides whether writing the output could overwrite an input before it's read.
 
-import ./access { Access }
+import ./access { Access, is_reached, meets }
+import ./batch { misses_earlier_passes, row_loops }
 import ./expression { Assignment, reads }
-import ./point {
-  Point, address_at, are_in_range, names_an_element, subscripts_at, sweep_has_the_point, values_at,
-}
-import ./rows { misses_earlier_passes, safe_loop_count }
+import ./point { Point, subscripts_at, sweep_has_the_point, values_at }
 import ./view { View, no_overlap_is_missed }
 
-// With `same_element`, each element of the output is read only to work out its own new value.
-pub type Sharing = apart | same_element | overlapping
+pub type Sharing =
+  // No input meets the output.
+  | apart
+
+  // Each element of the output is read only to work out its own new value.
+  | same_element
+
+  // It takes a temporary, which holds one pass of these row loops. With none, that's all that's
+  // written.
+  | overlapping(List<Size>)
 
 pub fn sharing(assignment: Assignment) -> Sharing {
   claim if result == :apart {
@@ -24,51 +30,29 @@ pub fn sharing(assignment: Assignment) -> Sharing {
     }
   }
 
+  // No row reads what an earlier row wrote, by any name.
+  claim if result is :overlapping(loops) {
+    every input in reads(assignment.value) {
+      every at, index in loops {
+        misses_earlier_passes(input, assignment.output, loops[..at], index, assignment.sizes())
+      }
+    }
+  }
+
   output = assignment.output
   sizes = assignment.sizes()
   near = assignment.value.accesses().filter(input => may_meet(input, output, sizes))
   if near.is_empty() { return :apart }
-  if output.names_each_once(sizes) and near.all(input => is_in_step(input, output)) {
-    :same_element
-  } else {
-    :overlapping
-  }
-}
 
-// Returns the loops that go around an overlapping update, outermost first, so that its temporary
-// only has to hold one row.
-pub fn row_loops(assignment: Assignment) -> List<Size> {
-  // No row reads what an earlier row wrote, by any name.
-  claim every input in reads(assignment.value) {
-    every at, index in result {
-      misses_earlier_passes(input, assignment.output, result[..at], index, assignment.sizes())
-    }
-  }
-
-  if assignment.batch.is_empty() { return [] }
-  output = assignment.output
-  sizes = assignment.sizes()
-  near = assignment.value.accesses().filter(input => may_meet(input, output, sizes))
+  is_once = output.names_each_once(sizes)
+  if is_once and near.all(input => is_in_step(input, output)) { return :same_element }
 
   // A temporary that's only there for the sake of other arrays stays whole.
-  is_once = output.names_each_once(sizes)
   if near.all(input => not input.names_output or (is_once and is_in_step(input, output))) {
-    return []
+    return :overlapping([])
   }
 
-  // The output array never reads another row, but another array in its storage may.
-  var count = assignment.batch.size
-  for done, input in near {
-    invariant count <= assignment.batch.size and every earlier in near[..done] {
-      every at in 0..count {
-        misses_earlier_passes(earlier, output, assignment.batch[..at], assignment.batch[at], sizes)
-      }
-    }
-
-    count = safe_loop_count(input, output, assignment.batch[..count], sizes)
-  }
-
-  assignment.batch[..count]
+  :overlapping(row_loops(assignment.batch_indices, near, output, sizes))
 }
 
 fn may_meet(input: Access, output: Access, sizes: [Int]) -> Bool {
@@ -91,27 +75,6 @@ fn is_in_step(input: Access, output: Access) -> Bool {
   }
 
   input.start == output.start and input.steps == output.steps
-}
-
-// The loops can use the access at this point.
-spec fn is_reached(access: Access, point: Point, sizes: [Int]) -> Bool {
-  names_an_element(access.view, access.subscripts, point)
-    and are_in_range(access.steps, sizes, point)
-}
-
-// What the input reads at one point of the loops is what the output writes at another.
-pub spec fn meets(
-  input: Access,
-  reading: Point,
-  output: Access,
-  writing: Point,
-  sizes: [Int],
-) -> Bool {
-  is_reached(input, reading, sizes)
-    and is_reached(output, writing, sizes)
-    and input.view.storage == output.view.storage
-    and address_at(input.view, input.subscripts, reading)
-      == address_at(output.view, output.subscripts, writing)
 }
 
 spec fn never_meets(input: Access, output: Access, sizes: [Int]) -> Bool {

@@ -36,7 +36,7 @@ fn Planner.table_depth(self, node: Node, needed: [Size]) -> Size? {
 
   // Failing that, the smallest table that fits is taken, and if possible one that lets the sums
   // inside the node fit too.
-  in_batch = min(deepest, open.find_where(index => not @batch.has(index)) else open.size)
+  in_batch = min(deepest, open.find_where(index => not @row_loops.has(index)) else open.size)
   depths = ([best] + List.filled_by(deepest + 1 - in_batch, n => Size(deepest - n))).filter(
     depth => depth == needed.size or @room.fits(needed[depth..])
   )
@@ -79,11 +79,11 @@ fn Planner.fill_table(edit self, node: Node, spread: [Size], depth: Size) -> Acc
   temporary
 }
 
-// Of the loops that a node needs, returns those that are best kept outside its own. A batch loop
+// Of the loops that a node needs, returns those that are best kept outside its own. A row loop
 // always is, since a table for the whole batch would cost the memory that going by rows saves.
 fn Planner.loops_outside(self, node: Node, needed: [Size]) -> List<Size> {
   :sum(summed, body) = node.kind else return needed
-  in_row = needed.filter(index => not @batch.has(index))
+  in_row = needed.filter(index => not @row_loops.has(index))
   order = loop_order(in_row + summed, temporary_steps(in_row, @indices), body, @indices)
-  needed.filter(index => @batch.has(index)) + order[..first_of(summed, order)]
+  needed.filter(index => @row_loops.has(index)) + order[..first_of(summed, order)]
 }
