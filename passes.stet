@@ -18,22 +18,22 @@ data Needs { tables: List<Table>, sum_sizes: List<Int>, is_cheap: Bool }
 
 // Like `assign_each`, but the target holds the running total between passes.
 fn Planner.assign_terms(edit self, target: Access, update: Update, node: Node, terms: [Signed]) {
-  loops = @unopened(target)
-  if @room.without_repeats(@opened(), loops, node) is none
+  loops = @builder.unopened(target)
+  if @room.without_repeats(@builder.path, loops, node) is none
       and terms.any(term => @needs_own_order(loops, term.node)) {
     return @assign_in_turn(target, update, terms)
   }
 
   order = @order(loops, target.steps, node)
-  needs = @needs(@opened() + order, terms, @open.size)
+  needs = @needs(@builder.path + order, terms, @builder.depth())
   ends = pass_ends(needs)
   if ends.size == 1 { return @assign_in_order(target, update, node, order) }
 
   // Short sums stay together in their outer loops, so that the target is still in the cache. Longer
   // ones go one at a time, so that their own arrays are.
   are_short = needs.all(each => each.sum_sizes.all(size => size < long_sum))
-  shared = if are_short { outermost_table(needs) - @open.size } else { 0 }
-  @open_loops(order[..shared])
+  shared = if are_short { outermost_table(needs) - @builder.depth() } else { 0 }
+  @builder.open_loops(order[..shared])
   var start = 0
   for end in ends {
     total = running_total(target, update, terms[start..end], start == 0)
@@ -41,18 +41,18 @@ fn Planner.assign_terms(edit self, target: Access, update: Update, node: Node, t
     start = end
   }
 
-  @close_loops(shared)
+  @builder.close_loops(shared)
 }
 
 // Gives each term whose sums don't fit a pass of its own, since no one order of loops suits them
 // all.
 fn Planner.assign_in_turn(edit self, target: Access, update: Update, terms: [Signed]) {
-  loops = @unopened(target)
+  loops = @builder.unopened(target)
   var start = 0
   while start < terms.size {
     (first, rest) = (terms[start], terms[start..])
     count = max(1, rest.find_where(term => @needs_own_order(loops, term.node)) else rest.size)
-    if @room.must_add_into(@opened(), loops, first.node) {
+    if @room.must_add_into(@builder.path, loops, first.node) {
       if start == 0 and update == :set { @assign(target, :set, zero()) }
       adding: Update = if first.is_negated == (update == :subtract) { :add } else { :subtract }
       @assign(target, adding, first.node)
@@ -67,7 +67,7 @@ fn Planner.assign_in_turn(edit self, target: Access, update: Update, terms: [Sig
 // Whether a term has a sum that doesn't fit in a table, but that some order of loops doesn't
 // repeat.
 fn Planner.needs_own_order(self, loops: [Size], node: Node) -> Bool {
-  open = @opened()
+  open = @builder.path
   @room.must_add_into(open, loops, node)
     or (@room.has_oversized(node) and @room.without_repeats(open, loops, node) is not none)
 }
@@ -86,7 +86,7 @@ fn running_total(target: Access, update: Update, terms: [Signed], is_first: Bool
 // If terms in the open loops take several passes, their running total needs a table. Returns how
 // many loops go around that, which is within the range of the `depths` that are possible.
 fn Planner.depth_of_total(self, terms: [Signed], needed: [Size], depths: [Size]) -> Size? {
-  needs = @needs(@opened(), terms, try depths.min())
+  needs = @needs(@builder.path, terms, try depths.min())
   if pass_ends(needs).size == 1 { return none }
   depth = min(outermost_table(needs), try depths.max())
 
@@ -109,20 +109,10 @@ fn Planner.needs(self, path: [Size], terms: [Signed], least: Size) -> List<Needs
   if @is_trial or may_have_tables < 2 or path.size <= least { return [] }
   small = @room.count(path[least..]) / cheap_terms_in_a_pass
   terms.map(term => {
-    var trial = Planner {
-      indices: @indices,
-      room: @room,
-      mends_jumps: @mends_jumps,
-      parameter_count: @parameter_count,
-      integers: [],
-      row_loops: @row_loops,
-      levels: @levels,
-      is_trial: true,
-    }
-
-    trial.open_loops(path)
+    var trial = Planner { ..self, builder: @builder.scratch(), tables: [], is_trial: true }
+    trial.builder.open_loops(path)
     _ = trial.value(term.node)
-    depth = trial.depth(term.node.indices)
+    depth = trial.builder.depth_of(term.node.indices)
     tables = trial.tables.filter(table => least <= table.depth < depth)
     sum_sizes = innermost_sum_sizes(@room, path, term.node)
     are_small = tables.all(table => table.depth == least and table.size <= small)

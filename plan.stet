@@ -4,27 +4,25 @@ part passes, products, tables
 
 import ./access { Access }
 import ./bounds { is_safe, stays_in_bounds }
-import ./code {
-  Code, Element, Loop, Offset, Part, Place, SignedValue, Statement, Value, empty_code, is_for,
-}
+import ./builder { Builder, Built }
+import ./code { Code, SignedValue, Value, empty_code, is_for }
 import ./estimate { Estimate }
-import ./expression { Assignment, Index, Node, Signed, zero }
+import ./expression { Assignment, Node, Signed, zero }
 import ./factoring { Grouping, factored, set_apart }
 import ./formula { Update }
 import ./jumps {
   copy_depth, innermost_sum_sizes, jumps_along, nest_penalty, prefers_row, straightened,
 }
-import ./memory { Memory, Storage }
+import ./memory { Memory }
 import ./nest { arrange, first_of }
 import ./order { loop_order, temporary_steps }
-import ./point { Step, Subscript, just, swept }
+import ./point { Step, Subscript, swept }
 import ./problem { Problem }
 import ./reuse { reuse_temporaries }
 import ./room { Room }
 import ./sharing { sharing }
 import ./splitting { split_deep_values }
 import ./stages { in_stages }
-import ./view { Axis, View, packed }
 
 // The planner recurses once for each level of a node, which stages keep within a stack of 1 MiB.
 // Regrouping a product, or making a table that no sum needs, adds levels of its own. So that's only
@@ -51,7 +49,8 @@ pub fn plan(
     elements: max_temporary else default_room(assignment.value.accesses() + [assignment.output]),
   }
 
-  Draft { temporaries, integers, numbers, body, .. } = best_draft(assignment, update, memory, room)
+  Built { temporaries, integers, numbers, body } =
+    best_draft(assignment, update, memory, room).built
   var code = Code {
     ..empty_code(memory, assignment.output.view),
     output_subscripts: assignment.output.subscripts,
@@ -70,16 +69,7 @@ pub fn plan(
 
 data Style { grouping: Grouping = :cheapest, mends_jumps: Bool = false }
 
-// The parts of some code that depend on its style.
-data Draft {
-  style: Style,
-  temporaries: List<Storage>,
-  integers: List<Text>,
-  numbers: List<Text>,
-  body: List<Statement>,
-  estimate: Estimate,
-  repeats_a_sum: Bool,
-}
+data Draft { style: Style, built: Built, estimate: Estimate, repeats_a_sum: Bool }
 
 // Other styles are only tried if the plain one has the fault that they mend.
 fn best_draft(assignment: Assignment, update: Update, memory: Memory, room: Room) -> Draft {
@@ -113,17 +103,15 @@ fn draft(
 ) -> Draft {
   output = assignment.output
   var planner = Planner {
-    indices: assignment.indices,
+    builder: Builder(assignment.indices, memory.storages.size),
     room,
     mends_jumps: style.mends_jumps,
-    parameter_count: memory.storages.size,
-    integers: assignment.indices.map(index => index.name),
   }
 
   regrouped = factored(assignment.value, assignment.indices, style.grouping)
   shared = sharing(assignment)
   if shared is :overlapping(loops) { planner.row_loops = loops }
-  planner.open_loops(planner.row_loops)
+  planner.builder.open_loops(planner.row_loops)
 
   value = in_stages(regrouped, node => planner.stage(node))
   sizes = assignment.sizes()
@@ -134,10 +122,11 @@ fn draft(
     :overlapping(_) => planner.assign_indirectly(output, update, value, sizes)
   }
 
-  planner.close_loops(planner.row_loops.size)
+  planner.builder.close_loops(planner.row_loops.size)
 
-  Planner { temporaries, integers, numbers, body, repeats_a_sum, .. } = take planner
-  Draft { style, temporaries, integers, numbers, estimate: Estimate(body), body, repeats_a_sum }
+  Planner { builder, repeats_a_sum, .. } = take planner
+  built = builder.finish()
+  Draft { style, estimate: Estimate(built.body), built, repeats_a_sum }
 }
 
 // Half a megabyte of floats is cheap anywhere, and so is as much again as the largest array spans.
@@ -147,18 +136,10 @@ fn default_room(accesses: [Access]) -> Int {
   room
 }
 
-// `open` has the loops that are still being filled, outermost first. Each joins its parent's body
-// when it's closed. An index's loop variable has the same number as the index.
 type Planner {
-  indices: [Index],
+  builder: Builder,
   room: Room,
   mends_jumps: Bool,
-  parameter_count: Size,
-  temporaries: List<Storage> = [],
-  integers: List<Text>,
-  numbers: List<Text> = [],
-  body: List<Statement> = [],
-  open: List<Loop> = [],
   row_loops: List<Size> = [],  // The outermost loops, if the output is updated a row at a time.
   levels: Int = 0,             // How many calls of `value` are under way.
   tables: List<Table> = [],
@@ -185,7 +166,7 @@ fn Planner.assign(edit self, target: Access, update: Update, node: Node) {
 // target's loops, with that one last.
 fn Planner.order_of_rows(self, target: Access, node: Node) -> List<Size>? {
   :sum(summed, body) = node.kind else return none
-  (open, loops) = (@opened(), @unopened(target))
+  (open, loops) = (@builder.path, @builder.unopened(target))
   if not @mends_jumps or not @has_levels_to_spare(node) or @room.must_add_into(open, loops, node) {
     return none
   }
@@ -200,10 +181,10 @@ fn Planner.order_of_rows(self, target: Access, node: Node) -> List<Size>? {
 }
 
 fn Planner.assign_by_rows(edit self, target: Access, update: Update, node: Node, order: [Size]) {
-  @open_loops(order[..order.size - 1])
-  row = @fill_table(node, order.last_items(1), @open.size)
+  @builder.open_loops(order[..order.size - 1])
+  row = @fill_table(node, order.last_items(1), @builder.depth())
   @assign_each(target, update, Node(:element(row)))
-  @close_loops(order.size - 1)
+  @builder.close_loops(order.size - 1)
 }
 
 // Gives each element the total of the combinations that name it, however many they are.
@@ -237,8 +218,10 @@ fn Planner.assign_in_step(edit self, output: Access, update: Update, node: Node)
 // the time that the output is first written.
 fn Planner.assign_indirectly(edit self, output: Access, update: Update, node: Node, sizes: [Int]) {
   if output.names_each_once(sizes) {
-    result_copy =
-      @temporary("result", loop_order(@unopened(output), output.steps, zero(), @indices))
+    result_copy = @builder.temporary(
+      "result",
+      loop_order(@builder.unopened(output), output.steps, zero(), @room.indices),
+    )
     @assign(result_copy, :set, node)
     @assign(output, update, Node(:element(result_copy)))
   } else {
@@ -252,38 +235,38 @@ fn Planner.assign_indirectly(edit self, output: Access, update: Update, node: No
 
 // Writes each element once, after all the reads that its value takes.
 fn Planner.assign_each(edit self, target: Access, update: Update, node: Node) {
-  @assign_in_order(target, update, node, @order(@unopened(target), target.steps, node))
+  @assign_in_order(target, update, node, @order(@builder.unopened(target), target.steps, node))
 }
 
 fn Planner.assign_in_order(edit self, target: Access, update: Update, node: Node, order: [Size]) {
-  @open_loops(order)
-  @emit(:store(@element(target), update, @value(node)))
-  @close_loops(order.size)
+  @builder.open_loops(order)
+  @builder.emit(:store(@builder.element(target), update, @value(node)))
+  @builder.close_loops(order.size)
 }
 
 fn Planner.assign_sum(edit self, target: Access, update: Update, summed: [Size], body: Node) {
   // The target's indices are listed first, so that a tie favors an accumulator.
-  order = @order(@unopened(target) + summed, target.steps, body)
+  order = @order(@builder.unopened(target) + summed, target.steps, body)
   nest = arrange(order, summed, update)
 
-  @open_loops(nest.outer)
+  @builder.open_loops(nest.outer)
   if nest.clears_target { @assign(target, :set, zero()) }
-  @open_loops(nest.adding)
+  @builder.open_loops(nest.adding)
   value = if nest.accumulated.is_empty() {
     @value(body)
   } else {
     @accumulate(nest.accumulated, body)
   }
 
-  @emit(:store(@element(target), nest.update, value))
-  @close_loops(nest.outer.size + nest.adding.size)
+  @builder.emit(:store(@builder.element(target), nest.update, value))
+  @builder.close_loops(nest.outer.size + nest.adding.size)
 }
 
 // Orders a nest inside the open loops. Not repeating a sum matters more than small steps do.
 fn Planner.order(self, loops: [Size], written: [Step], body: Node) -> List<Size> {
-  nearest = loop_order(loops, written, body, @indices)
-  order = @room.without_repeats(@opened(), nearest, body) else nearest
-  if @mends_jumps { straightened(@room, @opened(), order, written, body) } else { order }
+  nearest = loop_order(loops, written, body, @room.indices)
+  order = @room.without_repeats(@builder.path, nearest, body) else nearest
+  if @mends_jumps { straightened(@room, @builder.path, order, written, body) } else { order }
 }
 
 // Returns a node's value for use in the innermost open loop. If it doesn't change in that loop,
@@ -292,7 +275,7 @@ fn Planner.value(edit self, node: Node) -> Value {
   @levels += 1
   value = if @tabulate(node) is some(table_of_values) {
     @look_up(table_of_values)
-  } else if @depth(node.indices) == @open.size or node.kind is :number(_) {
+  } else if @builder.depth_of(node.indices) == @builder.depth() or node.kind is :number(_) {
     @compute(node)
   } else {
     @lift(node)
@@ -307,9 +290,9 @@ fn Planner.look_up(edit self, table_of_values: Access) -> Value {
 }
 
 fn Planner.lift(edit self, node: Node) -> Value {
-  inner_loops = @open.split_off(@depth(node.indices))
-  named = @name(@compute(node))
-  @open.append(inner_loops)
+  inner_loops = @builder.pause(@builder.depth_of(node.indices))
+  named = @builder.name(@compute(node))
+  @builder.resume(inner_loops)
   named
 }
 
@@ -319,7 +302,7 @@ fn Planner.has_levels_to_spare(self, node: Node) -> Bool { @levels + node.height
 fn Planner.compute(edit self, node: Node) -> Value {
   match node.kind {
     :number(digits) => :number(digits)
-    :element(access) => :load(@element(access))
+    :element(access) => :load(@builder.element(access))
     :product(factors) => @multiply(factors)
     :terms(terms) => :terms(terms.map(term => SignedValue {
       is_negated: term.is_negated,
@@ -330,48 +313,11 @@ fn Planner.compute(edit self, node: Node) -> Value {
 }
 
 fn Planner.accumulate(edit self, order: [Size], body: Node) -> Value {
-  total = @variable("sum")
-  @emit(:declare_accumulator(total))
-  @open_loops(order)
-  @emit(:store(:variable(total), :add, @value(body)))
-  @close_loops(order.size)
+  total = @builder.accumulator()
+  @builder.open_loops(order)
+  @builder.emit(:store(:variable(total), :add, @value(body)))
+  @builder.close_loops(order.size)
   :load(:variable(total))
-}
-
-// Each outer loop adds its own step to the offset, which leaves at most one for the innermost.
-fn Planner.element(edit self, access: Access) -> Place {
-  var offset = Offset { constant: access.start, parts: [] }
-  for step in access.steps.sorted_by(each => @depth([each.index])) {
-    if step.stride == 0 { continue }
-    offset.parts.push(Part { variable: step.index, stride: step.stride })
-    depth = @depth([step.index])
-    is_bare_index = offset.constant == 0 and offset.parts.size == 1 and step.stride == 1
-    if depth < @open.size and not is_bare_index {
-      offset = Offset {
-        constant: 0,
-        parts: [Part { variable: @name_offset(offset, depth - 1), stride: 1 }],
-      }
-    }
-  }
-
-  :element(Element { view: access.view, subscripts: access.subscripts, offset })
-}
-
-// Returns a variable that holds the offset in an open loop. Arrays that move alike share one.
-fn Planner.name_offset(edit self, offset: Offset, level: Size) -> Size {
-  for statement in @open[level].body {
-    if statement is :declare_offset(variable, known) and known == offset { return variable }
-  }
-
-  fresh = @integers.size
-  @integers.push("at")
-  @open[level].body.push(:declare_offset(fresh, offset))
-  fresh
-}
-
-// Declares an array over these loops, of which the last varies fastest.
-fn Planner.temporary(edit self, name: Str, loops: [Size]) -> Access {
-  @declare(name, loops.map(index => @indices[index].size), loops.map(index => just(index)))
 }
 
 // Declares an array for the smallest block of the output that holds all that its subscripts name in
@@ -387,58 +333,5 @@ fn Planner.stand_in(edit self, output: Access, sizes: [Int]) -> Access {
     subscripts.push(Subscript { constant: subscript.constant - reached.first, steps })
   }
 
-  @declare("result", dimensions, subscripts)
-}
-
-// Each pass of the open loops refills the array, so it gets an axis with a stride of 0 for each of
-// them. Without that, a read of it would seem to be the same in every pass, and be lifted out.
-fn Planner.declare(edit self, name: Str, dimensions: [Int], subscripts: [Subscript]) -> Access {
-  outer = @opened()
-  reused = outer.map(index => Axis { size: @indices[index].size, stride: 0 })
-  view = View(@parameter_count + @temporaries.size, 0, reused + packed(dimensions)) catch _ {
-    panic("a temporary fits in the room, or is no larger than the output")
-  }
-
-  @temporaries.push(Storage { name, size: view.end })
-  Access(view, outer.map(index => just(index)) + subscripts)
-}
-
-fn Planner.name(edit self, take value: Value) -> Value {
-  if value is :load(:variable(_)) { return value }
-  constant = @variable("value")
-  @emit(:declare_constant(constant, value))
-  :load(:variable(constant))
-}
-
-fn Planner.variable(edit self, name: Str) -> Size {
-  @numbers.push(name)
-  @numbers.size - 1
-}
-
-fn Planner.emit(edit self, take statement: Statement) {
-  if edit @open.last() is some(inner) { inner.body.push(statement) } else { @body.push(statement) }
-}
-
-// How many of the open loops it takes to reach all of these indices.
-fn Planner.depth(self, indices: [Size]) -> Size {
-  (@open.find_last_where(outer => indices.has(outer.index)) else -1) + 1
-}
-
-fn Planner.opened(self) -> List<Size> { @open.map(outer => outer.index) }
-
-fn Planner.unopened(self, target: Access) -> List<Size> {
-  target.indices().filter(index => not @open.any(outer => outer.index == index))
-}
-
-fn Planner.open_loops(edit self, order: [Size]) {
-  for index in order {
-    @open.push(Loop { index, size: @indices[index].size, body: [] })
-  }
-}
-
-fn Planner.close_loops(edit self, count: Size) {
-  for _ in 0..count {
-    finished = @open.pop() else panic("only open loops are closed")
-    @emit(:repeat(finished))
-  }
+  @builder.declare("result", dimensions, subscripts)
 }

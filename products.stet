@@ -23,7 +23,7 @@ fn Planner.fastest(self, factors: [Node]) -> List<List<Size>> {
   }
 
   groups.sort_by(
-    group => (not @row_loops.any(index => group.has(index)), -@depth(group), -group.size)
+    group => (not @row_loops.any(index => group.has(index)), -@builder.depth_of(group), -group.size)
   )
   groups.insert(0, groups.remove(@best_left_out(groups, users)))
 
@@ -54,5 +54,7 @@ fn left_without(group: [Size], users: Map<Size, Int>) -> List<Size> {
 // How often a product with these indices is computed, once it's lifted or tabulated.
 fn Planner.runs(self, indices: [Size]) -> Int {
   (_, spread) = @table_for(indices)
-  @room.count(if @room.fits(spread) { indices } else { @opened()[..@depth(indices)] })
+  @room.count(
+    if @room.fits(spread) { indices } else { @builder.path[..@builder.depth_of(indices)] }
+  )
 }

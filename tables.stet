@@ -9,12 +9,12 @@ fn Planner.tabulate(edit self, node: Node) -> Access? {
     :number(_) => none
     :element(access) => {
       if not @mends_jumps { return none }
-      depth = try copy_depth(@room, @opened(), access.steps)
-      @fill_table(node, @opened().last_items(1), depth)
+      depth = try copy_depth(@room, @builder.path, access.steps)
+      @fill_table(node, copy @builder.path.last_items(1), depth)
     }
     :product(_) | :terms(_) if not @has_levels_to_spare(node) => none
     else => {
-      needed = @opened().filter(index => node.indices.has(index))
+      needed = @builder.path.filter(index => node.indices.has(index))
       depth = @table_depth(node, needed) else {
         if node.kind is :sum(_, _) { @repeats_a_sum = true }
         return none
@@ -29,7 +29,7 @@ fn Planner.tabulate(edit self, node: Node) -> Access? {
 // How many of the open loops go around a node's table. If that's all that are `needed`, it has no
 // table. Returns none if the node has to be repeated, for lack of room.
 fn Planner.table_depth(self, node: Node, needed: [Size]) -> Size? {
-  open = @opened()
+  open = @builder.path
   (deepest, _) = @table_for(node.indices)
   may_stay = @loops_outside(node, needed)
   best = open.find_where(index => not may_stay.has(index)) else open.size
@@ -59,23 +59,24 @@ fn Planner.table_depth(self, node: Node, needed: [Size]) -> Size? {
 fn Planner.stage(edit self, node: Node) -> Node? {
   (depth, spread) = @table_for(node.indices)
   if not @room.fits(spread) { return none }
-  Node(:element(@fill_table(node, loop_order(spread, [], node, @indices), depth)))
+  Node(:element(@fill_table(node, loop_order(spread, [], node, @room.indices), depth)))
 }
 
 // A table for these indices can stay inside the open loops, up to the first that isn't one of them.
 // Returns how many loops that is, and the indices that are left for the table to spread over.
 fn Planner.table_for(self, indices: [Size]) -> (Size, List<Size>) {
-  depth = @open.find_where(outer => not indices.has(outer.index)) else @open.size
-  (depth, indices.filter(index => not @open[..depth].any(outer => outer.index == index)))
+  open = @builder.path
+  depth = open.find_where(index => not indices.has(index)) else open.size
+  (depth, indices.filter(index => not open[..depth].has(index)))
 }
 
 // Computes a node for every value of these indices, inside just the first `depth` open loops.
 fn Planner.fill_table(edit self, node: Node, spread: [Size], depth: Size) -> Access {
-  inner_loops = @open.split_off(depth)
-  temporary = @temporary("partial", spread)
+  inner_loops = @builder.pause(depth)
+  temporary = @builder.temporary("partial", spread)
   @tables.push(Table { depth, size: temporary.view.end })
   @assign(temporary, :set, node)
-  @open.append(inner_loops)
+  @builder.resume(inner_loops)
   temporary
 }
 
@@ -84,6 +85,6 @@ fn Planner.fill_table(edit self, node: Node, spread: [Size], depth: Size) -> Acc
 fn Planner.loops_outside(self, node: Node, needed: [Size]) -> List<Size> {
   :sum(summed, body) = node.kind else return needed
   in_row = needed.filter(index => not @row_loops.has(index))
-  order = loop_order(in_row + summed, temporary_steps(in_row, @indices), body, @indices)
+  order = loop_order(in_row + summed, temporary_steps(in_row, @room.indices), body, @room.indices)
   needed.filter(index => @row_loops.has(index)) + order[..first_of(summed, order)]
 }
