@@ -1,0 +1,65 @@
+// Plans an assignment in a few styles, and chooses the best.
+
+part of plan
+
+data Style { grouping: Grouping = :cheapest, mends_jumps: Bool = false }
+
+data Draft { style: Style, built: Built, estimate: Estimate, repeats_a_sum: Bool }
+
+// Other styles are only tried if the plain one has the fault that they mend.
+fn best_draft(assignment: Assignment, update: Update, memory: Memory, room: Room) -> Draft {
+  var best = draft(assignment, update, memory, room, Style {})
+  for grouping in [Grouping.around_first, :around_last, :around_summed] {
+    if not best.repeats_a_sum { break }
+
+    // This grouping may nest its sums too deeply, where the cheapest didn't.
+    other = draft(assignment, update, memory, room, Style { grouping }) catch Problem(_) {
+      continue
+    }
+
+    if other.estimate.multiplications < best.estimate.multiplications { best = other }
+  }
+
+  // Mending jumps takes temporaries and more loops, so it has to pay for the routine as a whole.
+  if best.estimate.jumps > 0.0 {
+    mended = draft(assignment, update, memory, room, Style { ..best.style, mends_jumps: true })
+    if mended.estimate.is_faster_than(best.estimate) { best = mended }
+  }
+
+  best
+}
+
+fn draft(
+  assignment: Assignment,
+  update: Update,
+  memory: Memory,
+  room: Room,
+  style: Style,
+) -> Draft {
+  output = assignment.output
+  var planner = Planner {
+    builder: Builder(assignment.indices, memory.storages.size),
+    room,
+    mends_jumps: style.mends_jumps,
+  }
+
+  regrouped = factored(assignment.value, assignment.indices, style.grouping)
+  shared = sharing(assignment)
+  if shared is :overlapping(loops) { planner.row_loops = loops }
+  planner.builder.open_loops(planner.row_loops)
+
+  value = in_stages(regrouped, node => planner.stage(node))
+  sizes = assignment.sizes()
+  match shared {
+    :apart if not output.names_each_once(sizes) => planner.total(output, update, value)
+    :apart => planner.assign(output, update, value)
+    :same_element => planner.assign_in_step(output, update, value)
+    :overlapping(_) => planner.assign_indirectly(output, update, value, sizes)
+  }
+
+  planner.builder.close_loops(planner.row_loops.size)
+
+  Planner { builder, repeats_a_sum, .. } = take planner
+  built = builder.finish()
+  Draft { style, estimate: Estimate(built.body), built, repeats_a_sum }
+}
