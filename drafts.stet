@@ -36,29 +36,13 @@ fn draft(
   room: Room,
   style: Style,
 ) -> Draft {
-  output = assignment.output
   var planner = Planner {
     builder: Builder(assignment.indices, memory.storages.size),
     room,
     mends_jumps: style.mends_jumps,
   }
 
-  regrouped = factored(assignment.value, assignment.indices, style.grouping)
-  shared = sharing(assignment)
-  if shared is :overlapping(loops) { planner.row_loops = loops }
-  planner.builder.open_loops(planner.row_loops)
-
-  value = in_stages(regrouped, node => planner.stage(node))
-  sizes = assignment.sizes()
-  match shared {
-    :apart if not output.names_each_once(sizes) => planner.total(output, update, value)
-    :apart => planner.assign(output, update, value)
-    :same_element => planner.assign_in_step(output, update, value)
-    :overlapping(_) => planner.assign_indirectly(output, update, value, sizes)
-  }
-
-  planner.builder.close_loops(planner.row_loops.size)
-
+  planner.write_output(assignment, update, style.grouping)
   Planner { builder, repeats_a_sum, .. } = take planner
   built = builder.finish()
   Draft { style, estimate: Estimate(built.body), built, repeats_a_sum }

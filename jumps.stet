@@ -1,6 +1,8 @@
 // Mends a nest whose innermost loop jumps through memory, as one down a column of a large matrix
-// does. Another loop can go innermost, a sum can be worked out a row at a time, or the column can
-// be copied. Each `path` here lists all of the loops around some work, from the outermost inward.
+// does. Another loop can go innermost, or the work can go by way of a *strip*, which is a temporary
+// along one loop. A sum can be added up in a strip, or the column can be copied to one.
+//
+// Each `path` here lists all of the loops around some work, from the outermost inward.
 
 import ./expression { Node }
 import ./order { loop_order }
@@ -18,7 +20,7 @@ const min_copy_reads = 8
 
 // A penalty rates how badly a nest jumps, from 0, and only serves to compare two ways of doing the
 // same work. It counts each array once, however often the loops run. A jump that a copy mends is
-// still worse than none, since that often leaves an accumulator, which is slower than a row.
+// still worse than none, since that often leaves an accumulator, which is slower than a strip.
 const unmended_penalty = 3
 const copied_penalty = 1
 
@@ -56,15 +58,15 @@ pub fn nest_penalty(room: Room, open: [Size], order: [Size], written: [Step], bo
   inside = Inside(room, path, body)
   if inside.sums.is_empty() { return loop_penalty(room, path, inside.reads, written) }
   inside.sums.sum(sum => {
-    (plain, by_row) = ways_to_add_up(room, path, sum)
-    if order.is_empty() { plain } else { min(plain, by_row else plain) }
+    (plain, by_strip) = ways_to_add_up(room, path, sum)
+    if order.is_empty() { plain } else { min(plain, by_strip else plain) }
   })
 }
 
-// Whether a sum is better worked out in a row along the last loop, than one element at a time.
-pub fn prefers_row(room: Room, path: [Size], sum: Node) -> Bool {
-  (plain, by_row) = ways_to_add_up(room, path, sum)
-  by_row is some(found) and found < plain
+// Whether a sum is better worked out in a strip along the last loop, than one element at a time.
+pub fn prefers_strip(room: Room, path: [Size], sum: Node) -> Bool {
+  (plain, by_strip) = ways_to_add_up(room, path, sum)
+  by_strip is some(found) and found < plain
 }
 
 // Where to copy what an array has along the last loop. Returns how many loops go around the copy,
@@ -83,18 +85,18 @@ pub fn innermost_sum_sizes(room: Room, path: [Size], body: Node) -> List<Int> {
     .map(sum => if sum.kind is :sum(summed, _) { room.count(summed) } else { 1 })
 }
 
-// The penalty of a sum in an accumulator, and that in a row if it can have one.
+// The penalty of a sum in an accumulator, and that in a strip if it can have one.
 fn ways_to_add_up(room: Room, path: [Size], sum: Node) -> (Int, Int?) {
   :sum(summed, body) = sum.kind else panic("only a sum is added up")
   order = loop_order(summed, [], body, room.indices)
   plain = sum_penalty(room, path, order, body)
 
   last = path.last() else return (plain, none)
-  (outer, row) = (path[..path.size - 1], order + [last])
-  may_have_row = room.indices[last].size >= min_inner_passes
+  (outer, with_last) = (path[..path.size - 1], order + [last])
+  may_have_strip = room.indices[last].size >= min_inner_passes
     and room.fits([last])
-    and room.allows(outer, row, body)
-  (plain, if may_have_row { sum_penalty(room, outer, row, body) } else { none })
+    and room.allows(outer, with_last, body)
+  (plain, if may_have_strip { sum_penalty(room, outer, with_last, body) } else { none })
 }
 
 // A sum that can't be worked out inside the open loops without repeats counts as a jump.

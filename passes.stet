@@ -16,18 +16,18 @@ data Table { depth: Size, size: Int }
 // term does, or if a whole pass's tables are filled once, and are no larger than the running total.
 data Needs { tables: List<Table>, sum_sizes: List<Int>, is_cheap: Bool }
 
-// Like `assign_each`, but the target holds the running total between passes.
-fn Planner.assign_terms(edit self, target: Access, update: Update, node: Node, terms: [Signed]) {
+// Stores terms in as many passes as they need. The target holds the running total between them.
+fn Planner.store_terms(edit self, target: Access, update: Update, node: Node, terms: [Signed]) {
   loops = @builder.unopened(target)
   if @room.without_repeats(@builder.path, loops, node) is none
       and terms.any(term => @needs_own_order(loops, term.node)) {
-    return @assign_in_turn(target, update, terms)
+    return @store_terms_in_own_orders(target, update, terms)
   }
 
   order = @order(loops, target.steps, node)
   needs = @needs(@builder.path + order, terms, @builder.depth())
   ends = pass_ends(needs)
-  if ends.size == 1 { return @assign_in_order(target, update, node, order) }
+  if ends.size == 1 { return @emit_pass(target, update, node, order) }
 
   // Short sums stay together in their outer loops, so that the target is still in the cache. Longer
   // ones go one at a time, so that their own arrays are.
@@ -37,7 +37,7 @@ fn Planner.assign_terms(edit self, target: Access, update: Update, node: Node, t
   var start = 0
   for end in ends {
     total = running_total(target, update, terms[start..end], start == 0)
-    @assign_in_order(target, :set, total, order[shared..])
+    @emit_pass(target, :set, total, order[shared..])
     start = end
   }
 
@@ -46,18 +46,18 @@ fn Planner.assign_terms(edit self, target: Access, update: Update, node: Node, t
 
 // Gives each term whose sums don't fit a pass of its own, since no one order of loops suits them
 // all.
-fn Planner.assign_in_turn(edit self, target: Access, update: Update, terms: [Signed]) {
+fn Planner.store_terms_in_own_orders(edit self, target: Access, update: Update, terms: [Signed]) {
   loops = @builder.unopened(target)
   var start = 0
   while start < terms.size {
     (first, rest) = (terms[start], terms[start..])
     count = max(1, rest.find_where(term => @needs_own_order(loops, term.node)) else rest.size)
     if @room.must_add_into(@builder.path, loops, first.node) {
-      if start == 0 and update == :set { @assign(target, :set, zero()) }
+      if start == 0 and update == :set { @store(target, :set, zero()) }
       adding: Update = if first.is_negated == (update == :subtract) { :add } else { :subtract }
-      @assign(target, adding, first.node)
+      @store(target, adding, first.node)
     } else {
-      @assign_each(target, :set, running_total(target, update, rest[..count], start == 0))
+      @store_in_one_pass(target, :set, running_total(target, update, rest[..count], start == 0))
     }
 
     start += count

@@ -15,7 +15,7 @@ import ./expression { Assignment, Node, Signed, zero }
 import ./factoring { Grouping, factored, set_apart }
 import ./formula { Update }
 import ./jumps {
-  copy_depth, innermost_sum_sizes, jumps_along, nest_penalty, prefers_row, straightened,
+  copy_depth, innermost_sum_sizes, jumps_along, nest_penalty, prefers_strip, straightened,
 }
 import ./memory { Memory }
 import ./nest { arrange, first_of }

@@ -50,8 +50,8 @@ fn Planner.table_depth(self, node: Node, needed: [Size]) -> Size? {
     @room.without_repeats(open[..each], loops[each..], body) is not none
   }) else try depths.first()
 
-  may_have_row = @mends_jumps and in_batch < depth == needed.size
-  if may_have_row and prefers_row(@room, needed, node) { depth - 1 } else { depth }
+  may_have_strip = @mends_jumps and in_batch < depth == needed.size
+  if may_have_strip and prefers_strip(@room, needed, node) { depth - 1 } else { depth }
 }
 
 // Computes all of a node's values before anything else, or before the rest of the row that they
@@ -75,7 +75,7 @@ fn Planner.fill_table(edit self, node: Node, spread: [Size], depth: Size) -> Acc
   inner_loops = @builder.pause(depth)
   temporary = @builder.temporary("partial", spread)
   @tables.push(Table { depth, size: temporary.view.end })
-  @assign(temporary, :set, node)
+  @store(temporary, :set, node)
   @builder.resume(inner_loops)
   temporary
 }
