@@ -16,6 +16,11 @@ data Table { depth: Size, size: Int }
 // term does, or if a whole pass's tables are filled once, and are no larger than the running total.
 data Needs { tables: List<Table>, sum_sizes: List<Int>, is_cheap: Bool }
 
+type Passes = one | several(Split)
+
+// What each term needs, and the position among the terms at which each pass ends.
+data Split { needs: List<Needs>, ends: List<Size> }
+
 // Stores terms in as many passes as they need. The target holds the running total between them.
 fn Planner.store_terms(edit self, target: Access, update: Update, node: Node, terms: [Signed]) {
   loops = @builder.unopened(target)
@@ -25,17 +30,27 @@ fn Planner.store_terms(edit self, target: Access, update: Update, node: Node, te
   }
 
   order = @order(loops, target.steps, node)
-  needs = @needs(@builder.path + order, terms, @builder.depth())
-  ends = pass_ends(needs)
-  if ends.size == 1 { return @emit_pass(target, update, node, order) }
+  match @passes(@builder.path + order, terms, @builder.depth()) {
+    :one => @emit_pass(target, update, node, order)
+    :several(split) => @emit_passes(target, update, terms, order, split)
+  }
+}
 
+fn Planner.emit_passes(
+  edit self,
+  target: Access,
+  update: Update,
+  terms: [Signed],
+  order: [Size],
+  split: Split,
+) {
   // Short sums stay together in their outer loops, so that the target is still in the cache. Longer
   // ones go one at a time, so that their own arrays are.
-  are_short = needs.all(each => each.sum_sizes.all(size => size < long_sum))
-  shared = if are_short { outermost_table(needs) - @builder.depth() } else { 0 }
+  are_short = split.needs.all(each => each.sum_sizes.all(size => size < long_sum))
+  shared = if are_short { split.outermost_table() - @builder.depth() } else { 0 }
   @builder.open_loops(order[..shared])
   var start = 0
-  for end in ends {
+  for end in split.ends {
     total = running_total(target, update, terms[start..end], start == 0)
     @emit_pass(target, :set, total, order[shared..])
     start = end
@@ -83,41 +98,38 @@ fn running_total(target: Access, update: Update, terms: [Signed], is_first: Bool
   Node(:terms(all))
 }
 
-// If terms in the open loops take several passes, their running total needs a table. Returns how
-// many loops go around that, which is within the range of the `depths` that are possible.
-fn Planner.depth_of_total(self, terms: [Signed], needed: [Size], depths: [Size]) -> Size? {
-  needs = @needs(@builder.path, terms, try depths.min())
-  if pass_ends(needs).size == 1 { return none }
-  depth = min(outermost_table(needs), try depths.max())
-
-  // Cheap terms would be slower, so it's no use if the total takes more room than they do.
-  held = needs.sum(each => each.tables.sum(table => i128(table.size)))
-  are_cheap = needs.all(each => each.is_cheap)
-  if are_cheap and held < @room.count(needed[depth..]) { none } else { depth }
+// Decides how many passes it takes to add these terms inside the loops of `path`. The first `least`
+// of those go around all of the passes.
+fn Planner.passes(self, path: [Size], terms: [Signed], least: Size) -> Passes {
+  if @is_trial or path.size <= least { return :one }
+  if terms.count(term => @may_have_table(path, term.node)) < 2 { return :one }
+  needs = terms.map(term => @needs(path, term.node, least))
+  ends = pass_ends(needs)
+  if ends.size == 1 { :one } else { :several(Split { needs, ends }) }
 }
 
-// Finds what each term needs inside these loops, by planning it there and throwing that away.
-// Tables outside the first `least` loops are left out, since passes inside those wouldn't free
-// them.
-fn Planner.needs(self, path: [Size], terms: [Signed], least: Size) -> List<Needs> {
-  may_have_tables = terms.count(term => match term.node.kind {
+// A quick test, which saves most formulas from any trials.
+fn Planner.may_have_table(self, path: [Size], term: Node) -> Bool {
+  match term.kind {
     :number(_) => false
     :element(access) => @mends_jumps and copy_depth(@room, path, access.steps) is not none
-    else => true
-  })
+    :product(_) | :terms(_) | :sum(_, _) => true
+  }
+}
 
-  if @is_trial or may_have_tables < 2 or path.size <= least { return [] }
+// Finds what a term needs inside these loops, by planning it there and throwing that away. Tables
+// outside the first `least` loops are left out, since passes inside those wouldn't free them.
+fn Planner.needs(self, path: [Size], term: Node, least: Size) -> Needs {
+  var trial = Planner { ..self, builder: @builder.scratch(), tables: [], is_trial: true }
+  trial.builder.open_loops(path)
+  _ = trial.value(term)
+
+  depth = trial.builder.depth_of(term.indices)
+  tables = trial.tables.filter(table => least <= table.depth < depth)
+  sum_sizes = innermost_sum_sizes(@room, path, term)
   small = @room.count(path[least..]) / cheap_terms_in_a_pass
-  terms.map(term => {
-    var trial = Planner { ..self, builder: @builder.scratch(), tables: [], is_trial: true }
-    trial.builder.open_loops(path)
-    _ = trial.value(term.node)
-    depth = trial.builder.depth_of(term.node.indices)
-    tables = trial.tables.filter(table => least <= table.depth < depth)
-    sum_sizes = innermost_sum_sizes(@room, path, term.node)
-    are_small = tables.all(table => table.depth == least and table.size <= small)
-    Needs { tables, sum_sizes, is_cheap: sum_sizes.is_empty() or are_small }
-  })
+  are_small = tables.all(table => table.depth == least and table.size <= small)
+  Needs { tables, sum_sizes, is_cheap: sum_sizes.is_empty() or are_small }
 }
 
 // Where each pass ends. Two sums always share one, which takes no more room than a running total
@@ -140,7 +152,15 @@ fn pass_ends(needs: [Needs]) -> List<Size> {
   ends + [needs.size]
 }
 
-fn outermost_table(needs: [Needs]) -> Size {
-  needs.flat_map(each => each.tables).map(table => table.depth).min()
+// How many loops go around the outermost of the terms' tables.
+fn Split.outermost_table(self) -> Size {
+  @needs.flat_map(each => each.tables).map(table => table.depth).min()
     else panic("only tables take several passes")
+}
+
+// Whether the passes are worth a table of this size for their running total. Cheap terms would be
+// slower, so for them it's no use if the total takes more room than their own tables do together.
+fn Split.is_worth_a_total(self, size: Int) -> Bool {
+  held = @needs.sum(each => each.tables.sum(table => i128(table.size)))
+  size <= held or not @needs.all(each => each.is_cheap)
 }

@@ -54,6 +54,14 @@ fn Planner.table_depth(self, node: Node, needed: [Size]) -> Size? {
   if may_have_strip and prefers_strip(@room, needed, node) { depth - 1 } else { depth }
 }
 
+// If terms in the open loops take several passes, their running total needs a table. Returns how
+// many loops go around that, which is within the range of the `depths` that are possible.
+fn Planner.depth_of_total(self, terms: [Signed], needed: [Size], depths: [Size]) -> Size? {
+  :several(split) = @passes(@builder.path, terms, try depths.min()) else return none
+  depth = min(split.outermost_table(), try depths.max())
+  if split.is_worth_a_total(@room.count(needed[depth..])) { depth } else { none }
+}
+
 // Computes all of a node's values before anything else, or before the rest of the row that they
 // belong to, and returns a node that looks them up. Returns none if that would take too much room.
 fn Planner.stage(edit self, node: Node) -> Node? {
