@@ -7,7 +7,7 @@
 import ./expression { Node }
 import ./order { loop_order }
 import ./point { Step }
-import ./room { Room }
+import ./room { Room, deepest_table }
 
 // This many floats fill a cache of 32 KB. A loop over a shorter stretch can skip about for free.
 const cache_elements = 4096
@@ -144,8 +144,8 @@ fn Inside.new(room: Room, path: [Size], body: Node) -> Inside {
   inside
 }
 
+// Whether a node is worked out before the last loop, in a variable or in a table.
 fn is_lifted(room: Room, path: [Size], node: Node) -> Bool {
-  outer = path.find_where(index => not node.indices.has(index)) else return false
-  not node.indices.has(path[path.size - 1])
-    or room.fits(path[outer..].filter(index => node.indices.has(index)))
+  if deepest_table(path, node.indices) == path.size { return false }
+  not node.indices.has(path[path.size - 1]) or room.can_tabulate(path, node.indices)
 }

@@ -23,7 +23,7 @@ import ./order { loop_order, temporary_steps }
 import ./point { Step, Subscript, swept }
 import ./problem { Problem }
 import ./reuse { reuse_temporaries }
-import ./room { Room }
+import ./room { Room, deepest_table, least_spread }
 import ./sharing { sharing }
 import ./splitting { split_deep_values }
 import ./stages { in_stages }

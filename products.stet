@@ -42,7 +42,10 @@ fn Planner.fastest(self, factors: [Node]) -> List<List<Size>> {
 // there's a row loop. That's outermost whatever it costs, so going by depth would leave
 // `2 * a[i] * s[n]` unlifted. Then it's the one without which the rest are multiplied least often.
 fn Planner.best_left_out(self, groups: [List<Size>], users: Map<Size, Int>) -> Size {
-  if @row_loops.is_empty() and @room.fits(@table_for(left_without(groups[0], users)).1) { return 0 }
+  if @row_loops.is_empty() and @room.can_tabulate(@builder.path, left_without(groups[0], users)) {
+    return 0
+  }
+
   groups.find_min_by(group => @runs(left_without(group, users))) else panic("a product has factors")
 }
 
@@ -53,8 +56,8 @@ fn left_without(group: [Size], users: Map<Size, Int>) -> List<Size> {
 
 // How often a product with these indices is computed, once it's lifted or tabulated.
 fn Planner.runs(self, indices: [Size]) -> Int {
-  (_, spread) = @table_for(indices)
+  path = @builder.path
   @room.count(
-    if @room.fits(spread) { indices } else { @builder.path[..@builder.depth_of(indices)] }
+    if @room.can_tabulate(path, indices) { indices } else { path[..@builder.depth_of(indices)] }
   )
 }

@@ -16,6 +16,24 @@ pub fn Room.fits(self, spread: [Size]) -> Bool {
   size <= @elements
 }
 
+// Whether there's room for the smallest table that holds a value with these indices, for use inside
+// the loops of `path`.
+pub fn Room.can_tabulate(self, path: [Size], indices: [Size]) -> Bool {
+  @fits(least_spread(path, indices))
+}
+
+// How many of the loops in `path` a table for these indices can stay inside. It has to be outside
+// the first that isn't one of them, or each pass of that would fill it again.
+pub fn deepest_table(path: [Size], indices: [Size]) -> Size {
+  path.find_where(index => not indices.has(index)) else path.size
+}
+
+// The indices that are left for that table to spread over.
+pub fn least_spread(path: [Size], indices: [Size]) -> List<Size> {
+  outer = path[..deepest_table(path, indices)]
+  indices.filter(index => not outer.has(index))
+}
+
 // How many combinations these indices have. That only ranks choices, so it may saturate.
 pub fn Room.count(self, indices: [Size]) -> Int {
   var count = 1

@@ -2,6 +2,24 @@
 
 part of plan
 
+type Placement =
+  // The table is filled inside this many of the open loops, and has an axis for each index.
+  | table(Size, List<Size>)
+
+  // The node is worked out in its own loops alone, so one value at a time is enough.
+  | no_table_needed
+
+  // No table fits, so the node is worked out again in loops that it doesn't depend on.
+  | no_room
+
+// A place where a node might be worked out. `needed` has the open loops that it depends on. The
+// first `depth` of those go around the work, and a table has to spread over the rest.
+data Site { needed: [Size], depth: Size }
+
+fn Site.outer(self) -> [Size] { @needed[..@depth] }
+fn Site.spread(self) -> [Size] { @needed[@depth..] }
+fn Site.needs_table(self) -> Bool { not @spread().is_empty() }
+
 // Computes a node ahead of time for every pass of some inner loops, and returns the temporary that
 // holds it. Returns none if that wouldn't help, or would take too much room.
 fn Planner.tabulate(edit self, node: Node) -> Access? {
@@ -13,69 +31,88 @@ fn Planner.tabulate(edit self, node: Node) -> Access? {
       @fill_table(node, copy @builder.path.last_items(1), depth)
     }
     :product(_) | :terms(_) if not @has_levels_to_spare(node) => none
-    else => {
-      needed = @builder.path.filter(index => node.indices.has(index))
-      depth = @table_depth(node, needed) else {
+    else => match @placement(node) {
+      :table(depth, spread) => @fill_table(node, spread, depth)
+      :no_table_needed => none
+      :no_room => {
         if node.kind is :sum(_, _) { @repeats_a_sum = true }
-        return none
+        none
       }
-
-      if depth == needed.size { return none }
-      @fill_table(node, needed[depth..], depth)
     }
   }
 }
 
-// How many of the open loops go around a node's table. If that's all that are `needed`, it has no
-// table. Returns none if the node has to be repeated, for lack of room.
-fn Planner.table_depth(self, node: Node, needed: [Size]) -> Size? {
-  open = @builder.path
-  (deepest, _) = @table_for(node.indices)
-  may_stay = @loops_outside(node, needed)
-  best = open.find_where(index => not may_stay.has(index)) else open.size
-
-  // Failing that, the smallest table that fits is taken, and if possible one that lets the sums
-  // inside the node fit too.
-  in_batch = min(deepest, open.find_where(index => not @row_loops.has(index)) else open.size)
-  depths = ([best] + List.filled_by(deepest + 1 - in_batch, n => Size(deepest - n))).filter(
-    depth => depth == needed.size or @room.fits(needed[depth..])
-  )
-  if node.kind is :terms(terms) {
-    return @depth_of_total(terms, needed, depths) else depths.first()
+// Takes the best site that fits, unless the node's kind gives a reason for another.
+fn Planner.placement(self, node: Node) -> Placement {
+  needed = @builder.path.filter(index => node.indices.has(index))
+  sites = @sites(node, needed).filter(site => not site.needs_table() or @room.fits(site.spread()))
+  if sites.is_empty() { return :no_room }
+  site = match node.kind {
+    :terms(terms) => @site_for_terms(terms, sites)
+    :sum(summed, body) => @with_strip(node, @site_for_sum(summed, body, sites))
+    else => sites[0]
   }
 
-  :sum(summed, body) = node.kind else return depths.first()
-  loops = needed + summed
-  depth = depths.first_where(each => {
-    @room.without_repeats(open[..each], loops[each..], body) is not none
-  }) else try depths.first()
-
-  may_have_strip = @mends_jumps and in_batch < depth == needed.size
-  if may_have_strip and prefers_strip(@room, needed, node) { depth - 1 } else { depth }
+  if site.needs_table() { :table(site.depth, site.spread()) } else { :no_table_needed }
 }
 
-// If terms in the open loops take several passes, their running total needs a table. Returns how
-// many loops go around that, which is within the range of the `depths` that are possible.
-fn Planner.depth_of_total(self, terms: [Signed], needed: [Size], depths: [Size]) -> Size? {
-  :several(split) = @passes(@builder.path, terms, try depths.min()) else return none
-  depth = min(split.outermost_table(), try depths.max())
-  if split.is_worth_a_total(@room.count(needed[depth..])) { depth } else { none }
+// Lists the site that suits the node's own order of loops, and then, in case that doesn't fit, each
+// from the smallest table to the largest. None leaves a row loop that it could stay in.
+fn Planner.sites(self, node: Node, needed: [Size]) -> List<Site> {
+  deepest = deepest_table(@builder.path, node.indices)
+  best = deepest_table(@builder.path, @loops_outside(node, needed))
+  shallowest = min(deepest, @row_depth())
+  var sites: List<Site> = [Site { needed, depth: best }]
+  for depth in reverse shallowest..=deepest { sites.push(Site { needed, depth }) }
+  sites
+}
+
+// Of the loops that a node needs, returns those that are best kept outside its own. A row loop
+// always is, since a table for the whole batch would cost the memory that going by rows saves.
+fn Planner.loops_outside(self, node: Node, needed: [Size]) -> List<Size> {
+  :sum(summed, body) = node.kind else return needed
+  in_row = needed.filter(index => not @row_loops.has(index))
+  order = loop_order(in_row + summed, temporary_steps(in_row, @room.indices), body, @room.indices)
+  needed.filter(index => @row_loops.has(index)) + order[..first_of(summed, order)]
+}
+
+// How many of the open loops, from the outermost, are row loops.
+fn Planner.row_depth(self) -> Size { deepest_table(@builder.path, @row_loops) }
+
+// Terms that take several passes need a table for their running total. It goes outside their own
+// tables, or as near to that as fits.
+fn Planner.site_for_terms(self, terms: [Signed], sites: [Site]) -> Site {
+  shallowest = sites.min_by(site => site.depth) else panic("there's a site")
+  deepest = sites.max_by(site => site.depth) else panic("there's a site")
+  :several(split) = @passes(@builder.path, terms, shallowest.depth) else return sites[0]
+  total = Site { ..deepest, depth: min(split.outermost_table(), deepest.depth) }
+  if split.is_worth_a_total(@room.count(total.spread())) { total } else { sites[0] }
+}
+
+// Prefers a site that lets the sums inside this one fit too.
+fn Planner.site_for_sum(self, summed: [Size], body: Node, sites: [Site]) -> Site {
+  sites.first_where(site => {
+    @room.without_repeats(site.outer(), site.spread() + summed, body) is not none
+  }) else sites[0]
+}
+
+// A sum that needs no table may still jump less in a strip, which is a table along its last loop.
+fn Planner.with_strip(self, sum: Node, site: Site) -> Site {
+  may_have_strip = @mends_jumps and not site.needs_table() and @row_depth() < site.depth
+  if may_have_strip and prefers_strip(@room, site.needed, sum) {
+    Site { ..site, depth: site.depth - 1 }
+  } else {
+    site
+  }
 }
 
 // Computes all of a node's values before anything else, or before the rest of the row that they
 // belong to, and returns a node that looks them up. Returns none if that would take too much room.
 fn Planner.stage(edit self, node: Node) -> Node? {
-  (depth, spread) = @table_for(node.indices)
+  spread = least_spread(@builder.path, node.indices)
   if not @room.fits(spread) { return none }
+  depth = deepest_table(@builder.path, node.indices)
   Node(:element(@fill_table(node, loop_order(spread, [], node, @room.indices), depth)))
-}
-
-// A table for these indices can stay inside the open loops, up to the first that isn't one of them.
-// Returns how many loops that is, and the indices that are left for the table to spread over.
-fn Planner.table_for(self, indices: [Size]) -> (Size, List<Size>) {
-  open = @builder.path
-  depth = open.find_where(index => not indices.has(index)) else open.size
-  (depth, indices.filter(index => not open[..depth].has(index)))
 }
 
 // Computes a node for every value of these indices, inside just the first `depth` open loops.
@@ -86,13 +123,4 @@ fn Planner.fill_table(edit self, node: Node, spread: [Size], depth: Size) -> Acc
   @store(temporary, :set, node)
   @builder.resume(inner_loops)
   temporary
-}
-
-// Of the loops that a node needs, returns those that are best kept outside its own. A row loop
-// always is, since a table for the whole batch would cost the memory that going by rows saves.
-fn Planner.loops_outside(self, node: Node, needed: [Size]) -> List<Size> {
-  :sum(summed, body) = node.kind else return needed
-  in_row = needed.filter(index => not @row_loops.has(index))
-  order = loop_order(in_row + summed, temporary_steps(in_row, @room.indices), body, @room.indices)
-  needed.filter(index => @row_loops.has(index)) + order[..first_of(summed, order)]
 }
