@@ -2,6 +2,7 @@
 
 part of plan
 
+// How sums are grouped, and whether loops that jump through memory are mended (jumps.stet).
 data Style { grouping: Grouping = :cheapest, mends_jumps: Bool = false }
 
 data Draft { style: Style, built: Built, estimate: Estimate, repeats_a_sum: Bool }

@@ -40,7 +40,7 @@ pub type Overrun = problem.Overrun
 //
 // `max_temporary` limits the elements in each temporary that only saves time. By default it's
 // 65,536, or the span of the formula's largest array if that's more. Work that doesn't fit is
-// repeated.
+// regrouped, or done a row or a column at a time. It's only repeated as a last resort.
 export fn generate(
   name: Str,
   formula: Str,

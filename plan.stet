@@ -78,9 +78,9 @@ type Planner {
   builder: Builder,
   room: Room,
   mends_jumps: Bool,
-  row_loops: List<Size> = [],  // The outermost loops, if the output is updated a row at a time.
-  levels: Int = 0,             // How many calls of `value` are under way.
-  tables: List<Table> = [],
+  row_loops: List<Size> = [],   // The outermost loops, if the output is updated a row at a time.
+  levels: Int = 0,              // How many calls of `value` are under way.
+  tables: List<Table> = [],     // Those filled so far, for a trial to report.
   repeats_a_sum: Bool = false,  // Whether one didn't fit in a table that it needed.
   is_trial: Bool = false,       // Whether it's only there to find which tables a term has.
 }

@@ -5,6 +5,9 @@ part of plan
 // The planner recurses once for each level of a node, which stages keep within a stack of 1 MiB.
 // Regrouping a product, or making a table that no sum needs, adds levels of its own. So that's only
 // done while there would be fewer than this many in all.
+//
+// Careful: the deepest formulas take about 860 KiB. Whatever the compiler inlines into `value` is
+// on the stack once for each level, so a small change there, or in `placement`, can add 100 KiB.
 const max_levels = 400
 
 // Returns a node's value for use in the innermost open loop. If it doesn't change in that loop,
