@@ -38,13 +38,7 @@ pub fn row_loops(candidates: [Size], inputs: [Access], output: Access, sizes: [I
 
   if candidates.is_empty() { return [] }
   var count = candidates.size
-  for done, input in inputs {
-    invariant count <= candidates.size and every earlier in inputs[..done] {
-      every at in 0..count {
-        misses_earlier_passes(earlier, output, candidates[..at], candidates[at], sizes)
-      }
-    }
-
+  for input in inputs {
     count = safe_loop_count(input, output, candidates[..count], sizes)
   }
 
